@@ -1,0 +1,51 @@
+// The two stops that a rider chooses, and the routes that may be combined between them.
+import ./town { Route, Stop }
+
+pub data Journey { from: Stop, to: Stop } where from.step < to.step
+
+// The journey between two stops, whichever was picked first. Stops that are level have none.
+pub fn Journey.between(one: Stop, other: Stop) -> Journey? {
+  if one.step < other.step { return Journey { from: one, to: other } }
+  if other.step < one.step { return Journey { from: other, to: one } }
+  none
+}
+
+// Moves whichever end is nearer to the stop. Halfway between them, it moves the start.
+pub fn Journey.with_nearer_end_at(self, stop: Stop) -> Journey {
+  claim result.from == stop or result.to == stop
+
+  if stop.step - @from.step <= @to.step - stop.step {
+    Journey { from: stop, to: @to }
+  } else {
+    Journey { from: @from, to: stop }
+  }
+}
+
+// The first of the two stops that the route doesn't call at.
+pub fn Journey.stop_missed_by(self, route: Route) -> Stop? {
+  if not route.serves(@from) { return @from }
+  if not route.serves(@to) { return @to }
+  none
+}
+
+// The buses that a rider would board. Every figure on the page is worked out from one of these, so
+// none can count a route that misses either stop.
+pub type Service { pub readonly journey: Journey, pub readonly routes: List<Route> }
+  claim every route in @routes { route.serves(@journey.from) and route.serves(@journey.to) }
+
+pub fn Service.new(journey: Journey, wanted: [Route]) -> Service {
+  claim result.journey == journey
+  claim every route: Route {
+    result.routes.has(route)
+      == (wanted.has(route) and route.serves(journey.from) and route.serves(journey.to))
+  }
+
+  routes = Route.all.filter(route => wanted.has(route) and journey.stop_missed_by(route) is none)
+  Service { journey, routes }
+}
+
+// The stops that the rider passes, with both ends. There are none if no route makes the journey.
+pub fn Service.stops(self) -> List<Stop> {
+  route = @routes.first() else return []
+  route.stops().filter(stop => @journey.from.step <= stop.step <= @journey.to.step)
+}
