@@ -1,0 +1,112 @@
+// The gaps between buses. They're always measured over a whole day, and only then picked by the
+// hour, so that the edge of a brush can't make or cut one.
+import ./hours { Hours, Second }
+import ./journey { Service }
+import ./town { Route, Stop }
+import ./trips { Day, Source, Trip }
+
+// A bus at a stop, with the time at which it will reach the end of the rider's journey.
+pub data Arrival { trip: Int, route: Route, at: Second, at_destination: Second }
+
+// Someone who reaches the stop during a gap has missed one bus, and boards the next.
+pub data Gap { missed: Arrival, next: Arrival } where missed.at <= next.at
+
+pub fn Gap.length(self) -> Second { @next.at - @missed.at }
+
+// Whether any of the gap lies in the hours. A gap of no length lies where its two buses arrived.
+pub fn Gap.touches(self, hours: Hours) -> Bool {
+  @missed.at < hours.end() and (@next.at > hours.start() or @missed.at >= hours.start())
+}
+
+// A trip's arrival at a stop, if it's one that the rider could use.
+fn arrival_of(day: Day, index: Int, service: Service, stop: Stop, source: Source) -> Arrival? {
+  trip = try day.trips.get(index)
+  if not service.routes.has(trip.route) { return none }
+  Arrival {
+    trip: index,
+    route: trip.route,
+    at: try trip.time_at(stop, source),
+    at_destination: try trip.time_at(service.journey.to, source),
+  }
+}
+
+// The buses in the order in which they reached the stop, whatever order they set out in. Of two
+// that come at the same second, the one that gets the rider there sooner is first.
+fn arrivals(day: Day, service: Service, stop: Stop, source: Source) -> List<Arrival> {
+  claim every i in 0..result.size {
+    every j in i..result.size { result[i].at <= result[j].at }
+  }
+
+  claim every bus in result { arrival_of(day, bus.trip, service, stop, source) == bus }
+  claim every index in 0..day.trips.size {
+    if arrival_of(day, index, service, stop, source) is some(bus) { result.has(bus) }
+  }
+
+  var found = List<Arrival>()
+  for index in 0..day.trips.size {
+    if arrival_of(day, index, service, stop, source) is some(bus) { found.push(bus) }
+  }
+
+  found.sort_by(bus => (bus.at, bus.at_destination))
+  found
+}
+
+// Whether the day's record has this bus at the stop at this time, on one of the service's routes.
+spec fn is_real(bus: Arrival, day: Day, service: Service, stop: Stop, source: Source) -> Bool {
+  trip = day.trips.get(bus.trip) else return false
+  trip.time_at(stop, source) == bus.at and trip.route == bus.route and service.routes.has(bus.route)
+}
+
+spec fn is_useful(trip: Trip, service: Service, source: Source) -> Bool {
+  service.routes.has(trip.route) and trip.time_at(service.journey.to, source) is not none
+}
+
+// Every gap at one stop on one day. There's none before the first bus, or after the last.
+pub fn day_gaps(day: Day, service: Service, stop: Stop, source: Source) -> List<Gap> {
+  // Both ends are buses that came, so a canceled trip never ends a gap.
+  claim every gap in result {
+    is_real(gap.missed, day, service, stop, source)
+      and is_real(gap.next, day, service, stop, source)
+  }
+
+  // No bus that the rider could have taken came during a gap.
+  claim every gap in result {
+    every trip in day.trips {
+      if is_useful(trip, service, source) and trip.time_at(stop, source) is some(at) {
+        at <= gap.missed.at or gap.next.at <= at
+      }
+    }
+  }
+
+  // Each gap begins where the one before it ended, and there's one for every bus but the first.
+  claim every i in 1..result.size { result[i].missed == result[i - 1].next }
+  claim result.size == max(arrivals(day, service, stop, source).size - 1, 0)
+
+  buses = arrivals(day, service, stop, source)
+  List.filled_by(max(buses.size - 1, 0), i => Gap { missed: buses[i], next: buses[i + 1] })
+}
+
+// The gaps at a stop on all the days. None runs overnight.
+pub fn all_gaps(days: [Day], service: Service, stop: Stop, source: Source) -> List<Gap> {
+  days.flat_map(day => day_gaps(day, service, stop, source))
+}
+
+// The gaps that a brush picks. One that crosses an edge is kept whole.
+pub fn brushed(gaps: [Gap], hours: Hours) -> List<Gap> {
+  // No gap is invented or shortened.
+  claim every gap in result { gaps.has(gap) }
+
+  // No gap is left out if someone was waiting in it during those hours.
+  claim every gap in gaps {
+    every second in hours.from * 3600..hours.to * 3600 {
+      if gap.missed.at <= second < gap.next.at { result.has(gap) }
+    }
+  }
+
+  // No gap is kept that was over before those hours, or began after them.
+  claim every gap in result {
+    gap.next.at >= hours.from * 3600 and gap.missed.at < hours.to * 3600
+  }
+
+  gaps.filter(gap => gap.touches(hours))
+}

@@ -1,0 +1,32 @@
+// Times of day, and the range of hours that a reader brushes.
+
+// Seconds since the midnight that begins a service day, which may run on past the next one.
+pub type Second = Int where 0 <= it <= 2 * 86_400
+
+pub const first_hour = 6
+pub const last_hour = 22
+
+// From the start of the hour `from` up to, but not including, the start of the hour `to`.
+pub data Hours { from: Int, to: Int } where first_hour <= from < to <= last_hour
+
+pub const whole_day = Hours { from: first_hour, to: last_hour }
+
+pub fn Hours.start(self) -> Second { @from * 3600 }
+pub fn Hours.end(self) -> Second { @to * 3600 }
+pub fn Hours.has(self, hour: Int) -> Bool { @from <= hour < @to }
+
+// Both hours and all that lie between them. An hour that's off either end of the day stops there.
+pub fn Hours.spanning(one: Int, other: Int) -> Hours {
+  Hours {
+    from: min(one, other).clamp(first_hour, last_hour - 1),
+    to: max(one, other).clamp(first_hour, last_hour - 1) + 1,
+  }
+}
+
+pub fn each_hour() -> List<Hours> {
+  List.filled_by(last_hour - first_hour, i => Hours.spanning(first_hour + i, first_hour + i))
+}
+
+expect Hours.spanning(9, 7) == Hours { from: 7, to: 10 }
+expect Hours.spanning(-3, 40) == whole_day
+expect each_hour().size == 16 and each_hour().last() == Hours { from: 21, to: 22 }
