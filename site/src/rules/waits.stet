@@ -1,0 +1,101 @@
+// Waiting, as riders meet it. People reach the stop at a steady rate, so a gap that's twice as long
+// catches twice as many, and keeps each of them twice as long.
+//
+// To keep the sums exact, one rider turns up in the middle of every second of the chosen hours.
+import ./gaps { Gap }
+import ./hours { Hours, Second }
+
+// The seconds in which a gap's riders turn up: `from` and on, but not `to`.
+pub data Crowd { from: Second, to: Second } where from <= to
+
+// The brush picks which riders count. It has no say in when their bus comes.
+pub fn crowd(gap: Gap, hours: Hours) -> Crowd {
+  claim every second: Int {
+    (result.from <= second < result.to)
+      == (gap.missed.at <= second < gap.next.at and hours.from * 3600 <= second < hours.to * 3600)
+  }
+
+  from = hours.start().clamp(gap.missed.at, gap.next.at)
+  Crowd { from, to: hours.end().clamp(from, gap.next.at) }
+}
+
+pub fn riders(gap: Gap, hours: Hours) -> Second {
+  found = crowd(gap, hours)
+  found.to - found.from
+}
+
+// The waits of the riders who turn up in these seconds, added one at a time, in half seconds.
+spec fn waits_one_by_one(from: Int, to: Int, bus: Int) -> Int {
+  decreases max(to - from, 0)
+
+  if to <= from { return 0 }
+  waits_one_by_one(from, to - 1, bus) + 2 * bus - (2 * (to - 1) + 1)
+}
+
+proof fn waits_are_squares(from: Int, to: Int, bus: Int) {
+  require from <= to
+  decreases to - from
+  claim waits_one_by_one(from, to, bus) == (bus - from) * (bus - from) - (bus - to) * (bus - to)
+
+  if from < to { waits_are_squares(from, to - 1, bus) }
+}
+
+// All the waiting that a gap's riders do, in half seconds.
+fn total_wait(gap: Gap, hours: Hours) -> Int {
+  claim result == waits_one_by_one(crowd(gap, hours).from, crowd(gap, hours).to, gap.next.at)
+  claim result >= 0
+
+  found = crowd(gap, hours)
+  proof waits_are_squares(found.from, found.to, gap.next.at)
+  longest: Int = gap.next.at - found.from
+  shortest: Int = gap.next.at - found.to
+  longest * longest - shortest * shortest
+}
+
+// The averages are in seconds, and are none if there's nothing to average.
+pub fn average_wait(gaps: [Gap], hours: Hours) -> F64? {
+  ratio(gaps.sum(gap => total_wait(gap, hours)), 2 * all_riders(gaps, hours))
+}
+
+pub fn average_gap(gaps: [Gap]) -> F64? { ratio(gaps.sum(gap => Int(gap.length())), gaps.size) }
+
+pub fn all_riders(gaps: [Gap], hours: Hours) -> Int { gaps.sum(gap => Int(riders(gap, hours))) }
+
+// The share of riders who wait for longer than `limit` seconds.
+pub fn share_waiting_over(limit: Second, gaps: [Gap], hours: Hours) -> F64? {
+  late = gaps.sum(gap => {
+    found = crowd(gap, hours)
+    (gap.next.at - limit).clamp(found.from, found.to) - found.from
+  })
+
+  ratio(late, all_riders(gaps, hours))
+}
+
+pub fn ratio(part: Int, whole: Int) -> F64? {
+  if whole == 0 { return none }
+  F64(part) / F64(whole)
+}
+
+pub const bin_minutes = 2
+pub const bin_count = 13
+
+// The gaps of about one length, and the riders whom they catch.
+pub data Bin { gaps: Int = 0, riders: Int = 0 }
+
+// Each bin is two minutes wide, and holds its upper edge. The last has all that are longer.
+pub fn histogram(gaps: [Gap], hours: Hours) -> List<Bin> {
+  claim result.size == bin_count
+  claim result.sum(bin => bin.gaps) == gaps.size
+  claim result.sum(bin => bin.riders) == all_riders(gaps, hours)
+
+  var bins = List.filled(bin_count, Bin {})
+  for gap in gaps {
+    index = min(max(gap.length() - 1, 0) / (bin_minutes * 60), bin_count - 1)
+    bins[index] = Bin {
+      gaps: bins[index].gaps + 1,
+      riders: bins[index].riders + riders(gap, hours),
+    }
+  }
+
+  bins
+}

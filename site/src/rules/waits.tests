@@ -1,0 +1,44 @@
+import ./samples { gaps_at }
+
+const eight_to_nine = Hours { from: 8, to: 9 }
+
+test "evenly spaced buses keep riders for half a gap" {
+  gaps = gaps_at([0, 8, 16, 24])
+  expect average_gap(gaps) == 480.0 and average_wait(gaps, eight_to_nine) == 240.0
+}
+
+test "the same buses keep riders longer when they come in pairs" {
+  // Fourteen riders in sixteen wait 7 minutes, and the other two wait 1.
+  gaps = gaps_at([0, 14, 16, 30, 32])
+  expect average_gap(gaps) == 480.0
+  expect average_wait(gaps, eight_to_nine) == 6.25 * 60.0
+  expect share_waiting_over(480, gaps, eight_to_nine) == 6.0 / 16.0
+}
+
+test "riders at the end of the hours wait for a bus that comes after them" {
+  // They turn up from 8:50 to 9:00, for a bus at 9:20.
+  expect average_wait(gaps_at([50, 80]), eight_to_nine) == 25.0 * 60.0
+  expect share_waiting_over(1320, gaps_at([50, 80]), eight_to_nine) == 0.8
+}
+
+test "riders who came before the hours don't count" {
+  expect average_wait(gaps_at([-20, 10]), eight_to_nine) == 5.0 * 60.0
+}
+
+test "there's no average without riders" {
+  expect average_gap([]) is none
+  expect average_wait(gaps_at([5, 5]), eight_to_nine) is none
+  expect average_wait(gaps_at([70, 80]), eight_to_nine) is none
+}
+
+test "the histogram counts a gap at its whole length, with just the riders in the hours" {
+  bins = histogram(gaps_at([0, 0, 2, 5, 13, 50, 70]), eight_to_nine)
+  expect bins.map(bin => bin.gaps) == [2, 1, 0, 1, 0, 0, 0, 0, 0, 1, 0, 0, 1]
+  expect bins.map(bin => bin.riders / 60) == [2, 3, 0, 8, 0, 0, 0, 0, 0, 10, 0, 0, 37]
+}
+
+test "uneven buses never beat half the average gap" (came: List<u8>) {
+  gaps = gaps_at(came.map(minute => Int(minute)))
+  wait = average_wait(gaps, Hours { from: 6, to: 22 }) else return
+  expect 2.0 * wait >= (average_gap(gaps) else panic("there are riders, so there are gaps"))
+}
