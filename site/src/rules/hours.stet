@@ -1,7 +1,9 @@
 // Times of day, and the range of hours that a reader brushes.
 
+pub const latest_second = 2 * 86_400
+
 // Seconds since the midnight that begins a service day, which may run on past the next one.
-pub type Second = Int where 0 <= it <= 2 * 86_400
+pub type Second = Int where 0 <= it <= latest_second
 
 pub const first_hour = 6
 pub const last_hour = 22
