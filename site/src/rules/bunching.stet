@@ -1,0 +1,76 @@
+// Finds the bunched pairs that a rider meets, and adds up where they came from.
+import ./gaps { Gap, brushed, day_gaps }
+import ./hours { Hours }
+import ./journey { Service }
+import ./tracing { Stretch, Trace, bunched_within, spacings, trace_back }
+import ./trips { Day }
+import ./waits { ratio }
+
+pub fn is_bunched(gap: Gap) -> Bool { gap.length() <= bunched_within }
+
+// The share of buses that come right behind another.
+pub fn share_bunched(gaps: [Gap]) -> F64? { ratio(gaps.count(is_bunched), gaps.size) }
+
+// `trips` are two of the day's, with the lower first.
+pub data Pair { day: Int, trips: (Int, Int), trace: Trace }
+
+// Each pair that came one right behind the other at a stop on the journey, in the chosen hours. The
+// brushes only pick the pairs. Each is traced over all of its stops, even those outside them.
+pub fn bunched_pairs(days: [Day], service: Service, hours: Hours) -> List<Pair> {
+  var pairs = List<Pair>()
+  for index, day in days {
+    for trips in bunched_trips(day, service, hours) {
+      trace = trace_back(spacings(day.trips[trips.0], day.trips[trips.1]))
+        else panic("a bunched pair was bunched at one of its stops")
+      pairs.push(Pair { day: index, trips, trace })
+    }
+  }
+
+  pairs
+}
+
+// A pair counts once, however many stops it's seen at, and even if its buses change places.
+fn bunched_trips(day: Day, service: Service, hours: Hours) -> List<(Int, Int)> {
+  var found = List<(Int, Int)>()
+  for stop in service.stops() {
+    for gap in brushed(day_gaps(day, service, stop, :street), hours) {
+      if not is_bunched(gap) { continue }
+      found.push_unique((min(gap.missed.trip, gap.next.trip), max(gap.missed.trip, gap.next.trip)))
+    }
+  }
+
+  found.sorted()
+}
+
+// How many pairs stayed together to their last shared stop, and how many came apart again.
+pub data Fates { stayed: Int, parted: Int }
+
+pub fn fates(pairs: [Pair]) -> Fates {
+  Fates {
+    stayed: pairs.count(pair => pair.trace.fate() == :stayed),
+    parted: pairs.count(pair => pair.trace.fate() == :parted),
+  }
+}
+
+pub fn Fates.share_stayed(self) -> F64? { ratio(@stayed, @stayed + @parted) }
+
+// How many pairs began closing up on a stretch, how many met on it, and what became of those.
+pub data Origin { stretch: Stretch, began: Int, met: Int, fates: Fates }
+
+// Every stretch on which a pair began closing up or met, in order down the line.
+pub fn origins(pairs: [Pair]) -> List<Origin> {
+  var stretches = List<Stretch>()
+  for pair in pairs {
+    stretches.push_unique(pair.trace.began_on())
+    stretches.push_unique(pair.trace.met_on())
+  }
+
+  stretches.sort_by(stretch => (Int(stretch.to), stretch.from.map(stop => Int(stop)) else -1))
+  stretches.map(stretch => origin(pairs, stretch))
+}
+
+fn origin(pairs: [Pair], stretch: Stretch) -> Origin {
+  met = pairs.filter(pair => pair.trace.met_on() == stretch)
+  began = pairs.count(pair => pair.trace.began_on() == stretch)
+  Origin { stretch, began, met: met.size, fates: fates(met) }
+}

@@ -1,0 +1,65 @@
+import ./journey { Journey }
+import ./samples { after_eight, gaps_at }
+import ./town { Route }
+import ./tracing { Stretch }
+import ./trips { Times, Trip }
+
+const eight_to_nine = Hours { from: 8, to: 9 }
+const bridge = Stretch { from: :north_bank, to: :south_bank }
+const market_street = Stretch { from: :market, to: :north_bank }
+
+// A trip that takes two minutes a stop, and is so many minutes late at each of its twelve.
+fn trip(route: Route, leaves: Int, late: [Int]) -> Trip {
+  var scheduled = Times(), actual = Times()
+  for i, stop in route.stops() {
+    scheduled[stop] = after_eight(leaves + 2 * i)
+    actual[stop] = after_eight(leaves + 2 * i + late[i])
+  }
+
+  Trip { route, scheduled, actual }
+}
+
+// The first bus slows from Market on, and the second catches it over the bridge and passes it. The
+// third is held at the bridge, and gets away from the fourth again.
+fn morning() -> Day {
+  Day {
+    trips: [
+      trip(:four, 0, [0, 0, 0, 0, 0, 3, 7, 8, 9, 9, 9, 9]),
+      trip(:nine, 8, [0; 12]),
+      trip(:four, 16, [0, 0, 0, 0, 0, 0, 7, 7, 4, 4, 4, 4]),
+      trip(:nine, 24, [0; 12]),
+    ],
+  }
+}
+
+fn pairs_from(journey: Journey, hours: Hours = eight_to_nine) -> List<Pair> {
+  bunched_pairs([morning()], Service(journey, Route.all), hours)
+}
+
+test "pairs are counted once, and traced to stretches above the chosen stops" {
+  pairs = pairs_from(Journey { from: :library, to: :hospital })
+  expect pairs.map(pair => pair.trips) == [(0, 1), (2, 3)]
+  expect origins(pairs) == [
+    Origin { stretch: market_street, began: 1, met: 0, fates: Fates { stayed: 0, parted: 0 } },
+    Origin { stretch: bridge, began: 1, met: 2, fates: Fates { stayed: 1, parted: 1 } },
+  ]
+  expect fates(pairs).share_stayed() == 0.5
+}
+
+test "a pair counts only if it's bunched at the chosen stops, in the chosen hours" {
+  expect pairs_from(Journey { from: :central, to: :harbor }).map(pair => pair.trips) == [(0, 1)]
+  expect pairs_from(Journey { from: :union_square, to: :north_bank }).is_empty()
+  expect pairs_from(Journey { from: :library, to: :harbor }, Hours { from: 9, to: 10 }).is_empty()
+}
+
+test "buses from two branches are compared only at the stops that they share" {
+  day = Day { trips: [trip(:four, 0, [7; 12]), trip(:nine, 8, [0; 12])] }
+  service = Service(Journey { from: :market, to: :central }, Route.all)
+  expect bunched_pairs([day], service, eight_to_nine).map(pair => pair.trace.began_on())
+    == [Stretch { from: none, to: :union_square }]
+}
+
+test "the share bunched counts the buses that come within two minutes of another" {
+  expect share_bunched(gaps_at([0, 2, 5, 5, 20])) == 0.5
+  expect share_bunched([]) is none and fates([]).share_stayed() is none
+}

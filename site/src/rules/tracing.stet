@@ -1,0 +1,73 @@
+// Follows one pair of buses down the line, to find where they came together.
+import ./hours { Second }
+import ./town { Stop }
+import ./trips { Trip }
+
+// Two buses are bunched when they reach a stop within this many seconds of each other.
+pub const bunched_within = 120
+
+// A pair that loses less than this on a stretch is only drifting, and isn't closing up.
+pub const least_closing = 30
+
+// How far apart two buses reached a stop, whichever was in front.
+pub data Spacing { stop: Stop, apart: Second }
+
+// The pair's spacing at each stop that both reached, in order down the line.
+pub fn spacings(one: Trip, other: Trip) -> List<Spacing> {
+  Stop.all.filter_map(stop => {
+    difference: Int = (try one.time_at(stop, :street)) - (try other.time_at(stop, :street))
+    Spacing { stop, apart: difference.abs() }
+  })
+}
+
+// A pair that first closes up at the last stop that both serve has no chance to stay or to part.
+pub type Fate = stayed | parted | unknown
+
+// `met` is the first of the spacings at which the pair was bunched. `began` is the one at the end
+// of the stretch where it began closing up. Both are 0 if it was bunched from the outset.
+pub type Trace {
+  pub readonly spacings: List<Spacing>,
+  pub readonly began: Int,
+  pub readonly met: Int,
+}
+  claim 0 <= @began <= @met < @spacings.size and (@began == 0) == (@met == 0)
+  claim @spacings[@met].apart <= bunched_within
+  claim every i in 0..@met { @spacings[i].apart > bunched_within }
+  // The pair closed up on every stretch from there to the one on which it met,
+  claim every i in @began..@met { @spacings[i - 1].apart - @spacings[i].apart >= least_closing }
+  // and it didn't on the stretch before.
+  claim @began <= 1 or @spacings[@began - 2].apart - @spacings[@began - 1].apart < least_closing
+
+pub fn trace_back(take spacings: List<Spacing>) -> Trace? {
+  claim (result is none) == (every spacing in old spacings { spacing.apart > bunched_within })
+  claim if result is some(found) { found.spacings == old spacings }
+
+  met = try spacings.find_where(spacing => spacing.apart <= bunched_within)
+  var began = met
+  while began > 1 and spacings[began - 2].apart - spacings[began - 1].apart >= least_closing {
+    began -= 1
+  }
+
+  Trace { spacings, began, met }
+}
+
+pub fn Trace.fate(self) -> Fate {
+  spec has_parted = any i in @met + 1..@spacings.size { @spacings[i].apart > bunched_within }
+  claim (result == :parted) == has_parted
+  claim (result == :unknown) == (@met == @spacings.size - 1)
+
+  later = @spacings[@met + 1..]
+  if later.is_empty() { return :unknown }
+  if later.all(spacing => spacing.apart <= bunched_within) { :stayed } else { :parted }
+}
+
+// The road between two stops. With no `from`, it's whatever came before two buses' first shared
+// stop: they left a terminal together, or came in together from two branches.
+pub data Stretch { from: Stop?, to: Stop }
+
+pub fn Trace.began_on(self) -> Stretch { @stretch_ending_at(@began) }
+pub fn Trace.met_on(self) -> Stretch { @stretch_ending_at(@met) }
+
+fn Trace.stretch_ending_at(self, index: Int) -> Stretch {
+  Stretch { from: @spacings.get(index - 1)?.stop, to: @spacings[index].stop }
+}

@@ -1,0 +1,37 @@
+import ./town { Route }
+
+// A pair's trace, from its spacing in seconds at route 4's stops from Northgate on.
+fn traced(apart: [Second]) -> Trace? {
+  stops = Route.four.stops()
+  trace_back(List.filled_by(apart.size, i => Spacing { stop: stops[i], apart: apart[i] }))
+}
+
+test "a pair is traced back past where it met, to where it began closing up" {
+  found = traced([480, 400, 410, 330, 200, 100, 40]) else panic("they bunch")
+  expect found.began_on() == Stretch { from: :mill_road, to: :union_square }
+  expect found.met_on() == Stretch { from: :market, to: :north_bank }
+  expect found.fate() == :stayed
+}
+
+test "a drift of less than half a minute isn't closing up" {
+  expect traced([480, 451, 100])?.began == 2
+  expect traced([480, 450, 100])?.began == 1
+}
+
+test "two minutes apart is bunched, and a second more isn't" {
+  expect traced([480, 120])?.met == 1
+  expect traced([480, 121]) is none and traced([]) is none
+}
+
+test "a pair that parts and meets again is traced to its first meeting" {
+  found = traced([480, 60, 200, 30]) else panic("they bunch")
+  expect found.met == 1 and found.fate() == :parted
+}
+
+test "a pair that sets out together has no stretch to blame" {
+  expect traced([90, 60])?.began_on() == Stretch { from: none, to: :northgate }
+}
+
+test "a pair that meets at its last stop neither stays nor parts" {
+  expect traced([480, 300, 60])?.fate() == :unknown
+}
