@@ -21,6 +21,12 @@ pub fn Journey.with_nearer_end_at(self, stop: Stop) -> Journey {
   }
 }
 
+// Moves the start. If that passes the destination, the journey runs to the end of the line instead.
+pub fn Journey.starting_at(self, stop: Stop) -> Journey? {
+  to = if stop.step < @to.step { @to } else if stop.side < 0 { Stop.airport } else { Stop.harbor }
+  Journey.between(stop, to)
+}
+
 // The first of the two stops that the route doesn't call at.
 pub fn Journey.stop_missed_by(self, route: Route) -> Stop? {
   if not route.serves(@from) { return @from }

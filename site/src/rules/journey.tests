@@ -36,3 +36,10 @@ test "a service passes the stops between its ends" {
   service = Service(Journey { from: :library, to: :hospital }, Route.all)
   expect service.stops() == [:library, :central, :university, :hospital]
 }
+
+test "a start that passes the destination runs on to the end of its own branch" {
+  journey = Journey { from: :market, to: :library }
+  expect journey.starting_at(:cannery) == Journey { from: :cannery, to: :library }
+  expect journey.starting_at(:library) == Journey { from: :library, to: :harbor }
+  expect journey.starting_at(:stadium) == Journey { from: :stadium, to: :airport }
+}

@@ -1,0 +1,12 @@
+// What several of the charts draw from. The month's gaps don't depend on the hours.
+import ./rules/gaps { all_gaps, brushed }
+import ./rules/invent { invent_month }
+import ./selection
+
+pub live days = invent_month(selection.month_number)
+
+pub live street_gaps = all_gaps(@days, selection.service, selection.journey.from, :street)
+pub live timetable_gaps = all_gaps(@days, selection.service, selection.journey.from, :timetable)
+
+pub live chosen_gaps = brushed(@street_gaps, selection.hours)
+pub live promised_gaps = brushed(@timetable_gaps, selection.hours)

@@ -1,0 +1,74 @@
+// A slow, plain model of the page's figures, which sends riders to the stop one at a time. It reads
+// the same invented month as the page, and shares none of the code that measures it.
+import ./rules/invent { invent_month }
+import ./rules/town { Route, Stop }
+import ./rules/trips { Day }
+
+// The defaults are what the page opens with.
+pub data Question {
+  from: Stop = :south_bank,
+  to: Stop = :hospital,
+  routes: List<Route> = [:four, :nine],
+  first_hour: Int = 16,
+  end_hour: Int = 19,
+  month: Int = 1,
+  is_by_timetable: Bool = false,
+}
+
+// One rider's wait, the gap that they stood in, and their time from stop to stop, in seconds.
+pub data Rider { wait: F64, gap: Int, trip: F64 }
+
+// When each bus came to the first stop and to the second, in order.
+pub fn Question.buses(self, day: Day) -> List<(Int, Int)> {
+  var buses = List<(Int, Int)>()
+  for trip in day.trips {
+    times = (if @is_by_timetable { some(trip.scheduled) } else { trip.actual }) else continue
+    if @routes.has(trip.route) { buses.push((times[@from], times[@to])) }
+  }
+
+  buses.sorted()
+}
+
+pub fn Question.riders(self) -> List<Rider> {
+  var riders = List<Rider>()
+  for day in invent_month(@month) {
+    buses = @buses(day)
+    var next = 0
+    for second in @first_hour * 3600..@end_hour * 3600 {
+      came = F64(second) + 0.5
+      while F64(buses[next].0) < came { next += 1 }
+      (boards, alights) = buses[next]
+      gap = boards - buses[next - 1].0
+      riders.push(Rider { wait: F64(boards) - came, gap, trip: F64(alights) - came })
+    }
+  }
+
+  riders
+}
+
+// The whole length of each gap that reaches into the hours, on one day.
+pub fn Question.gaps_on(self, day: Day) -> List<Int> {
+  buses = @buses(day)
+  var gaps = List<Int>()
+  for i in 1..buses.size {
+    (start, end) = (buses[i - 1].0, buses[i].0)
+    if max(end, start + 1) > @first_hour * 3600 and start < @end_hour * 3600 {
+      gaps.push(end - start)
+    }
+  }
+
+  gaps
+}
+
+pub fn Question.gaps(self) -> List<Int> { invent_month(@month).flat_map(day => @gaps_on(day)) }
+
+pub fn Question.average_wait(self) -> F64 {
+  riders = @riders()
+  riders.sum(rider => rider.wait) / F64(riders.size)
+}
+
+pub fn as_minutes(seconds: F64) -> Text { (seconds / 60.0).to_fixed(1) }
+
+pub fn as_percent(part: Int, whole: Int) -> Text {
+  "{(F64(part) / F64(whole) * 100.0).to_fixed(0)}%"
+}

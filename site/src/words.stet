@@ -1,0 +1,29 @@
+// How figures are written. One that can't be worked out is shown as a dash.
+import ./rules/hours { Hours }
+import ./rules/town { Route }
+
+pub fn minutes(seconds: F64?) -> Text { seconds.map(it => (it / 60.0).to_fixed(1)) else "–" }
+
+pub fn percent(share: F64?) -> Text { share.map(it => "{(it * 100.0).to_fixed(0)}%") else "–" }
+
+fn on_dial(hour: Int) -> Int { (hour + 11) % 12 + 1 }
+
+fn half_of_day(hour: Int) -> Str {
+  if hour % 24 < 12 { "am" } else { "pm" }
+}
+
+pub fn hour_name(hour: Int) -> Text { "{on_dial(hour)} {half_of_day(hour)}" }
+
+pub fn hours_name(hours: Hours) -> Text { "{hour_name(hours.from)} to {hour_name(hours.to)}" }
+
+pub fn routes_name(routes: [Route]) -> Text {
+  numbers = routes.map(route => "{route.number}")
+  last = numbers.last() else return "no route"
+  if numbers.size == 1 { return "route {last}" }
+  "routes {numbers[..numbers.size - 1].join(", ")} and {last}"
+}
+
+expect minutes(375.0 + 3.0) == "6.3" and minutes(none) == "–"
+expect percent(0.126) == "13%"
+expect hours_name(Hours { from: 11, to: 12 }) == "11 am to 12 pm"
+expect routes_name([:nine]) == "route 9" and routes_name(Route.all) == "routes 4, 9 and 22"
