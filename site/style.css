@@ -11,6 +11,7 @@
   /* In every chart, orange is what riders feel, and slate is the view from the timetable. */
   --felt: light-dark(#d9481c, #ff8a63);
   --planned: light-dark(#6b7a90, #8f9db3);
+  --brush: light-dark(#ffe49a, #5a4a1a);
 }
 
 body { background: var(--paper); }
@@ -82,7 +83,7 @@ main {
   background: var(--card);
 }
 
-.panel h2 { margin: 0; font-size: 1.4rem; line-height: 1.2; }
+.panel h2 { margin: 0; font-family: var(--font-heading); font-size: 1.4rem; line-height: 1.2; }
 .panel p { margin: 0; }
 
 .no-service { justify-items: center; padding-block: 72px; text-align: center; }

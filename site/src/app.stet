@@ -3,9 +3,10 @@ import ./rules/town { Route }
 import ./selection
 import ./views/controls { Controls }
 import ./views/headline { Headline }
+import ./views/line_map
 
 view Page() {
-  <div class="dashboard">
+  <div class="dashboard" on.keydown.escape={line_map.cancel_drag()}>
     <header class="masthead">
       <h1><Icon name={icons.bus_front}/>"The Wait Riders Feel"</h1>
       <p>"Twenty invented weekdays on an invented town’s buses"</p>

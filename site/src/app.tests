@@ -15,7 +15,7 @@ fn expect_headline(tab: BrowserTab, question: Question, scheduled_gap: Int) {
 
   share = as_percent(riders.count(rider => rider.wait > F64(scheduled_gap * 60)), riders.size)
   expect tab.texts(css(".because strong"))
-    == ["{share} of riders wait more than {scheduled_gap} minutes"]
+    == ["Here {share} of riders wait more than {scheduled_gap} minutes"]
 }
 
 test "the page opens on two routes that are due every eight minutes between them" {

@@ -2,11 +2,13 @@
 import ../rules/journey { Journey }
 import ../rules/town { Route, Stop }
 import ../selection
+import ./line_map { LineMap }
 
 pub view Controls() {
   <aside aria-label="Choose a trip">
     <section>
-      <h2>"Stops"</h2>
+      <h2>"Stops" <small>"Drag from one to another"</small></h2>
+      <LineMap/>
       <StopFields/>
     </section>
     <section>

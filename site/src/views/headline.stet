@@ -17,16 +17,16 @@ pub view Headline() {
       "{routes_name(selection.service.routes)} · weekdays, {hours_name(selection.hours)}"
     </p>
     <h2>
-      "A bus comes every {minutes(@gap)} minutes on average. "
-      <span>"So why is the average wait " <em>"{minutes(@felt)} minutes"</em> "?"</span>
+      "A bus every {minutes(@gap)} minutes sounds like a wait of {minutes(@if_even)}. "
+      <span>"Riders wait " <em>"{minutes(@felt)} minutes"</em> "."</span>
     </h2>
     <dl class="waits">
-      <Wait label="The timetable promises" seconds={@promised} longest={@longest}/>
-      <Wait label="Half the average gap is" seconds={@if_even} longest={@longest}/>
-      <Wait label="Riders really wait" seconds={@felt} longest={@longest} is_felt={true}/>
+      <Wait label="Wait by the timetable" seconds={@promised} longest={@longest}/>
+      <Wait label="Half the average gap" seconds={@if_even} longest={@longest}/>
+      <Wait label="Riders’ average wait" seconds={@felt} longest={@longest} is_felt={true}/>
     </dl>
     <p class="because">
-      "Because the buses don’t come evenly, and a long gap catches more people than a short one. "
+      "When buses come unevenly, the long gaps catch more people, and keep each of them longer. "
       <LongWaits/>
     </p>
   </section>
@@ -46,6 +46,6 @@ view LongWaits() {
   limit = figures.promised_gaps.map(gap => gap.length()).max() else return
   share = share_waiting_over(limit, figures.chosen_gaps, selection.hours)
 
-  <strong>"{percent(share)} of riders wait more than {limit / 60} minutes"</strong>
+  <strong>"Here {percent(share)} of riders wait more than {limit / 60} minutes"</strong>
   ", which by the timetable nobody should."
 }

@@ -1,0 +1,92 @@
+// The map of the routes, on which the reader brushes a run of stops.
+import ../rules/journey { Journey }
+import ../rules/town { Route, Stop }
+import ../selection
+import ./map_layout { Point, height, lane, line_through, nearest_stop, place, width }
+
+// `before` is put back if the drag is interrupted.
+data Drag { pointer: Int, anchor: Stop, before: Journey, has_moved: Bool = false }
+
+var drag: Drag? = none
+
+fn stop_under(event: PointerEvent) -> Stop {
+  scale = width / event.width
+  nearest_stop(Point { x: event.x * scale, y: event.y * scale })
+}
+
+fn press(event: PointerEvent) {
+  if event.button != 0 or @drag is not none { return }
+  @drag = Drag { pointer: event.id, anchor: stop_under(event), before: selection.journey }
+}
+
+fn move(event: PointerEvent) {
+  held = @drag else return
+  if held.pointer != event.id { return }
+  journey = Journey.between(held.anchor, stop_under(event)) else return
+  @drag = Drag { ..held, has_moved: true }
+  selection.set_journey(journey)
+}
+
+fn release(event: PointerEvent) {
+  held = @drag else return
+  if held.pointer != event.id { return }
+  @drag = none
+  if not held.has_moved {
+    selection.set_journey(held.before.with_nearer_end_at(held.anchor))
+  }
+}
+
+pub fn cancel_drag() { selection.set_journey(@drag.take()?.before) }
+
+pub view LineMap() {
+  <svg
+    class="line-map"
+    viewBox="0 0 {width} {height}"
+    role="img"
+    aria-label="Map of the routes"
+    on.pointerdown={press(event)}
+    on.pointermove={move(event)}
+    on.pointerup={release(event)}
+    on.pointercancel={cancel_drag()}
+  >
+    <River/>
+    <polyline class="brushed" points={line_through(selection.service.stops())}/>
+    for route in Route.all {
+      <polyline
+        class="line route-{route.number}"
+        class.is-counted={selection.service.routes.has(route)}
+        points={line_through(route.stops(), shift: lane(route))}
+      />
+    }
+    for stop in Stop.all { <StopMark stop={stop}/> }
+  </svg>
+}
+
+view River() {
+  live y = (place(:north_bank).y + place(:south_bank).y) / 2.0
+
+  <path class="river" d="M 6 {@y + 5.0} q 36 -14 72 -5 t 72 0 t 72 0 t 72 0"/>
+  <text class="river-name" x="74" y={@y + 1.0}>"drawbridge"</text>
+}
+
+view StopMark(stop: Stop) {
+  live at = place(stop)
+  live lanes = Route.all.filter(route => route.serves(stop)).map(lane)
+  live left = @at.x + (@lanes.min() else 0.0) - 4.5
+  live right = @at.x + (@lanes.max() else 0.0) + 4.5
+
+  <g
+    class="stop"
+    class.is-end={stop == selection.journey.from or stop == selection.journey.to}
+    class.is-passed={selection.service.stops().has(stop)}
+  >
+    <rect x={@left} y={@at.y - 4.5} width={@right - @left} height="9" rx="4.5"/>
+    <text
+      x={@at.x + (if stop.side < 0 { -19.0 } else { 19.0 })}
+      y={@at.y + 4.0}
+      text-anchor={if stop.side < 0 { "end" } else { "start" }}
+    >
+      {stop.title}
+    </text>
+  </g>
+}

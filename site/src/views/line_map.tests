@@ -1,0 +1,58 @@
+import test_tabs { BrowserTab, css, open_tab }
+
+with test_tabs
+
+fn spot(tab: BrowserTab, stop: Stop) -> (F64, F64) {
+  scale = tab.bounding_box(css(".line-map")).width / width
+  (place(stop).x * scale, place(stop).y * scale)
+}
+
+fn point_at(tab: BrowserTab, stop: Stop) {
+  (x, y) = spot(tab, stop)
+  tab.point_at(css(".line-map"), x, y)
+}
+
+fn ends(tab: BrowserTab) -> (Text, Text) { (tab.value("From"), tab.value("To")) }
+
+test "dragging up or down the map brushes stops, and the page follows as it goes" {
+  tab = open_tab("/")
+  point_at(tab, :library)
+  tab.pointer_down()
+  point_at(tab, :stadium)
+  expect tab.has_text(css(".trip"), "Library to Stadium · route 22")
+  point_at(tab, :brick_lane)
+  tab.pointer_up()
+  point_at(tab, :harbor)
+  expect ends(tab) == ("brick_lane", "library")
+  expect tab.texts(css(".is-passed"))
+    == ["Brick Lane", "Union Square", "Market", "North Bank", "South Bank", "Library"]
+  expect tab.count(css(".is-counted")) == 1 and tab.count(css(".is-counted.route-9")) == 1
+}
+
+test "clicking a stop's name moves the nearer end to it" {
+  tab = open_tab("/")
+  tab.click(css(".stop text", text: "Market"))
+  tab.click(css(".stop text", text: "Harbor"))
+  expect tab.texts(css(".is-end")) == ["Market", "Harbor"]
+}
+
+test "Escape gives up a drag" {
+  tab = open_tab("/")
+  point_at(tab, :market)
+  tab.pointer_down()
+  point_at(tab, :central)
+  tab.press("escape")
+  point_at(tab, :airport)
+  tab.pointer_up()
+  expect ends(tab) == ("south_bank", "hospital")
+}
+
+test "a touch that's interrupted changes nothing" {
+  tab = open_tab("/")
+  (x, y) = spot(tab, :market)
+  tab.finger_down(css(".line-map"), x, y)
+  tab.cancel_touch()
+  expect ends(tab) == ("south_bank", "hospital")
+  tab.tap(css(".stop text", text: "Cannery"))
+  expect ends(tab) == ("cannery", "hospital")
+}
