@@ -3,10 +3,16 @@ import ./rules/town { Route }
 import ./selection
 import ./views/controls { Controls }
 import ./views/headline { Headline }
+import ./views/hour_brush
 import ./views/line_map
 
+fn cancel_drags() {
+  line_map.cancel_drag()
+  hour_brush.cancel_drag()
+}
+
 view Page() {
-  <div class="dashboard" on.keydown.escape={line_map.cancel_drag()}>
+  <div class="dashboard" on.keydown.escape={cancel_drags()}>
     <header class="masthead">
       <h1><Icon name={icons.bus_front}/>"The Wait Riders Feel"</h1>
       <p>"Twenty invented weekdays on an invented town’s buses"</p>

@@ -16,6 +16,8 @@ pub fn set_journey(chosen: Journey?) {
   if chosen is some(found) { @journey = found }
 }
 
+pub fn set_hours(chosen: Hours) { @hours = chosen }
+
 pub fn toggle_route(route: Route) {
   if @wanted_routes.has(route) {
     @wanted_routes.retain(other => other != route)

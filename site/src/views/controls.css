@@ -1,11 +1,12 @@
 aside {
+  grid-template-columns: minmax(0, 1fr);
   display: grid;
   gap: 14px;
   align-content: start;
   padding: 16px 20px;
 }
 
-section { display: grid; gap: 8px; }
+section { display: grid; grid-template-columns: minmax(0, 1fr); gap: 8px; }
 
 h2 {
   display: flex;

@@ -2,6 +2,7 @@
 import ../rules/journey { Journey }
 import ../rules/town { Route, Stop }
 import ../selection
+import ./hour_brush { HourBrush }
 import ./line_map { LineMap }
 
 pub view Controls() {
@@ -16,6 +17,10 @@ pub view Controls() {
       <div class="routes">
         for route in Route.all { <RouteButton route={route}/> }
       </div>
+    </section>
+    <section>
+      <h2>"Hours" <small>"Drag across the average waits"</small></h2>
+      <HourBrush/>
     </section>
   </aside>
 }
@@ -62,7 +67,7 @@ view RouteButton(route: Route) {
       if @missed is some(stop) {
         "Misses {stop.title}"
       } else if @is_counted {
-        "Every {route.minutes_apart} min"
+        "Every {route.minutes_apart}\u{a0}min"
       } else {
         "Left out"
       }

@@ -1,0 +1,111 @@
+// The average wait in each hour of the day, on which the reader brushes a range of hours.
+import widgets/range_slider { Range, Slider }
+import ../figures
+import ../rules/hours { Hours, each_hour, first_hour, last_hour, whole_day }
+import ../rules/waits { average_wait }
+import ../selection
+import ../words { hour_name, hours_name, minutes }
+
+const hour_count = last_hour - first_hour
+
+// `before` is put back if the drag is interrupted.
+data Drag { pointer: Int, anchor: Int, before: Hours }
+
+var drag: Drag? = none
+
+fn hour_under(event: PointerEvent) -> Int {
+  first_hour + (event.x / event.width * F64(hour_count)).to_int_clamped(0, hour_count - 1)
+}
+
+fn press(event: PointerEvent) {
+  if event.button != 0 or @drag is not none { return }
+  @drag = Drag { pointer: event.id, anchor: hour_under(event), before: selection.hours }
+  move(event)
+}
+
+fn move(event: PointerEvent) {
+  if @drag is some(held) and held.pointer == event.id {
+    selection.set_hours(Hours.spanning(held.anchor, hour_under(event)))
+  }
+}
+
+fn release(event: PointerEvent) {
+  if @drag?.pointer == event.id { @drag = none }
+}
+
+pub fn cancel_drag() {
+  if @drag.take() is some(held) { selection.set_hours(held.before) }
+}
+
+pub view HourBrush() {
+  <div class="hour-brush">
+    <HourBars/>
+    <HourSlider/>
+    <p>
+      <output>{hours_name(selection.hours)}</output>
+      <button
+        class="link"
+        disabled={selection.hours == whole_day}
+        on.click={selection.set_hours(whole_day)}
+      >
+        "All day"
+      </button>
+    </p>
+  </div>
+}
+
+view HourBars() {
+  live waits = each_hour().map(hour => average_wait(figures.street_gaps, hour))
+  live longest = @waits.filter_map(wait => wait).max() else 1.0
+
+  <div
+    class="hour-bars"
+    role="img"
+    aria-label="Average wait by hour"
+    on.pointerdown={press(event)}
+    on.pointermove={move(event)}
+    on.pointerup={release(event)}
+    on.pointercancel={cancel_drag()}
+  >
+    for i, hour in each_hour() key i {
+      <div class="hour" class.is-chosen={selection.hours.has(hour.from)}>
+        <span class="wait" class.is-longest={@waits[i] == @longest}>{minutes(@waits[i])}</span>
+        <span class="bar" style.height="{(@waits[i] else 0.0) / @longest * 46.0}px"></span>
+        <span class="name">
+          if hour.from % 3 == 0 { {hour_name(hour.from)} }
+        </span>
+      </div>
+    }
+  </div>
+}
+
+// The slider's thumbs may meet, but a range has at least an hour in it.
+view HourSlider() {
+  var range = thumbs_for(selection.hours)
+
+  task follow_selection {
+    restart on selection.hours
+
+    @range = thumbs_for(selection.hours)
+  }
+
+  fn apply() {
+    if @range.low < @range.high {
+      selection.set_hours(Hours.spanning(@range.low, @range.high - 1))
+    }
+
+    @range = thumbs_for(selection.hours)
+  }
+
+  <Slider
+    aria-label="Hours"
+    low_label="Start hour"
+    high_label="End hour"
+    min={first_hour}
+    max={last_hour}
+    value={edit @range}
+    on.input={apply()}
+  />
+}
+
+fn thumbs_for(hours: Hours) -> Range { Range { low: hours.from, high: hours.to } }
