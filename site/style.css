@@ -10,6 +10,7 @@
 
   /* In every chart, orange is what riders feel, and slate is the view from the timetable. */
   --felt: light-dark(#d9481c, #ff8a63);
+  --felt-text: light-dark(#bf3a12, #ff8a63);
   --planned: light-dark(#6b7a90, #8f9db3);
   --brush: light-dark(#ffe49a, #5a4a1a);
 }
@@ -85,6 +86,18 @@ main {
 
 .panel h2 { margin: 0; font-family: var(--font-heading); font-size: 1.4rem; line-height: 1.2; }
 .panel p { margin: 0; }
+
+.side-by-side { display: grid; grid-template-columns: repeat(auto-fit, minmax(min(420px, 100%), 1fr)); gap: inherit; }
+
+.finding { max-width: 52rem; font-size: 1.02rem; }
+strong.felt { color: var(--felt-text); }
+.caption { color: var(--muted-foreground); font-size: 0.82rem; }
+
+.legend { display: flex; flex-wrap: wrap; gap: 4px 18px; margin: 0; padding: 0; color: var(--muted-foreground); font-size: 0.82rem; }
+.legend li { display: flex; gap: 6px; align-items: center; margin: 0; }
+.key { flex: none; width: 12px; height: 12px; border-radius: 3px; }
+.key.planned { background: var(--planned); }
+.key.felt { background: var(--felt); }
 
 .no-service { justify-items: center; padding-block: 72px; text-align: center; }
 

@@ -1,7 +1,9 @@
 import icons { Icon }
+import widgets/tooltips { Tooltips }
 import ./rules/town { Route }
 import ./selection
 import ./views/controls { Controls }
+import ./views/gap_chart { GapChart }
 import ./views/headline { Headline }
 import ./views/hour_brush
 import ./views/line_map
@@ -23,8 +25,12 @@ view Page() {
         <NoService/>
       } else {
         <Headline/>
+        <div class="side-by-side">
+          <GapChart/>
+        </div>
       }
     </main>
+    <Tooltips delay={80ms}/>
   </div>
 }
 

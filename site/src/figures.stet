@@ -1,5 +1,6 @@
 // What several of the charts draw from. The month's gaps don't depend on the hours.
 import ./rules/gaps { all_gaps, brushed }
+import ./rules/hours { Second }
 import ./rules/invent { invent_month }
 import ./selection
 
@@ -10,3 +11,6 @@ pub live timetable_gaps = all_gaps(@days, selection.service, selection.journey.f
 
 pub live chosen_gaps = brushed(@street_gaps, selection.hours)
 pub live promised_gaps = brushed(@timetable_gaps, selection.hours)
+
+// By the timetable, nobody waits longer than this many seconds.
+pub live longest_promised: Second = @promised_gaps.map(gap => gap.length()).max() else 0

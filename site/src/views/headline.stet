@@ -43,7 +43,7 @@ view Wait(label: Str, seconds: F64?, longest: F64, is_felt: Bool = false) {
 }
 
 view LongWaits() {
-  limit = figures.promised_gaps.map(gap => gap.length()).max() else return
+  limit = figures.longest_promised
   share = share_waiting_over(limit, figures.chosen_gaps, selection.hours)
 
   <strong>"Here {percent(share)} of riders wait more than {limit / 60} minutes"</strong>

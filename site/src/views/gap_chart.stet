@@ -1,0 +1,78 @@
+// The same gaps counted twice: once for each bus, and once for each rider.
+import ../figures
+import ../rules/waits { Bin, bin_count, bin_minutes, histogram, ratio }
+import ../selection
+import ../words { percent }
+
+// The sentence above the chart is about gaps that are half as long again as the timetable's
+// longest.
+const long_gap_factor = 1.5
+
+pub view GapChart() {
+  live bins = histogram(figures.chosen_gaps, selection.hours)
+  live all = total(@bins)
+  live tallest = @bins.map(bin => max(gap_share(bin, @all), rider_share(bin, @all))).max() else 1.0
+  live first_long = (
+    F64(figures.longest_promised) * long_gap_factor / F64(bin_minutes * 60)
+  ).to_int_clamped(0, bin_count - 1)
+  live long = total(@bins[@first_long..])
+
+  <section class="panel gap-chart">
+    <h2>"Long gaps catch the crowds"</h2>
+    <p class="finding">
+      "Gaps of over {@first_long * bin_minutes} minutes are "
+      <strong>
+        "{percent(ratio(@long.gaps, @all.gaps))} of the {@all.gaps.with_commas()} gaps"
+      </strong>
+      ", and they catch "
+      <strong class="felt">"{percent(ratio(@long.riders, @all.riders))} of the riders"</strong>
+      "."
+    </p>
+    <ul class="legend">
+      <li><i class="key planned"></i>"Share of gaps"</li>
+      <li><i class="key felt"></i>"Share of riders"</li>
+    </ul>
+    <div class="bins" role="list" aria-label="Gaps by length">
+      for i, bin in @bins key i {
+        <Column
+          index={i}
+          gaps={gap_share(bin, @all)}
+          riders={rider_share(bin, @all)}
+          tallest={@tallest}
+          is_long={i >= @first_long}
+        />
+      }
+    </div>
+    <p class="caption">"Minutes between buses at {selection.journey.from.title}"</p>
+  </section>
+}
+
+view Column(index: Int, gaps: F64, riders: F64, tallest: F64, is_long: Bool) {
+  live summary = "{bin_name(index)}: {percent(gaps)} of gaps, {percent(riders)} of riders"
+
+  <div
+    class="bin"
+    class.is-long={is_long}
+    role="listitem"
+    aria-label={@summary}
+    data-tip={@summary}
+  >
+    <span class="bar gaps" style.height="{gaps / tallest * 100.0}%"></span>
+    <span class="bar riders" style.height="{riders / tallest * 100.0}%"></span>
+    <span class="edge">
+      "{index * bin_minutes}" if index == bin_count - 1 { "+" }
+    </span>
+  </div>
+}
+
+fn bin_name(index: Int) -> Text {
+  low = index * bin_minutes
+  if index == bin_count - 1 { "Over {low} min" } else { "{low} to {low + bin_minutes} min" }
+}
+
+fn total(bins: [Bin]) -> Bin {
+  Bin { gaps: bins.sum(bin => bin.gaps), riders: bins.sum(bin => bin.riders) }
+}
+
+fn gap_share(bin: Bin, all: Bin) -> F64 { ratio(bin.gaps, all.gaps) else 0.0 }
+fn rider_share(bin: Bin, all: Bin) -> F64 { ratio(bin.riders, all.riders) else 0.0 }

@@ -1,0 +1,38 @@
+import test_tabs { css, open_tab }
+import ../model { Question, as_percent }
+
+with test_tabs
+
+test "each column has its share of the gaps and of the riders" {
+  tab = open_tab("/")
+  (gaps, riders) = (Question {}.gaps(), Question {}.riders())
+  for i in 0..12 {
+    (low, high) = (if i == 0 { -1 } else { i * 120 }, (i + 1) * 120)
+    of_gaps = as_percent(gaps.count(gap => low < gap <= high), gaps.size)
+    of_riders = as_percent(riders.count(rider => low < rider.gap <= high), riders.size)
+    expect tab.name_of(css(".bin:nth-child({i + 1})"))
+      == "{i * 2} to {i * 2 + 2} min: {of_gaps} of gaps, {of_riders} of riders"
+  }
+}
+
+test "the sentence counts the gaps that are half as long again as the timetable's" {
+  tab = open_tab("/")
+  tab.click(css("button.route-9"))
+  question = Question { routes: [:four] }
+  (gaps, riders) = (question.gaps(), question.riders())
+  of_gaps = as_percent(gaps.count(gap => gap > 24 * 60), gaps.size)
+  of_riders = as_percent(riders.count(rider => rider.gap > 24 * 60), riders.size)
+  expect tab.texts(css(".gap-chart .finding")) == [
+    "Gaps of over 24 minutes are {of_gaps} of the {gaps.size} gaps, and they catch {of_riders} of the riders.",
+  ]
+}
+
+test "the bars are drawn to one scale" {
+  tab = open_tab("/")
+  (gaps, riders) = (Question {}.gaps(), Question {}.riders())
+  bunched = F64(gaps.count(gap => gap <= 120)) / F64(gaps.size)
+  stranded = F64(riders.count(rider => rider.gap > 24 * 60)) / F64(riders.size)
+  drawn = tab.bounding_box(css(".bin:last-child .riders")).height
+    / tab.bounding_box(css(".bin:first-child .gaps")).height
+  expect drawn.is_near(stranded / bunched, 0.02)
+}
