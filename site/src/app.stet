@@ -3,6 +3,7 @@ import widgets/tooltips { Tooltips }
 import ./rules/town { Route }
 import ./selection
 import ./views/controls { Controls }
+import ./views/day_panel { DayPanel }
 import ./views/gap_chart { GapChart }
 import ./views/headline { Headline }
 import ./views/hour_brush
@@ -25,6 +26,7 @@ view Page() {
         <NoService/>
       } else {
         <Headline/>
+        <DayPanel/>
         <div class="side-by-side">
           <GapChart/>
         </div>

@@ -1,12 +1,15 @@
 // What several of the charts draw from. The month's gaps don't depend on the hours.
-import ./rules/gaps { all_gaps, brushed }
+import ./rules/gaps { all_gaps, brushed, day_gaps }
 import ./rules/hours { Second }
 import ./rules/invent { invent_month }
 import ./selection
 
 pub live days = invent_month(selection.month_number)
 
-pub live street_gaps = all_gaps(@days, selection.service, selection.journey.from, :street)
+pub live gaps_by_day =
+  @days.map(day => day_gaps(day, selection.service, selection.journey.from, :street))
+
+pub live street_gaps = @gaps_by_day.flatten()
 pub live timetable_gaps = all_gaps(@days, selection.service, selection.journey.from, :timetable)
 
 pub live chosen_gaps = brushed(@street_gaps, selection.hours)

@@ -16,6 +16,14 @@ pub fn hour_name(hour: Int) -> Text { "{on_dial(hour)} {half_of_day(hour)}" }
 
 pub fn hours_name(hours: Hours) -> Text { "{hour_name(hours.from)} to {hour_name(hours.to)}" }
 
+pub fn clock_time(second: Int) -> Text {
+  "{on_dial(second / 3600)}:{(second / 60 % 60).zero_pad(2)} {half_of_day(second / 3600)}"
+}
+
+const weekdays: List<Text> = ["Monday", "Tuesday", "Wednesday", "Thursday", "Friday"]
+
+pub fn day_name(index: Int) -> Text { "{weekdays[index % 5]} of week {index / 5 + 1}" }
+
 pub fn routes_name(routes: [Route]) -> Text {
   numbers = routes.map(route => "{route.number}")
   last = numbers.last() else return "no route"
@@ -27,3 +35,4 @@ expect minutes(375.0 + 3.0) == "6.3" and minutes(none) == "–"
 expect percent(0.126) == "13%"
 expect hours_name(Hours { from: 11, to: 12 }) == "11 am to 12 pm"
 expect routes_name([:nine]) == "route 9" and routes_name(Route.all) == "routes 4, 9 and 22"
+expect clock_time(17 * 3600 + 5 * 60 + 59) == "5:05 pm" and day_name(7) == "Wednesday of week 2"

@@ -110,3 +110,10 @@ pub fn brushed(gaps: [Gap], hours: Hours) -> List<Gap> {
 
   gaps.filter(gap => gap.touches(hours))
 }
+
+// When the service's canceled trips were due at the journey's first stop.
+pub fn cancellations(day: Day, service: Service) -> List<Second> {
+  day.trips
+    .filter(trip => trip.actual is none and service.routes.has(trip.route))
+    .filter_map(trip => trip.time_at(service.journey.from, :timetable))
+}

@@ -57,3 +57,9 @@ test "canceling a trip joins its two gaps and leaves the rest" (came: List<u8>, 
   joined = before[lost - 1] + before[lost]
   expect minutes(gaps_of(trips.reversed())) == before[..lost - 1] + [joined] + before[lost + 1..]
 }
+
+test "only the service's own cancellations are listed" {
+  other = Trip { ..canceled(4), route: :twenty_two }
+  day = Day { trips: [bus(0, 0), other, canceled(8)] }
+  expect cancellations(day, market_to_hospital()) == [8 * 3600 + 8 * 60]
+}

@@ -1,0 +1,66 @@
+// One day close up, with a strip for choosing which.
+import ../figures
+import ../one_day
+import ../rules/waits { average_wait }
+import ../selection
+import ../words { clock_time, day_name, minutes }
+import ./wait_teeth { WaitTeeth }
+
+pub view DayPanel() {
+  <section class="panel day-panel" id="day">
+    <header>
+      <h2>"{day_name(one_day.index)}, bus by bus"</h2>
+      <DayStrip/>
+    </header>
+    <RiderStory/>
+    <WaitTeeth/>
+    <ul class="legend">
+      <li><i class="key felt"></i>"The wait, for someone who turns up then"</li>
+      <li><i class="key felt faint"></i>"The rest of a gap that crosses the edge of your hours"</li>
+      <li><b class="cross">"✕"</b>"Canceled"</li>
+    </ul>
+    <label class="scrubber">
+      "Turn up at"
+      <input
+        type="range"
+        min={selection.hours.start()}
+        max={selection.hours.end() - 60}
+        step="60"
+        aria-valuetext={clock_time(one_day.moment)}
+        value={one_day.moment}
+        on.input={one_day.look_at(value)}
+      />
+    </label>
+  </section>
+}
+
+view DayStrip() {
+  live waits = figures.gaps_by_day.map(gaps => average_wait(gaps, selection.hours))
+  live longest = @waits.filter_map(wait => wait).max() else 1.0
+
+  <div class="day-strip" role="group" aria-label="Day">
+    for i, wait in @waits key i {
+      <button
+        class="plain"
+        aria-pressed={i == one_day.index}
+        aria-label={day_name(i)}
+        data-tip="{day_name(i)}: riders waited {minutes(wait)} min"
+        on.click={one_day.choose(i)}
+      >
+        <span class="bar" style.height="{(wait else 0.0) / @longest * 24.0}px"></span>
+        {day_name(i).first_bytes(1)}
+      </button>
+    }
+  </div>
+}
+
+view RiderStory() {
+  moment = one_day.moment
+  bus = one_day.gaps.first_where(gap => moment < gap.next.at)?.next else return
+
+  <p class="finding story">
+    "Reach {selection.journey.from.title} at " <strong>{clock_time(moment)}</strong>
+    " and you wait " <strong class="felt">"{minutes(F64(bus.at - moment))} minutes"</strong>
+    " for the {bus.route.number}. It gets to {selection.journey.to.title} at {clock_time(bus.at_destination)}."
+  </p>
+}
