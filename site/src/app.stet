@@ -2,6 +2,7 @@ import icons { Icon }
 import widgets/tooltips { Tooltips }
 import ./rules/town { Route }
 import ./selection
+import ./views/allowance_chart { AllowanceChart }
 import ./views/controls { Controls }
 import ./views/day_panel { DayPanel }
 import ./views/gap_chart { GapChart }
@@ -29,6 +30,7 @@ view Page() {
         <DayPanel/>
         <div class="side-by-side">
           <GapChart/>
+          <AllowanceChart/>
         </div>
       }
     </main>

@@ -1,0 +1,10 @@
+.allowance { --typical: light-dark(#f3b49c, #8a4630); }
+
+header { display: flex; flex-wrap: wrap; gap: 8px; justify-content: space-between; align-items: center; }
+
+.needed { fill: var(--felt); }
+.typical { fill: var(--typical); background: var(--typical); }
+.timetable { stroke: var(--foreground); stroke-width: 2; }
+.key.timetable { height: 2px; background: var(--foreground); }
+
+.hour:not(.is-chosen, :hover) rect { opacity: 0.35; }

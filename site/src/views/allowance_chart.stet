@@ -1,0 +1,112 @@
+// The time to allow for the trip, in the chosen hours and in each hour of the day.
+import ../figures
+import ../rules/allowance { Percent, share_late, time_to_allow }
+import ../rules/gaps { Gap, brushed }
+import ../rules/hours { Hours, Second, each_hour, whole_day }
+import ../selection
+import ../words { hours_name, percent }
+import ./plot { MinutesAxis, Plot, Scale, hour_ticks }
+
+table Certainty | label: Str | percent: Percent {
+  fair          | "4 in 5"   | 80
+  good          | "9 in 10"  | 90
+  high          | "19 in 20" | 95
+}
+
+var certainty = Certainty.good
+
+// Each is in whole minutes, rounded up so that it's always enough.
+data Allowance { hours: Hours, typical: Int, needed: Int, by_timetable: Int }
+
+fn minutes_to_allow(gaps: [Gap], hours: Hours, percent: Percent) -> Int? {
+  (try time_to_allow(brushed(gaps, hours), hours, percent)).ceil_div(60)
+}
+
+fn allowance_in(hours: Hours) -> Allowance? {
+  Allowance {
+    hours,
+    typical: try minutes_to_allow(figures.street_gaps, hours, 50),
+    needed: try minutes_to_allow(figures.street_gaps, hours, @certainty.percent),
+    by_timetable: try minutes_to_allow(figures.timetable_gaps, hours, @certainty.percent),
+  }
+}
+
+pub view AllowanceChart() {
+  <section class="panel allowance">
+    <header>
+      <h2>"Time to allow"</h2>
+      <div class="segmented" role="group" aria-label="Trips on time">
+        for choice in Certainty.all {
+          <button class="small" aria-pressed={choice == @certainty} on.click={@certainty = choice}>
+            {choice.label}
+          </button>
+        }
+      </div>
+    </header>
+    <Advice/>
+    <ul class="legend">
+      <li><i class="key felt"></i>"Enough for {@certainty.label}"</li>
+      <li><i class="key typical"></i>"Enough for half"</li>
+      <li><i class="key timetable"></i>"{@certainty.label} by the timetable"</li>
+    </ul>
+    <ByHour/>
+    <p class="caption">"The wait and the ride together, by the hour that you reach the stop"</p>
+  </section>
+}
+
+view Advice() {
+  live found = allowance_in(selection.hours)
+
+  allowance = @found else return
+  late = Second.of(allowance.by_timetable * 60)
+      .map(allowed => share_late(figures.chosen_gaps, selection.hours, allowed))
+    else return
+
+  <p class="finding">
+    "Allow " <strong class="felt">"{allowance.needed} minutes"</strong>
+    " to reach {selection.journey.to.title} on time on {@certainty.label} trips. "
+    "The timetable suggests {allowance.by_timetable}, which would make you late on "
+    <strong>{percent(late)}</strong> " of them."
+  </p>
+}
+
+const time = Scale { low: F64(whole_day.start()), high: F64(whole_day.end()) }
+
+view ByHour() {
+  live allowances = each_hour().filter_map(hour => allowance_in(hour))
+  live axis =
+    MinutesAxis(60 * (@allowances.map(it => max(it.needed, it.by_timetable)).max() else 0))
+
+  <Plot label="Minutes to allow, by hour" across={hour_ticks(time)} down={@axis.ticks}>
+    for allowance in @allowances key allowance.hours.from {
+      <HourColumn allowance={allowance} up={@axis.scale}/>
+    }
+  </Plot>
+}
+
+view HourColumn(allowance: Allowance, up: Scale) {
+  (left, right) = (time.at(allowance.hours.start()), time.at(allowance.hours.end()))
+  (needed, typical) = (up.at(allowance.needed * 60), up.at(allowance.typical * 60))
+
+  <g
+    class="hour"
+    class.is-chosen={selection.hours.has(allowance.hours.from)}
+    data-tip="{hours_name(allowance.hours)}: allow {allowance.needed} min, and half take {allowance.typical} or less"
+  >
+    <rect
+      class="needed"
+      x={left + 0.6}
+      width={right - left - 1.2}
+      y={needed}
+      height={100.0 - needed}
+    />
+    <rect
+      class="typical"
+      x={left + 0.6}
+      width={right - left - 1.2}
+      y={typical}
+      height={100.0 - typical}
+    />
+    <path class="timetable" d="M {left} {up.at(allowance.by_timetable * 60)} H {right}"/>
+  </g>
+}
