@@ -3,6 +3,7 @@ import widgets/tooltips { Tooltips }
 import ./rules/town { Route }
 import ./selection
 import ./views/allowance_chart { AllowanceChart }
+import ./views/bunch_grid { BunchGrid }
 import ./views/controls { Controls }
 import ./views/day_panel { DayPanel }
 import ./views/gap_chart { GapChart }
@@ -13,6 +14,7 @@ import ./views/line_map
 fn cancel_drags() {
   line_map.cancel_drag()
   hour_brush.cancel_drag()
+  bunch_grid.cancel_drag()
 }
 
 view Page() {
@@ -32,6 +34,7 @@ view Page() {
           <GapChart/>
           <AllowanceChart/>
         </div>
+        <BunchGrid/>
       }
     </main>
     <Tooltips delay={80ms}/>

@@ -50,8 +50,13 @@ pub fn Service.new(journey: Journey, wanted: [Route]) -> Service {
   Service { journey, routes }
 }
 
+// The stops at which all of the routes call, up and down the line from the journey too.
+pub fn Service.shared_stops(self) -> List<Stop> {
+  if @routes.is_empty() { return [] }
+  Stop.all.filter(stop => @routes.all(route => route.serves(stop)))
+}
+
 // The stops that the rider passes, with both ends. There are none if no route makes the journey.
 pub fn Service.stops(self) -> List<Stop> {
-  route = @routes.first() else return []
-  route.stops().filter(stop => @journey.from.step <= stop.step <= @journey.to.step)
+  @shared_stops().filter(stop => @journey.from.step <= stop.step <= @journey.to.step)
 }

@@ -1,0 +1,136 @@
+// How much bunching there is at each stop in each hour. A drag across it brushes both at once.
+import ../figures
+import ../rules/bunching { share_bunched }
+import ../rules/gaps { all_gaps, brushed }
+import ../rules/hours { Hours, each_hour, first_hour, last_hour }
+import ../rules/journey { Journey }
+import ../rules/town { Stop }
+import ../selection
+import ../words { hour_name, hours_name, percent }
+
+const hour_count = last_hour - first_hour
+
+// The color is at its fullest from this share up. It's fixed, so that selections can be compared.
+const fullest_share = 0.4
+
+data Cell { row: Int, hour: Int }
+data Drag { pointer: Int, anchor: Cell, latest: Cell }
+
+// New stops can change the routes, and so the rows. The drag therefore takes effect when it ends.
+var drag: Drag? = none
+
+live stops = selection.service.shared_stops()
+live gaps_by_stop = @stops.map(stop => all_gaps(figures.days, selection.service, stop, :street))
+live shares = @gaps_by_stop.map(gaps => each_hour().map(hour => share_bunched(brushed(gaps, hour))))
+
+live marked_hours =
+  @drag.map(it => Hours.spanning(it.anchor.hour, it.latest.hour)) else selection.hours
+
+live marked_journey = dragged_journey() else selection.journey
+
+// A drag along a single row has none, and changes only the hours.
+fn dragged_journey() -> Journey? {
+  held = try @drag
+  Journey.between(try @stops.get(held.anchor.row), try @stops.get(held.latest.row))
+}
+
+// The rows can change under a drag, by the keyboard or another finger.
+task drop_stale_drag {
+  restart on @stops
+
+  cancel_drag()
+}
+
+fn cell_under(event: PointerEvent) -> Cell {
+  row = (event.y / event.height * F64(@stops.size)).to_int_clamped(0, @stops.size - 1)
+  column = (event.x / event.width * F64(hour_count)).to_int_clamped(0, hour_count - 1)
+  Cell { row, hour: first_hour + column }
+}
+
+fn press(event: PointerEvent) {
+  if event.button != 0 or @drag is not none { return }
+  @drag = Drag { pointer: event.id, anchor: cell_under(event), latest: cell_under(event) }
+}
+
+fn move(event: PointerEvent) {
+  if @drag is some(held) and held.pointer == event.id {
+    @drag = Drag { ..held, latest: cell_under(event) }
+  }
+}
+
+fn release(event: PointerEvent) {
+  if @drag?.pointer != event.id { return }
+  selection.set_hours(@marked_hours)
+  selection.set_journey(@marked_journey)
+  @drag = none
+}
+
+pub fn cancel_drag() { @drag = none }
+
+fn row_of(stop: Stop) -> Int {
+  @stops.find(stop) else panic("the routes serve both of the stops")
+}
+
+fn share_at(stop: Stop) -> F64? {
+  share_bunched(brushed(@gaps_by_stop[row_of(stop)], selection.hours))
+}
+
+pub view BunchGrid() {
+  live journey = selection.journey
+
+  <section class="panel bunch-grid">
+    <h2>"Where and when buses come in pairs"</h2>
+    <p class="finding">
+      "From {hours_name(selection.hours)}, "
+      <strong class="felt">{percent(share_at(@journey.from))}</strong>
+      " of buses reach {@journey.from.title} within two minutes of the one in front. At {@journey.to.title} it’s "
+      <strong class="felt">{percent(share_at(@journey.to))}</strong> "."
+    </p>
+    <div class="chart">
+      <div class="stop-names">
+        for stop in @stops { <span>{stop.title}</span> }
+      </div>
+      <Cells/>
+      <div class="hour-names">
+        for hour in first_hour..last_hour by 2 { <span>{hour_name(hour)}</span> }
+      </div>
+    </div>
+    <p class="caption">
+      "The percentage of buses that are bunched. Drag across the grid to pick stops and hours together."
+    </p>
+  </section>
+}
+
+view Cells() {
+  live top = row_of(@marked_journey.from)
+  live rows = row_of(@marked_journey.to) - @top + 1
+
+  <div
+    class="cells"
+    role="img"
+    aria-label="Bunching by stop and hour"
+    on.pointerdown={press(event)}
+    on.pointermove={move(event)}
+    on.pointerup={release(event)}
+    on.pointercancel={cancel_drag()}
+  >
+    for i, row in @shares key i {
+      <div class="shares">
+        for j, share in row key j { <Share share={share else 0.0}/> }
+      </div>
+    }
+    <div
+      class="marked"
+      style.left="{F64(@marked_hours.from - first_hour) / F64(hour_count) * 100.0}%"
+      style.width="{F64(@marked_hours.to - @marked_hours.from) / F64(hour_count) * 100.0}%"
+      style.top="{F64(@top) / F64(@stops.size) * 100.0}%"
+      style.height="{F64(@rows) / F64(@stops.size) * 100.0}%"
+    ></div>
+  </div>
+}
+
+view Share(share: F64) {
+  <span class.is-zero={share < 0.005} style.--heat="{min(share / fullest_share, 1.0) * 100.0}%">
+    {(share * 100.0).to_fixed(0)}
+  </span>
+}
