@@ -10,6 +10,7 @@ import ./views/gap_chart { GapChart }
 import ./views/headline { Headline }
 import ./views/hour_brush
 import ./views/line_map
+import ./views/origins_panel { OriginsPanel }
 
 fn cancel_drags() {
   line_map.cancel_drag()
@@ -35,6 +36,7 @@ view Page() {
           <AllowanceChart/>
         </div>
         <BunchGrid/>
+        <OriginsPanel/>
       }
     </main>
     <Tooltips delay={80ms}/>

@@ -2,7 +2,7 @@
 // the same invented month as the page, and shares none of the code that measures it.
 import ./rules/invent { invent_month }
 import ./rules/town { Route, Stop }
-import ./rules/trips { Day }
+import ./rules/trips { Day, Times }
 
 // The defaults are what the page opens with.
 pub data Question {
@@ -71,4 +71,46 @@ pub fn as_minutes(seconds: F64) -> Text { (seconds / 60.0).to_fixed(1) }
 
 pub fn as_percent(part: Int, whole: Int) -> Text {
   "{(F64(part) / F64(whole) * 100.0).to_fixed(0)}%"
+}
+
+// A bunched pair: the stops that end the stretches where it began closing and met, and whether it
+// stayed together, if it had any stops left.
+pub data Bunch { began: Stop, met: Stop, stayed: Bool? }
+
+pub fn Question.bunches(self) -> List<Bunch> {
+  var bunches = List<Bunch>()
+  for day in invent_month(@month) {
+    runs = day.trips.filter(trip => @routes.has(trip.route)).filter_map(trip => trip.actual)
+    for i in 0..runs.size {
+      for j in 0..i {
+        if @are_seen_together(runs, i, j) { bunches.push(follow(runs[i], runs[j])) }
+      }
+    }
+  }
+
+  bunches
+}
+
+fn Question.are_seen_together(self, runs: [Times], i: Int, j: Int) -> Bool {
+  runs[i].any((stop, one) => {
+    if stop.step < @from.step or stop.step > @to.step { return false }
+    (early, late) = (min(one, runs[j][stop]), max(one, runs[j][stop]))
+    if late - early > 120 or early >= @end_hour * 3600 { return false }
+    if max(late, early + 1) <= @first_hour * 3600 { return false }
+    not runs.any(run => early < run[stop] < late)
+  })
+}
+
+// Walks forward down the line, and starts over whenever the pair fails to close by half a minute.
+fn follow(one: Times, other: Times) -> Bunch {
+  stops = one.keys().filter(stop => other.has(stop))
+  apart = stops.map(stop => (one[stop] - other[stop]).abs())
+  var began = 0, at = 0
+  while apart[at] > 120 {
+    if at == 0 or apart[at - 1] - apart[at] < 30 { began = at + 1 }
+    at += 1
+  }
+
+  stayed = if at + 1 < stops.size { some(apart[at..].all(it => it <= 120)) } else { none }
+  Bunch { began: stops[began], met: stops[at], stayed }
 }

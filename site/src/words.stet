@@ -1,6 +1,7 @@
 // How figures are written. One that can't be worked out is shown as a dash.
 import ./rules/hours { Hours }
 import ./rules/town { Route }
+import ./rules/tracing { Stretch }
 
 pub fn minutes(seconds: F64?) -> Text { seconds.map(it => (it / 60.0).to_fixed(1)) else "–" }
 
@@ -24,6 +25,17 @@ const weekdays: List<Text> = ["Monday", "Tuesday", "Wednesday", "Thursday", "Fri
 
 pub fn day_name(index: Int) -> Text { "{weekdays[index % 5]} of week {index / 5 + 1}" }
 
+pub fn stretch_name(stretch: Stretch) -> Text {
+  if stretch.from is some(from) { return "{from.title} → {stretch.to.title}" }
+  if stretch.to.step == 0 { "Leaving {stretch.to.title}" } else { "Merging at {stretch.to.title}" }
+}
+
+// The same, for the end of a sentence.
+pub fn stretch_phrase(stretch: Stretch) -> Text {
+  if stretch.from is some(from) { return "between {from.title} and {stretch.to.title}" }
+  if stretch.to.step == 0 { "before leaving {stretch.to.title}" } else { "before their routes merged at {stretch.to.title}" }
+}
+
 pub fn routes_name(routes: [Route]) -> Text {
   numbers = routes.map(route => "{route.number}")
   last = numbers.last() else return "no route"
@@ -36,3 +48,5 @@ expect percent(0.126) == "13%"
 expect hours_name(Hours { from: 11, to: 12 }) == "11 am to 12 pm"
 expect routes_name([:nine]) == "route 9" and routes_name(Route.all) == "routes 4, 9 and 22"
 expect clock_time(17 * 3600 + 5 * 60 + 59) == "5:05 pm" and day_name(7) == "Wednesday of week 2"
+expect stretch_name(Stretch { from: none, to: :northgate }) == "Leaving Northgate"
+expect stretch_name(Stretch { from: none, to: :union_square }) == "Merging at Union Square"

@@ -17,3 +17,6 @@ polyline, .river { fill: none; stroke-linecap: round; stroke-linejoin: round; }
 .is-passed rect { stroke: var(--foreground); }
 .is-end rect { fill: var(--foreground); stroke: var(--foreground); }
 .is-end text { font-weight: 700; }
+
+.focused { stroke: var(--felt); stroke-width: 26; opacity: 0.35; }
+.note { fill: var(--felt-text); font-size: 10.5px; font-weight: 700; text-anchor: end; }

@@ -1,4 +1,5 @@
 // The map of the routes, on which the reader brushes a run of stops.
+import ../bunches
 import ../rules/journey { Journey }
 import ../rules/town { Route, Stop }
 import ../selection
@@ -51,6 +52,7 @@ pub view LineMap() {
   >
     <River/>
     <polyline class="brushed" points={line_through(selection.service.stops())}/>
+    <FocusedStretch/>
     for route in Route.all {
       <polyline
         class="line route-{route.number}"
@@ -66,7 +68,20 @@ view River() {
   live y = (place(:north_bank).y + place(:south_bank).y) / 2.0
 
   <path class="river" d="M 6 {@y + 5.0} q 36 -14 72 -5 t 72 0 t 72 0 t 72 0"/>
-  <text class="river-name" x="74" y={@y + 1.0}>"drawbridge"</text>
+  <text class="river-name" x="238" y={@y + 1.0}>"drawbridge"</text>
+}
+
+view FocusedStretch() {
+  origin = bunches.focus else return
+  (from, to) = (origin.stretch.from else origin.stretch.to, origin.stretch.to)
+
+  <polyline class="focused" points={line_through([from, to])}/>
+  // Only the shared road has room beside it for a note.
+  if from.side == 0 and to.side == 0 {
+    y = (place(from).y + place(to).y) / 2.0
+    <text class="note" x={place(to).x - 19.0} y={y - 2.0}>"{origin.began.with_noun("pair", "pairs")} began"</text>
+    <text class="note" x={place(to).x - 19.0} y={y + 10.0}>"closing up here"</text>
+  }
 }
 
 view StopMark(stop: Stop) {

@@ -1,0 +1,19 @@
+.side-by-side { gap: 20px 28px; }
+.side-by-side > div { min-width: 0; }
+
+.stretch { padding: 0; font-size: 0.86rem; text-align: start; white-space: normal; }
+.stretch:disabled { opacity: 1; color: var(--muted-foreground); }
+.stretch:enabled { text-decoration: underline dotted var(--input); text-underline-offset: 3px; }
+.stretch[aria-pressed="true"] { font-weight: 700; text-decoration: none; }
+
+.count { display: grid; grid-template-columns: 2.2em minmax(0, 1fr); gap: 6px; align-items: center; }
+.track i { display: block; height: 10px; border-radius: 0 3px 3px 0; background: var(--planned); }
+.is-felt i { background: var(--felt); }
+
+.origins :global(tr:has([aria-pressed="true"])) { --row-background: color-mix(in srgb, var(--felt) 12%, var(--card)); }
+.origins :global(:is(td, th):first-child) { text-align: start; }
+
+@media (max-width: 560px) {
+  .count { display: block; }
+  .track { display: none; }
+}

@@ -1,0 +1,98 @@
+// Where pairs of buses began closing up, where they met, and how often they stayed together.
+import fields
+import extra/data_table
+import ../bunches
+import ../rules/bunching { Origin, fates }
+import ../rules/waits { ratio }
+import ../words { percent, stretch_name, stretch_phrase }
+
+pub view OriginsPanel() {
+  <section class="panel origins">
+    <h2>"Where the bunches begin"</h2>
+    if bunches.worst is some(worst) {
+      <Finding worst={worst}/>
+      <div class="side-by-side">
+        <div><OriginsTable/></div>
+      </div>
+    } else {
+      <p class="finding">
+        "No two buses came within two minutes of each other at these stops in these hours."
+      </p>
+    }
+  </section>
+}
+
+view Finding(worst: Origin) {
+  live all = fates(bunches.pairs)
+
+  <p class="finding">
+    <strong>{bunches.pairs.size.with_noun("pair", "pairs")}</strong>
+    " bunched at your stops in these hours, and "
+    <strong class="felt">
+      "{percent(ratio(worst.began, bunches.pairs.size))} began closing up {stretch_phrase(worst.stretch)}"
+    </strong>
+    ". "
+    if @all.share_stayed() is some(share) {
+      "Of the {@all.stayed + @all.parted} that met with stops still to go, "
+      <strong>"{percent(share)} stayed together"</strong> " at every one."
+    }
+  </p>
+}
+
+// `position` is the stretch's place among all of them, down the line.
+data Row { position: Int, began: Int, met: Int, stayed: F64? }
+Row is fields.Fields
+
+const columns = [
+  data_table.column("position", "Stretch", numeric: false),
+  data_table.column("began", "Began closing"),
+  data_table.column("met", "First met"),
+  data_table.column("stayed", "Then stayed"),
+]
+
+view OriginsTable() {
+  live rows = List.filled_by(bunches.by_stretch.size, position => {
+    origin = bunches.by_stretch[position]
+    Row { position, began: origin.began, met: origin.met, stayed: origin.fates.share_stayed() }
+  })
+
+  live table = data_table.table(@rows, row => "{row.position}", columns, default_sort: "position")
+
+  <data_table.Table table={@table} label="Pairs by stretch" cards={false}>
+    view cell(row, field) {
+      origin = bunches.by_stretch.get(row.position) else return
+      match field {
+        "position" => <StretchButton origin={origin}/>
+        "began" => <Count count={row.began} is_felt={true}/>
+        "met" => <Count count={row.met} is_felt={false}/>
+        else => <Stayed origin={origin}/>
+      }
+    }
+  </data_table.Table>
+}
+
+view StretchButton(origin: Origin) {
+  <button
+    class="plain stretch"
+    aria-pressed={origin.stretch == bunches.focus?.stretch}
+    disabled={origin.began == 0}
+    on.click={bunches.choose_stretch(origin.stretch)}
+  >
+    {stretch_name(origin.stretch)}
+  </button>
+}
+
+view Count(count: Int, is_felt: Bool) {
+  live most = bunches.by_stretch.map(origin => max(origin.began, origin.met)).max() else 0
+
+  <span class="count" class.is-felt={is_felt}>
+    <span>"{count}"</span>
+    <span class="track"><i style.width="{(ratio(count, @most) else 0.0) * 100.0}%"></i></span>
+  </span>
+}
+
+view Stayed(origin: Origin) {
+  (stayed, parted) = (origin.fates.stayed, origin.fates.parted)
+
+  if stayed + parted == 0 { "–" } else { "{stayed} of {stayed + parted}" }
+}

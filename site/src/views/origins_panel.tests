@@ -1,0 +1,54 @@
+import test_tabs { css, in_row, open_tab }
+import ../model { Question, as_percent }
+import ../rules/town { Stop }
+
+with test_tabs
+
+test "the finding counts the pairs, the worst stretch and those that stayed together" {
+  tab = open_tab("/")
+  found = Question {}.bunches()
+  began = found.count(bunch => bunch.began == :north_bank)
+  fates = found.filter_map(bunch => bunch.stayed)
+  expect tab.texts(css(".origins > .finding strong")) == [
+    "{found.size} pairs",
+    "{as_percent(began, found.size)} began closing up between Market and North Bank",
+    "{as_percent(fates.count(stayed => stayed), fates.size)} stayed together",
+  ]
+  expect tab.texts(css(".line-map .note"))[0] == "{began} pairs began"
+}
+
+test "each stretch has its own pairs, even above the chosen stops" {
+  tab = open_tab("/")
+  found = Question {}.bunches()
+  for (from, to) in [
+    (Stop.market, Stop.north_bank),
+    (:north_bank, :south_bank),
+    (:library, :central),
+  ] {
+    name = "{from.title} → {to.title}"
+    met = found.filter(bunch => bunch.met == to)
+    expect tab.texts(in_row(name, css("td"))) == [
+      name,
+      "{found.count(bunch => bunch.began == to)}",
+      "{met.size}",
+      "{met.count(bunch => bunch.stayed == true)} of {met.size}",
+    ]
+  }
+}
+
+test "a stretch stays chosen until no pair began there" {
+  tab = open_tab("/")
+  tab.click("Library → Central Station")
+  expect tab.texts(css(".stretch[aria-pressed=true]")) == ["Library → Central Station"]
+  tab.type("From", "Market")
+  tab.type("To", "North Bank")
+  expect tab.texts(css(".stretch[aria-pressed=true]")) == ["Market → North Bank"]
+}
+
+test "with no bunching, the panel says so" {
+  tab = open_tab("/")
+  tab.type("From", "Westfield")
+  tab.type("To", "Cannery")
+  expect tab.has_text(css(".origins"), "No two buses came within two minutes")
+  expect tab.count(css(".line-map .focused")) == 0
+}
