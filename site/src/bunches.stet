@@ -1,10 +1,13 @@
-// The bunched pairs that the reader's choices pick, and the stretch that they're looking into.
+// The bunched pairs that the reader's choices pick, and the one that they're following.
 import ./figures
 import ./rules/bunching { bunched_pairs, origins }
 import ./rules/tracing { Stretch }
 import ./selection
 
 var chosen_stretch: Stretch? = none
+
+// A pair is remembered by its day and its trips, so that it outlasts a change to the brushes.
+var chosen_pair: (Int, (Int, Int))? = none
 
 pub live pairs = bunched_pairs(figures.days, selection.service, selection.hours)
 pub live by_stretch = origins(@pairs)
@@ -13,6 +16,20 @@ pub live by_stretch = origins(@pairs)
 pub live worst = @by_stretch.max_by(origin => origin.began)
 
 // The reader's choice holds for as long as some pair began there.
-pub live focus = @by_stretch.first_where(origin => origin.stretch == @chosen_stretch and origin.began > 0) else @worst
+pub live focus = @by_stretch.first_where(
+  origin => origin.stretch == @chosen_stretch and origin.began > 0
+) else @worst
+
+pub live focused_pairs = @pairs.filter(pair => pair.trace.began_on() == @focus?.stretch)
+
+// The pair that's followed stop by stop, and its place among the focused ones.
+pub live position = @focused_pairs.find_where(pair => (pair.day, pair.trips) == @chosen_pair) else 0
+pub live followed = @focused_pairs.get(@position)
+
+pub fn step_pair(step: Int) {
+  if @focused_pairs.is_empty() { return }
+  pair = @focused_pairs[(@position + step).floor_mod(@focused_pairs.size)]
+  @chosen_pair = (pair.day, pair.trips)
+}
 
 pub fn choose_stretch(stretch: Stretch) { @chosen_stretch = stretch }

@@ -23,7 +23,10 @@ pub live moment = (@chosen_moment else (@longest_gap_start + 60)).clamp(
   selection.hours.end() - 1,
 ) / 60 * 60
 
-live longest_gap_start = @gaps.filter(gap => gap.missed.at >= selection.hours.start()).max_by(gap => gap.length())?.missed.at else selection.hours.start()
+live longest_gap_start = @gaps
+    .filter(gap => gap.missed.at >= selection.hours.start())
+    .max_by(gap => gap.length())?.missed.at
+  else selection.hours.start()
 
 pub fn choose(day_index: Int) {
   @index = day_index

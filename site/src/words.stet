@@ -33,7 +33,11 @@ pub fn stretch_name(stretch: Stretch) -> Text {
 // The same, for the end of a sentence.
 pub fn stretch_phrase(stretch: Stretch) -> Text {
   if stretch.from is some(from) { return "between {from.title} and {stretch.to.title}" }
-  if stretch.to.step == 0 { "before leaving {stretch.to.title}" } else { "before their routes merged at {stretch.to.title}" }
+  if stretch.to.step == 0 {
+    "before leaving {stretch.to.title}"
+  } else {
+    "before their routes merged at {stretch.to.title}"
+  }
 }
 
 pub fn routes_name(routes: [Route]) -> Text {

@@ -56,9 +56,13 @@ pub fn Trace.fate(self) -> Fate {
   claim (result == :parted) == has_parted
   claim (result == :unknown) == (@met == @spacings.size - 1)
 
-  later = @spacings[@met + 1..]
-  if later.is_empty() { return :unknown }
-  if later.all(spacing => spacing.apart <= bunched_within) { :stayed } else { :parted }
+  if @met == @spacings.size - 1 { return :unknown }
+  if @parted_at() is none { :stayed } else { :parted }
+}
+
+// The first stop after the pair met at which it was no longer bunched.
+pub fn Trace.parted_at(self) -> Stop? {
+  @spacings[@met + 1..].first_where(spacing => spacing.apart > bunched_within)?.stop
 }
 
 // The road between two stops. With no `from`, it's whatever came before two buses' first shared

@@ -25,7 +25,7 @@ test "two minutes apart is bunched, and a second more isn't" {
 
 test "a pair that parts and meets again is traced to its first meeting" {
   found = traced([480, 60, 200, 30]) else panic("they bunch")
-  expect found.met == 1 and found.fate() == :parted
+  expect found.met == 1 and found.fate() == :parted and found.parted_at() == :mill_road
 }
 
 test "a pair that sets out together has no stretch to blame" {

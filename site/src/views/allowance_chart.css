@@ -7,4 +7,4 @@ header { display: flex; flex-wrap: wrap; gap: 8px; justify-content: space-betwee
 .timetable { stroke: var(--foreground); stroke-width: 2; }
 .key.timetable { height: 2px; background: var(--foreground); }
 
-.hour:not(.is-chosen, :hover) rect { opacity: 0.35; }
+.hour:not(.is-chosen, :hover) { opacity: 0.45; }

@@ -76,10 +76,13 @@ view FocusedStretch() {
   (from, to) = (origin.stretch.from else origin.stretch.to, origin.stretch.to)
 
   <polyline class="focused" points={line_through([from, to])}/>
+
   // Only the shared road has room beside it for a note.
   if from.side == 0 and to.side == 0 {
     y = (place(from).y + place(to).y) / 2.0
-    <text class="note" x={place(to).x - 19.0} y={y - 2.0}>"{origin.began.with_noun("pair", "pairs")} began"</text>
+    <text class="note" x={place(to).x - 19.0} y={y - 2.0}>
+      "{origin.began.with_noun("pair", "pairs")} began"
+    </text>
     <text class="note" x={place(to).x - 19.0} y={y + 10.0}>"closing up here"</text>
   }
 }

@@ -1,12 +1,14 @@
-.side-by-side { gap: 20px 28px; }
+.origins { --background: var(--card); }
+
+.side-by-side { gap: 20px 36px; align-items: start; }
 .side-by-side > div { min-width: 0; }
 
-.stretch { padding: 0; font-size: 0.86rem; text-align: start; white-space: normal; }
+.stretch { padding: 0; font-size: 0.86rem; text-align: start; white-space: nowrap; }
 .stretch:disabled { opacity: 1; color: var(--muted-foreground); }
 .stretch:enabled { text-decoration: underline dotted var(--input); text-underline-offset: 3px; }
 .stretch[aria-pressed="true"] { font-weight: 700; text-decoration: none; }
 
-.count { display: grid; grid-template-columns: 2.2em minmax(0, 1fr); gap: 6px; align-items: center; }
+.count { display: inline-grid; grid-template-columns: 2.2em 44px; gap: 6px; align-items: center; }
 .track i { display: block; height: 10px; border-radius: 0 3px 3px 0; background: var(--planned); }
 .is-felt i { background: var(--felt); }
 
@@ -16,4 +18,5 @@
 @media (max-width: 560px) {
   .count { display: block; }
   .track { display: none; }
+  .stretch { white-space: normal; }
 }

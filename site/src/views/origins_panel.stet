@@ -5,6 +5,7 @@ import ../bunches
 import ../rules/bunching { Origin, fates }
 import ../rules/waits { ratio }
 import ../words { percent, stretch_name, stretch_phrase }
+import ./pair_tracer { PairTracer }
 
 pub view OriginsPanel() {
   <section class="panel origins">
@@ -12,7 +13,15 @@ pub view OriginsPanel() {
     if bunches.worst is some(worst) {
       <Finding worst={worst}/>
       <div class="side-by-side">
-        <div><OriginsTable/></div>
+        <div class="stack">
+          <OriginsTable/>
+          <p class="caption">
+            "Began: pairs that began closing up on the stretch. Met: pairs that first came within "
+            "two minutes on it. Stayed: how many of those kept that close at every later stop. "
+            "Click a stretch to follow the pairs that began there."
+          </p>
+        </div>
+        <PairTracer/>
       </div>
     } else {
       <p class="finding">
@@ -33,7 +42,7 @@ view Finding(worst: Origin) {
     </strong>
     ". "
     if @all.share_stayed() is some(share) {
-      "Of the {@all.stayed + @all.parted} that met with stops still to go, "
+      "Of those that met with stops still to go, "
       <strong>"{percent(share)} stayed together"</strong> " at every one."
     }
   </p>
@@ -45,9 +54,9 @@ Row is fields.Fields
 
 const columns = [
   data_table.column("position", "Stretch", numeric: false),
-  data_table.column("began", "Began closing"),
-  data_table.column("met", "First met"),
-  data_table.column("stayed", "Then stayed"),
+  data_table.column("began", "Began"),
+  data_table.column("met", "Met"),
+  data_table.column("stayed", "Stayed"),
 ]
 
 view OriginsTable() {

@@ -30,6 +30,14 @@ pub fn MinutesAxis.new(most_seconds: Int) -> MinutesAxis {
   MinutesAxis { scale, ticks }
 }
 
+// The same axis, laid along the bottom.
+pub fn MinutesAxis.rightward(self) -> MinutesAxis {
+  MinutesAxis {
+    scale: Scale { low: @scale.high, high: @scale.low },
+    ticks: @ticks.map(tick => Tick { ..tick, at: 100.0 - tick.at }),
+  }
+}
+
 // Marks for the hours on a scale of seconds, thinned out if there are many.
 pub fn hour_ticks(scale: Scale) -> List<Tick> {
   step = ((scale.high - scale.low) / 3600.0 / 6.0).ceil().to_int_clamped(1, 24)

@@ -1,0 +1,63 @@
+import test_tabs { css, open_tab }
+import ../model { Question, as_minutes }
+import ../rules/invent { invent_month }
+import ../rules/town { Route }
+import ../rules/trips { Times }
+
+with test_tabs
+
+// The actual times of Monday's bus that reached North Bank in one of these minutes after 4 pm.
+fn bus_at_north_bank(route: Route, minutes: [Int]) -> Times {
+  invent_month(1)[0].trips
+      .filter(trip => trip.route == route)
+      .filter_map(trip => trip.actual)
+      .first_where(times => minutes.has(times[:north_bank] / 60 - 16 * 60))
+    else panic("there's one")
+}
+
+test "a pair's story and its dots are its two buses' own times" {
+  tab = open_tab("/")
+  (four, nine) = (bus_at_north_bank(:four, [3, 4, 5]), bus_at_north_bank(:nine, [3, 4, 5]))
+  stops = Route.four.stops()[3..].list()
+  apart = stops.map(stop => F64((four[stop] - nine[stop]).abs()))
+  expect tab.texts(css(".pair-story")) == [
+    "On Monday of week 1, a 4 and a 9 were {as_minutes(apart[1])} minutes apart at Market. "
+      + "They began closing up there, and had met by North Bank at 4:03 pm. "
+      + "They had come apart again by Hospital.",
+  ]
+  expect apart[2..7].all(it => it <= 120.0) and apart[7] > 120.0
+
+  // The axis is twelve minutes wide, and has nine stops down it.
+  points = List.filled_by(9, i => "{(apart[i] / 720.0 * 100.0).round_to(2)},{F64(i) * 12.5}")
+  expect tab.attribute(css(".tracer .followed"), "points") == points.join(" ")
+  expect tab.attribute(css(".tracer .closing"), "points") == points[1..3].join(" ")
+}
+
+test "the buttons go round the pairs that began on the chosen stretch" {
+  tab = open_tab("/")
+  tab.click("Library → Central Station")
+  count = Question {}.bunches().count(bunch => bunch.began == :central)
+  expect tab.is_visible("Pair 1 of {count}") and tab.count(css(".tracer .other")) == count
+  tab.click("Previous pair")
+  expect tab.is_visible("Pair {count} of {count}")
+  expect tab.has_text(css(".pair-story"), "minutes apart at Library")
+  tab.click("Next pair")
+  expect tab.is_visible("Pair 1 of {count}")
+}
+
+test "the pair that's followed outlasts a wider brush, and leads to its day" {
+  tab = open_tab("/")
+  tab.click("Previous pair")
+  told = tab.texts(css(".pair-story"))
+  tab.click("All day")
+  expect tab.texts(css(".pair-story")) == told
+  tab.click("See that day")
+  (day, _) = tab.texts(css(".day-panel h2"))[0].cut(',')
+  expect day != "Monday of week 1" and told[0].starts_with("On {day},")
+}
+
+test "a pair that came in together from two branches isn't blamed on a stretch" {
+  tab = open_tab("/")
+  tab.click("Merging at Union Square")
+  expect tab.has_text(css(".pair-story"), "a 4 and a 9 were already together at Union Square")
+}
