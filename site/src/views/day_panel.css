@@ -28,13 +28,14 @@ header { display: flex; flex-wrap: wrap; gap: 8px 20px; justify-content: space-b
 
 .story { font-variant-numeric: tabular-nums; }
 .faint { opacity: 0.25; }
+.dotted { height: 0; border-top: 2px dotted var(--foreground); border-radius: 0; }
 .cross { color: var(--foreground); }
 
 .scrubber { display: flex; flex: 1; gap: 12px; align-items: center; font-size: 0.82rem; white-space: nowrap; }
 .scrubber input { flex: 1; min-width: 0; }
 
 @media (max-width: 560px) {
-  .day-panel { --gutter: 52px; }
+  .day-panel { --gutter: 76px; }
 
   /* The sentence changes length under the finger, and mustn't move the chart. */
   .story { min-height: 3lh; }

@@ -4,6 +4,7 @@ import ../one_day
 import ../rules/waits { average_wait }
 import ../selection
 import ../words { clock_time, day_name, minutes }
+import ./string_chart { StringChart }
 import ./wait_teeth { WaitTeeth }
 
 pub view DayPanel() {
@@ -18,6 +19,12 @@ pub view DayPanel() {
       <li><i class="key felt"></i>"The wait, for someone who turns up then"</li>
       <li><i class="key felt faint"></i>"The rest of a gap that crosses the edge of your hours"</li>
       <li><b class="cross">"✕"</b>"Canceled"</li>
+    </ul>
+    <StringChart/>
+    <ul class="legend">
+      <li>"Each line is a bus, and the bold ones are the pair that’s followed below"</li>
+      <li><i class="key felt faint"></i>"Bunched"</li>
+      <li><i class="key dotted"></i>"Canceled"</li>
     </ul>
     <label class="scrubber">
       "Turn up at"

@@ -9,7 +9,7 @@ fn look(event: PointerEvent) {
   one_day.look_at(@time.value_at(event.x / event.width * 100.0).to_int_clamped())
 }
 
-pub view DayPlot(label: Str, down: [Tick], children: view(), marks: view()) {
+pub view DayPlot(label: Str, down: [Tick], children: view(), marks: view() = view() {}) {
   <Plot
     label={label}
     across={hour_ticks(@time)}

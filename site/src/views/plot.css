@@ -16,3 +16,7 @@ svg :global(*) { vector-effect: non-scaling-stroke; }
 
 .x-label { top: calc(100% + 10px); translate: -50%; }
 .y-label { right: calc(100% + 8px); translate: 0 -50%; }
+
+@media (max-width: 560px) {
+  .x-label, .y-label { font-size: 0.66rem; }
+}
