@@ -6,6 +6,10 @@ import ./selection
 pub var index = 0
 
 var chosen_moment: Int? = none
+pub var is_playing = false
+
+// The map shows the buses once the reader has picked a moment.
+pub live has_moment = @chosen_moment is not none
 
 pub live day = figures.days[@index]
 pub live gaps = brushed(figures.gaps_by_day[@index], selection.hours)
@@ -31,6 +35,26 @@ live longest_gap_start = @gaps
 pub fn choose(day_index: Int) {
   @index = day_index
   @chosen_moment = none
+  @is_playing = false
 }
 
 pub fn look_at(second: Int) { @chosen_moment = second }
+
+// The first play runs from the start of the hours, and so does one that follows the end.
+pub fn play_or_pause() {
+  @is_playing = not @is_playing
+  if @is_playing and (not @has_moment or @is_at_end) { look_at(selection.hours.start()) }
+}
+
+live is_at_end = @moment + 60 >= selection.hours.end()
+
+task play {
+  run while @is_playing
+
+  while not @is_at_end and not selection.service.routes.is_empty() {
+    await sleep(125ms)
+    look_at(@moment + 60)
+  }
+
+  @is_playing = false
+}

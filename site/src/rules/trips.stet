@@ -21,3 +21,23 @@ pub fn Trip.time_at(self, stop: Stop, source: Source) -> Second? {
     :street => (try @actual).get(stop)
   }
 }
+
+// A bus is this fraction of the way from one stop to the next.
+pub data Whereabouts { from: Stop, to: Stop, fraction: F64 }
+
+// None if the bus isn't on the road at that second.
+pub fn Trip.whereabouts(self, second: Int) -> Whereabouts? {
+  stops = @route.stops()
+  for i in 1..stops.size {
+    (left, reaches) = (try @time_at(stops[i - 1], :street), try @time_at(stops[i], :street))
+    if left <= second < reaches {
+      return Whereabouts {
+        from: stops[i - 1],
+        to: stops[i],
+        fraction: F64(second - left) / F64(reaches - left),
+      }
+    }
+  }
+
+  none
+}

@@ -31,7 +31,10 @@ header { display: flex; flex-wrap: wrap; gap: 8px 20px; justify-content: space-b
 .dotted { height: 0; border-top: 2px dotted var(--foreground); border-radius: 0; }
 .cross { color: var(--foreground); }
 
-.scrubber { display: flex; flex: 1; gap: 12px; align-items: center; font-size: 0.82rem; white-space: nowrap; }
+.player { display: flex; flex-wrap: wrap; gap: 8px 18px; align-items: center; }
+.player button { min-width: 9.5rem; }
+
+.scrubber { display: flex; flex: 1 1 14rem; gap: 12px; align-items: center; font-size: 0.82rem; white-space: nowrap; }
 .scrubber input { flex: 1; min-width: 0; }
 
 @media (max-width: 560px) {

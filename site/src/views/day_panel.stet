@@ -1,4 +1,5 @@
 // One day close up, with a strip for choosing which.
+import icons { Icon }
 import ../figures
 import ../one_day
 import ../rules/waits { average_wait }
@@ -13,6 +14,7 @@ pub view DayPanel() {
       <h2>"{day_name(one_day.index)}, bus by bus"</h2>
       <DayStrip/>
     </header>
+    <Player/>
     <RiderStory/>
     <WaitTeeth/>
     <ul class="legend">
@@ -26,18 +28,6 @@ pub view DayPanel() {
       <li><i class="key felt faint"></i>"Bunched"</li>
       <li><i class="key dotted"></i>"Canceled"</li>
     </ul>
-    <label class="scrubber">
-      "Turn up at"
-      <input
-        type="range"
-        min={selection.hours.start()}
-        max={selection.hours.end() - 60}
-        step="60"
-        aria-valuetext={clock_time(one_day.moment)}
-        value={one_day.moment}
-        on.input={one_day.look_at(value)}
-      />
-    </label>
   </section>
 }
 
@@ -58,6 +48,30 @@ view DayStrip() {
         {day_name(i).first_bytes(1)}
       </button>
     }
+  </div>
+}
+
+view Player() {
+  <div class="player">
+    <button class="small" on.click={one_day.play_or_pause()}>
+      if one_day.is_playing {
+        <Icon name={icons.pause}/>"Pause"
+      } else {
+        <Icon name={icons.play}/>"Play on the map"
+      }
+    </button>
+    <label class="scrubber">
+      "Turn up at"
+      <input
+        type="range"
+        min={selection.hours.start()}
+        max={selection.hours.end() - 60}
+        step="60"
+        aria-valuetext={clock_time(one_day.moment)}
+        value={one_day.moment}
+        on.input={one_day.look_at(value)}
+      />
+    </label>
   </div>
 }
 

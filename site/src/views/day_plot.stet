@@ -15,7 +15,7 @@ pub view DayPlot(label: Str, down: [Tick], children: view(), marks: view() = vie
     across={hour_ticks(@time)}
     down={down}
     on.pointerdown={look(event)}
-    on.pointermove={look(event)}
+    on.pointermove={if not one_day.is_playing { look(event) }}
   >
     view notes() { marks() }
     children()

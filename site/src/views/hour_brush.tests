@@ -26,7 +26,7 @@ test "dragging either way brushes hours, and the figures and the slider follow" 
   point_at(tab, 7.2)
   tab.pointer_up()
   point_at(tab, 15.0)
-  expect chosen(tab) == "7 am to 10 am" and tab.count(css(".hour.is-chosen")) == 3
+  expect chosen(tab) == "7 am to 10 am" and tab.count(css(".hour-bars .is-chosen")) == 3
   expect (tab.value("Start hour"), tab.value("End hour")) == ("7", "10")
 
   wait = Question { first_hour: 7, end_hour: 10 }.average_wait()

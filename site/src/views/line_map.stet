@@ -1,9 +1,11 @@
 // The map of the routes, on which the reader brushes a run of stops.
 import ../bunches
+import ../one_day
 import ../rules/journey { Journey }
 import ../rules/town { Route, Stop }
 import ../selection
 import ./map_layout { Point, height, lane, line_through, nearest_stop, place, width }
+import ./moving_buses { MovingBuses }
 
 // `before` is put back if the drag is interrupted.
 data Drag { pointer: Int, anchor: Stop, before: Journey, has_moved: Bool = false }
@@ -61,6 +63,7 @@ pub view LineMap() {
       />
     }
     for stop in Stop.all { <StopMark stop={stop}/> }
+    if one_day.has_moment { <MovingBuses/> }
   </svg>
 }
 
