@@ -23,6 +23,9 @@ view Page() {
     <header class="masthead">
       <h1><Icon name={icons.bus_front}/>"The Wait Riders Feel"</h1>
       <p>"Twenty invented weekdays on an invented town’s buses"</p>
+      <button class="small" on.click={selection.next_month()}>
+        <Icon name={icons.dices}/>"Invent another month"
+      </button>
     </header>
     <div class="sidebar"><Controls/></div>
     <main>

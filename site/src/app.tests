@@ -1,4 +1,4 @@
-import test_tabs { BrowserTab, css, open_tab }
+import test_tabs { BrowserTab, css, open_tab, wait }
 import ./model { Question, as_minutes, as_percent }
 
 with test_tabs
@@ -62,4 +62,33 @@ test "a start beyond the destination moves the destination too" {
   tab.type("From", "Fairground")
   expect tab.has_text(css(".trip"), "Fairground to Airport · route 22")
   expect tab.value("To") == "airport"
+}
+
+test "another month has figures of its own" {
+  tab = open_tab("/")
+  tab.click("Invent another month")
+  expect_headline(tab, Question { month: 2 }, 8)
+}
+
+test "the address keeps the choices through a reload" {
+  tab = open_tab("/?from=market&to=library&hours=7-9&routes=4-9&month=3")
+  tab.click(css("button.route-9"))
+  wait(1s)
+  expect tab.address() == "/?from=market&to=library&hours=7-9&routes=4&month=3"
+  tab.reload()
+  question = Question {
+    from: :market,
+    to: :library,
+    routes: [:four],
+    first_hour: 7,
+    end_hour: 9,
+    month: 3,
+  }
+
+  expect_headline(tab, question, 16)
+}
+
+test "a link can't combine a route that misses a stop, and its nonsense is ignored" {
+  tab = open_tab("/?from=south_bank&to=hospital&routes=9-22&hours=23-2&month=x")
+  expect tab.is_visible("South Bank to Hospital · route 9 · weekdays, 4 pm to 7 pm")
 }

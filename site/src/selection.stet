@@ -1,14 +1,17 @@
-// What the reader has chosen.
+// What the reader has chosen. It's kept in the address, so that a link shows the same figures.
+import router
 import ./rules/hours { Hours }
 import ./rules/journey { Journey, Service }
+import ./rules/link
 import ./rules/town { Route }
 
-pub var journey = Journey { from: :south_bank, to: :hospital }
-pub var hours = Hours { from: 16, to: 19 }
-pub var month_number = 1
+pub var journey = link.read_journey(router.query("from"), router.query("to"))
+  else Journey { from: :south_bank, to: :hospital }
+pub var hours = link.read_hours(router.query("hours")) else Hours { from: 16, to: 19 }
+pub var month_number = link.read_month(router.query("month")) else 1
 
 // A route stays wanted while it misses the journey's stops, and comes back when it serves them.
-pub var wanted_routes: List<Route> = Route.all.list()
+pub var wanted_routes: List<Route> = link.read_routes(router.query("routes")) else Route.all.list()
 
 pub live service = Service(@journey, @wanted_routes)
 
@@ -27,3 +30,14 @@ pub fn toggle_route(route: Route) {
 }
 
 pub fn want_every_route() { @wanted_routes = Route.all.list() }
+
+pub fn next_month() { @month_number = @month_number +% 1 }
+
+task keep_in_address {
+  restart on @journey, @hours, @wanted_routes, @month_number
+
+  // Browsers limit how often the address may change, and a drag changes the choices very often.
+  await sleep(300ms)
+  (range, routes) = (link.write_hours(@hours), link.write_routes(@wanted_routes))
+  router.replace("?from={@journey.from.name}&to={@journey.to.name}&hours={range}&routes={routes}&month={@month_number}")
+}

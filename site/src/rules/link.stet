@@ -1,0 +1,30 @@
+// Reads the reader's choices from a link, which may have been cut short or edited by hand.
+import ./hours { Hours, first_hour, last_hour }
+import ./journey { Journey }
+import ./town { Route, Stop }
+
+pub fn read_journey(from: Str?, to: Str?) -> Journey? {
+  Journey.between(try Stop.from_name(try from), try Stop.from_name(try to))
+}
+
+pub fn write_hours(hours: Hours) -> Text { "{hours.from}-{hours.to}" }
+
+pub fn read_hours(text: Str?) -> Hours? {
+  (start, end) = (try text).cut('-')
+  (from, to) = (try start.to_int(), try (try end).to_int())
+  if first_hour <= from < to <= last_hour { Hours { from, to } } else { none }
+}
+
+pub fn write_routes(routes: [Route]) -> Text {
+  if routes.is_empty() { return "none" }
+  Route.all.filter(route => routes.has(route)).map(route => "{route.number}").join("-")
+}
+
+pub fn read_routes(text: Str?) -> List<Route>? {
+  if text == "none" { return List<Route>() }
+  numbers = (try text).split('-').list()
+  routes = Route.all.filter(route => numbers.any(number => number == "{route.number}"))
+  if routes.is_empty() { none } else { routes }
+}
+
+pub fn read_month(text: Str?) -> u32? { u32.of(try (try text).to_int()) }
