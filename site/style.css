@@ -101,10 +101,13 @@ strong.felt { color: var(--felt-text); }
 
 .no-service { justify-items: center; padding-block: 72px; text-align: center; }
 
+/* On a narrow screen the answer comes first, and then the controls and the charts. */
 @media (max-width: 900px) {
-  .dashboard { grid-template: "masthead" auto "sidebar" auto "main" 1fr / minmax(0, 1fr); }
-  .masthead { padding: 14px; }
-  .sidebar { position: static; height: auto; margin-bottom: 14px; border: 0; }
-  main { gap: 14px; padding: 0 10px 24px; }
+  .dashboard { display: flex; flex-direction: column; gap: 12px; padding: 12px 10px 24px; }
+  .masthead { order: -2; padding: 0 4px; }
+  main { display: contents; }
+  main > :first-child { order: -1; }
+  .sidebar { position: static; height: auto; border: 1px solid var(--border); border-radius: 14px; }
+  .side-by-side { gap: 12px; }
   .panel { padding: 18px 14px; }
 }

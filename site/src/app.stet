@@ -10,6 +10,7 @@ import ./views/gap_chart { GapChart }
 import ./views/headline { Headline }
 import ./views/hour_brush
 import ./views/line_map
+import ./views/method { Method }
 import ./views/origins_panel { OriginsPanel }
 
 fn cancel_drags() {
@@ -41,6 +42,7 @@ view Page() {
         <BunchGrid/>
         <OriginsPanel/>
       }
+      <Method/>
     </main>
     <Tooltips delay={80ms}/>
   </div>

@@ -45,7 +45,8 @@ test "with every route left out, the page says so and offers them back" {
   tab = open_tab("/")
   tab.click(css("button.route-4"))
   tab.click(css("button.route-9"))
-  expect tab.texts(css("main h2")) == ["Every route from South Bank to Hospital is left out"]
+  expect tab.texts(css("main > :not(.method) h2"))
+    == ["Every route from South Bank to Hospital is left out"]
   tab.click("Count every route")
   expect tab.has_text(css(".trip"), "routes 4 and 9")
 }
@@ -54,7 +55,7 @@ test "two stops that share no route get no figures" {
   tab = open_tab("/")
   tab.type("From", "Cannery")
   tab.type("To", "Airport")
-  expect tab.texts(css("main h2")) == ["No bus goes from Cannery to Airport"]
+  expect tab.texts(css("main > :not(.method) h2")) == ["No bus goes from Cannery to Airport"]
 }
 
 test "a start beyond the destination moves the destination too" {
@@ -91,4 +92,16 @@ test "the address keeps the choices through a reload" {
 test "a link can't combine a route that misses a stop, and its nonsense is ignored" {
   tab = open_tab("/?from=south_bank&to=hospital&routes=9-22&hours=23-2&month=x")
   expect tab.is_visible("South Bank to Hospital · route 9 · weekdays, 4 pm to 7 pm")
+}
+
+test "the page fits a phone, with the answer above the controls" {
+  tab = open_tab("/")
+  tab.resize(360, 740)
+  expect not tab.overflows_horizontally(css("html"))
+  expect tab.bounding_box(css(".headline")).y < tab.bounding_box(css(".line-map")).y
+}
+
+test "nothing that a reader does at random breaks the page" {
+  set_time_limit(2m)
+  open_tab("/").run_random_steps(60)
 }

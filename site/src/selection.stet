@@ -7,6 +7,7 @@ import ./rules/town { Route }
 
 pub var journey = link.read_journey(router.query("from"), router.query("to"))
   else Journey { from: :south_bank, to: :hospital }
+
 pub var hours = link.read_hours(router.query("hours")) else Hours { from: 16, to: 19 }
 pub var month_number = link.read_month(router.query("month")) else 1
 
@@ -39,5 +40,7 @@ task keep_in_address {
   // Browsers limit how often the address may change, and a drag changes the choices very often.
   await sleep(300ms)
   (range, routes) = (link.write_hours(@hours), link.write_routes(@wanted_routes))
-  router.replace("?from={@journey.from.name}&to={@journey.to.name}&hours={range}&routes={routes}&month={@month_number}")
+  router.replace(
+    "?from={@journey.from.name}&to={@journey.to.name}&hours={range}&routes={routes}&month={@month_number}"
+  )
 }

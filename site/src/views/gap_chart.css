@@ -11,3 +11,6 @@
 .riders { right: 10%; background: var(--felt); }
 
 .edge { position: absolute; top: calc(100% + 4px); translate: -50%; color: var(--muted-foreground); font-size: 0.76rem; }
+
+.bar b { position: absolute; bottom: 100%; left: 50%; translate: -50%; color: var(--muted-foreground); font-size: 0.66rem; font-weight: 400; }
+.riders b { color: var(--felt-text); }

@@ -29,8 +29,8 @@ pub view GapChart() {
       "."
     </p>
     <ul class="legend">
-      <li><i class="key planned"></i>"Share of gaps"</li>
-      <li><i class="key felt"></i>"Share of riders"</li>
+      <li><i class="key planned"></i>"% of gaps"</li>
+      <li><i class="key felt"></i>"% of riders"</li>
     </ul>
     <div class="bins" role="list" aria-label="Gaps by length">
       for i, bin in @bins key i {
@@ -57,12 +57,20 @@ view Column(index: Int, gaps: F64, riders: F64, tallest: F64, is_long: Bool) {
     aria-label={@summary}
     data-tip={@summary}
   >
-    <span class="bar gaps" style.height="{gaps / tallest * 100.0}%"></span>
-    <span class="bar riders" style.height="{riders / tallest * 100.0}%"></span>
+    <span class="bar gaps" style.height="{gaps / tallest * 92.0}%">
+      <b>{whole_percent(gaps)}</b>
+    </span>
+    <span class="bar riders" style.height="{riders / tallest * 92.0}%">
+      <b>{whole_percent(riders)}</b>
+    </span>
     <span class="edge">
       "{index * bin_minutes}" if index == bin_count - 1 { "+" }
     </span>
   </div>
+}
+
+fn whole_percent(share: F64) -> Text {
+  if share < 0.005 { "" } else { (share * 100.0).to_fixed(0) }
 }
 
 fn bin_name(index: Int) -> Text {

@@ -15,9 +15,8 @@
   font-size: 0.66rem;
   line-height: 15px;
   text-align: center;
+  translate: -50% calc(-50% - 100% * var(--ahead));
 }
-
-.bus.is-bunched { translate: -50% -150%; }
 
 .canceled { margin-top: -17px; font-size: 0.9rem; text-shadow: 0 0 3px var(--card), 0 0 3px var(--card); }
 

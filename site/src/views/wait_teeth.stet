@@ -22,7 +22,7 @@ pub view WaitTeeth() {
         for i, gap in one_day.gaps key i {
           <span
             class="bus route-{gap.next.route.number}"
-            class.is-bunched={is_bunched(gap)}
+            style.--ahead="{buses_just_ahead(one_day.gaps, i)}"
             style.left="{day_plot.time.at(gap.next.at)}%"
           >
             "{gap.next.route.number}"
@@ -35,6 +35,11 @@ pub view WaitTeeth() {
       for i, gap in one_day.gaps key i { <Tooth gap={gap} wait={@axis.scale}/> }
     </DayPlot>
   </div>
+}
+
+// The buses of a bunch are stacked, so that none hides another.
+fn buses_just_ahead(gaps: [Gap], index: Int) -> Int {
+  index - (gaps[..index + 1].find_last_where(gap => not is_bunched(gap)) else -1)
 }
 
 view Tooth(gap: Gap, wait: Scale) {

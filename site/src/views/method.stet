@@ -1,0 +1,37 @@
+// How the figures are worked out, for a reader who wants to quote them.
+
+pub view Method() {
+  <section class="panel method">
+    <h2>"How it’s measured"</h2>
+    <dl>
+      <Note title="Gaps">
+        "A gap runs from one bus to the next to arrive, whichever was due first. A canceled bus never "
+        "arrives, so the gaps on either side of it become one."
+      </Note>
+      <Note title="Waits">
+        "Riders turn up at a steady rate and board the first bus. Gaps of 2 and 14 minutes average 8, "
+        "but seven riders in eight land in the long one, and the average wait is 6¼."
+      </Note>
+      <Note title="Routes">
+        "A bus counts only if its route serves both of your stops. One that turns off early is no use "
+        "to you, however soon it comes."
+      </Note>
+      <Note title="Hours">
+        "Your hours pick the riders who turn up in them. A gap that crosses an edge is kept whole, and "
+        "its riders wait for their bus even if it comes later."
+      </Note>
+      <Note title="Bunches">
+        "Two buses are bunched when one arrives within two minutes of the other. From the stop where "
+        "they first were, the pair is traced back for as long as it was closing by half a minute a stop."
+      </Note>
+      <Note title="The data">
+        "It’s all invented. Buses meet traffic, a drawbridge and the crowds at Market, and about one in "
+        "25 is canceled. A late bus has more people to load, and the bunches grow by themselves."
+      </Note>
+    </dl>
+  </section>
+}
+
+view Note(title: Str, children: view()) {
+  <div><dt>{title}</dt><dd>children()</dd></div>
+}
