@@ -87,7 +87,7 @@ main {
 .panel h2 { margin: 0; font-family: var(--font-heading); font-size: 1.4rem; line-height: 1.2; }
 .panel p { margin: 0; }
 
-.side-by-side { display: grid; grid-template-columns: repeat(auto-fit, minmax(min(420px, 100%), 1fr)); gap: inherit; }
+.side-by-side { display: grid; grid-template-columns: repeat(auto-fit, minmax(min(390px, 100%), 1fr)); gap: inherit; }
 
 .finding { max-width: 52rem; font-size: 1.02rem; }
 strong.felt { color: var(--felt-text); }
@@ -107,6 +107,7 @@ strong.felt { color: var(--felt-text); }
   .masthead { order: -2; padding: 0 4px; }
   main { display: contents; }
   main > :first-child { order: -1; }
+  .no-service { min-height: 21rem; align-content: center; }
   .sidebar { position: static; height: auto; border: 1px solid var(--border); border-radius: 14px; }
   .side-by-side { gap: 12px; }
   .panel { padding: 18px 14px; }

@@ -14,6 +14,9 @@ pub live has_moment = @chosen_moment is not none
 pub live day = figures.days[@index]
 pub live gaps = brushed(figures.gaps_by_day[@index], selection.hours)
 
+// With this many buses, the charts have no room to number them or to draw them boldly.
+pub live is_crowded = @gaps.size > 32
+
 // The charts run past the chosen hours far enough to show the gaps at their edges whole.
 pub live start: Int =
   min(selection.hours.start(), @gaps.first()?.missed.at else selection.hours.start())

@@ -35,11 +35,13 @@ fn bunched_trips(day: Day, service: Service, hours: Hours) -> List<(Int, Int)> {
   for stop in service.stops() {
     for gap in brushed(day_gaps(day, service, stop, :street), hours) {
       if not is_bunched(gap) { continue }
-      found.push_unique((min(gap.missed.trip, gap.next.trip), max(gap.missed.trip, gap.next.trip)))
+      found.push((min(gap.missed.trip, gap.next.trip), max(gap.missed.trip, gap.next.trip)))
     }
   }
 
-  found.sorted()
+  found.sort()
+  found.dedup()
+  found
 }
 
 // How many pairs stayed together to their last shared stop, and how many came apart again.

@@ -42,6 +42,8 @@ fn arrivals(day: Day, service: Service, stop: Stop, source: Source) -> List<Arri
     if arrival_of(day, index, service, stop, source) is some(bus) { result.has(bus) }
   }
 
+  claim result.size == day.trips.count(trip => calls(trip, service, stop, source))
+
   var found = List<Arrival>()
   for index in 0..day.trips.size {
     if arrival_of(day, index, service, stop, source) is some(bus) { found.push(bus) }
@@ -57,8 +59,11 @@ spec fn is_real(bus: Arrival, day: Day, service: Service, stop: Stop, source: So
   trip.time_at(stop, source) == bus.at and trip.route == bus.route and service.routes.has(bus.route)
 }
 
-spec fn is_useful(trip: Trip, service: Service, source: Source) -> Bool {
-  service.routes.has(trip.route) and trip.time_at(service.journey.to, source) is not none
+// Whether the trip is one of the service's, and came both to the stop and to the destination.
+spec fn calls(trip: Trip, service: Service, stop: Stop, source: Source) -> Bool {
+  service.routes.has(trip.route)
+    and trip.time_at(stop, source) is not none
+    and trip.time_at(service.journey.to, source) is not none
 }
 
 // Every gap at one stop on one day. There's none before the first bus, or after the last.
@@ -72,7 +77,7 @@ pub fn day_gaps(day: Day, service: Service, stop: Stop, source: Source) -> List<
   // No bus that the rider could have taken came during a gap.
   claim every gap in result {
     every trip in day.trips {
-      if is_useful(trip, service, source) and trip.time_at(stop, source) is some(at) {
+      if calls(trip, service, stop, source) and trip.time_at(stop, source) is some(at) {
         at <= gap.missed.at or gap.next.at <= at
       }
     }
@@ -80,7 +85,7 @@ pub fn day_gaps(day: Day, service: Service, stop: Stop, source: Source) -> List<
 
   // Each gap begins where the one before it ended, and there's one for every bus but the first.
   claim every i in 1..result.size { result[i].missed == result[i - 1].next }
-  claim result.size == max(arrivals(day, service, stop, source).size - 1, 0)
+  claim result.size == max(day.trips.count(trip => calls(trip, service, stop, source)) - 1, 0)
 
   buses = arrivals(day, service, stop, source)
   List.filled_by(max(buses.size - 1, 0), i => Gap { missed: buses[i], next: buses[i + 1] })

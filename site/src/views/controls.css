@@ -51,3 +51,7 @@ h2 small {
   border: 1px solid var(--route);
   background: color-mix(in srgb, var(--route) 9%, var(--card));
 }
+
+/* A finger that's dragged down the map scrolls the page. */
+@media (pointer: coarse) { .for-mouse { display: none; } }
+@media not (pointer: coarse) { .for-touch { display: none; } }

@@ -8,7 +8,11 @@ import ./line_map { LineMap }
 pub view Controls() {
   <aside aria-label="Choose a trip">
     <section>
-      <h2>"Stops" <small>"Drag from one to another"</small></h2>
+      <h2>
+        "Stops"
+        <small class="for-mouse">"Drag from one to another"</small>
+        <small class="for-touch">"Tap one to move the nearer end"</small>
+      </h2>
       <LineMap/>
       <StopFields/>
     </section>

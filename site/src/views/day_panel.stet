@@ -1,5 +1,6 @@
 // One day close up, with a strip for choosing which.
 import icons { Icon }
+import ../bunches
 import ../figures
 import ../one_day
 import ../rules/waits { average_wait }
@@ -24,7 +25,12 @@ pub view DayPanel() {
     </ul>
     <StringChart/>
     <ul class="legend">
-      <li>"Each line is a bus, and the bold ones are the pair that’s followed below"</li>
+      <li>
+        "Each line is a bus"
+        if bunches.followed?.day == one_day.index {
+          ", and the bold pair is followed further down the page"
+        }
+      </li>
       <li><i class="key felt faint"></i>"Bunched"</li>
       <li><i class="key dotted"></i>"Canceled"</li>
     </ul>

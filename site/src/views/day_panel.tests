@@ -65,3 +65,11 @@ test "the moment follows the pointer, and stays within the hours" {
   tab.type("Start hour", "18")
   expect tab.has_text(css(".story"), "at 6:00 pm and")
 }
+
+test "each day in the strip has its own average wait" {
+  tab = open_tab("/")
+  riders = Question {}.riders().chunk(7, 3 * 3600).list()
+  wait = as_minutes(riders.sum(rider => rider.wait) / F64(riders.size))
+  expect tab.attribute("Wednesday of week 2", "data-tip")
+    == "Wednesday of week 2: riders waited {wait} min"
+}

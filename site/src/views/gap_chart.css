@@ -12,5 +12,5 @@
 
 .edge { position: absolute; top: calc(100% + 4px); translate: -50%; color: var(--muted-foreground); font-size: 0.76rem; }
 
-.bar b { position: absolute; bottom: 100%; left: 50%; translate: -50%; color: var(--muted-foreground); font-size: 0.66rem; font-weight: 400; }
+.bar b { position: absolute; bottom: 100%; left: 50%; translate: -50%; color: var(--muted-foreground); z-index: 1; font-size: 0.62rem; font-weight: 400; }
 .riders b { color: var(--felt-text); }

@@ -7,25 +7,27 @@ import ../selection
 import ./map_layout { Point, height, lane, line_through, nearest_stop, place, width }
 import ./moving_buses { MovingBuses }
 
-// `before` is put back if the drag is interrupted.
-data Drag { pointer: Int, anchor: Stop, before: Journey, has_moved: Bool = false }
+// `before` is put back if the drag is interrupted. `top` is where the map was when it was pressed,
+// since in a narrow window the answer above it changes height as the drag goes on.
+data Drag { pointer: Int, top: F64, anchor: Stop, before: Journey, has_moved: Bool = false }
 
 var drag: Drag? = none
 
-fn stop_under(event: PointerEvent) -> Stop {
+fn stop_under(event: PointerEvent, top: F64) -> Stop {
   scale = width / event.width
-  nearest_stop(Point { x: event.x * scale, y: event.y * scale })
+  nearest_stop(Point { x: event.x * scale, y: (event.client_y - top) * scale })
 }
 
 fn press(event: PointerEvent) {
   if event.button != 0 or @drag is not none { return }
-  @drag = Drag { pointer: event.id, anchor: stop_under(event), before: selection.journey }
+  top = event.client_y - event.y
+  @drag = Drag { pointer: event.id, top, anchor: stop_under(event, top), before: selection.journey }
 }
 
 fn move(event: PointerEvent) {
   held = @drag else return
   if held.pointer != event.id { return }
-  journey = Journey.between(held.anchor, stop_under(event)) else return
+  journey = Journey.between(held.anchor, stop_under(event, held.top)) else return
   @drag = Drag { ..held, has_moved: true }
   selection.set_journey(journey)
 }

@@ -1,4 +1,4 @@
-import test_tabs { BrowserTab, css, open_tab }
+import test_tabs { BrowserTab, css, open_tab, wait }
 
 with test_tabs
 
@@ -55,4 +55,16 @@ test "a touch that's interrupted changes nothing" {
   expect ends(tab) == ("south_bank", "hospital")
   tab.tap(css(".stop text", text: "Cannery"))
   expect ends(tab) == ("cannery", "hospital")
+}
+
+test "a drag isn't thrown when the answer above the map changes height" {
+  tab = open_tab("/?from=cannery&to=harbor")
+  tab.resize(420, 1200)
+  point_at(tab, :cannery)
+  tab.pointer_down()
+  point_at(tab, :stadium)
+  wait(200ms)
+  expect tab.is_visible("No bus goes from Cannery to Stadium")
+  tab.pointer_up()
+  expect ends(tab) == ("cannery", "stadium")
 }

@@ -1,7 +1,5 @@
-.origins { --background: var(--card); }
-
-.side-by-side { gap: 20px 36px; align-items: start; }
-.side-by-side > div { min-width: 0; }
+.table-and-pair { display: flex; flex-wrap: wrap; gap: 20px 32px; align-items: start; }
+.table-and-pair > div { flex: 1 1 470px; min-width: 0; }
 
 .stretch { padding: 0; font-size: 0.86rem; text-align: start; white-space: nowrap; }
 .stretch:disabled { opacity: 1; color: var(--muted-foreground); }
@@ -12,7 +10,10 @@
 .track i { display: block; height: 10px; border-radius: 0 3px 3px 0; background: var(--planned); }
 .is-felt i { background: var(--felt); }
 
+.origins :global(tr) { --row-background: var(--card); }
+.origins :global(th) { background: var(--card); }
 .origins :global(tr:has([aria-pressed="true"])) { --row-background: color-mix(in srgb, var(--felt) 12%, var(--card)); }
+.origins :global(:is(td, th)) { padding-inline: 6px; }
 .origins :global(:is(td, th):first-child) { text-align: start; }
 
 @media (max-width: 560px) {

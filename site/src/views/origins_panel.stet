@@ -12,7 +12,7 @@ pub view OriginsPanel() {
     <h2>"Where the bunches begin"</h2>
     if bunches.worst is some(worst) {
       <Finding worst={worst}/>
-      <div class="side-by-side">
+      <div class="table-and-pair">
         <div class="stack">
           <OriginsTable/>
           <p class="caption">

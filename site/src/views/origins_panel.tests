@@ -52,3 +52,13 @@ test "with no bunching, the panel says so" {
   expect tab.has_text(css(".origins"), "No two buses came within two minutes")
   expect tab.count(css(".line-map .focused")) == 0
 }
+
+test "no column of the table is cut off" {
+  tab = open_tab("/?from=union_square&to=central&hours=6-22")
+  for width in [360, 1024, 1280, 1440] {
+    tab.resize(width, 800)
+    (table, room) =
+      (tab.bounding_box(css("table")), tab.bounding_box(css(".table-and-pair > :first-child")))
+    expect table.width <= room.width + 1.0
+  }
+}

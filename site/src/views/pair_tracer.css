@@ -1,4 +1,4 @@
-.tracer { --gutter: 96px; --plot-height: 290px; --gap: 8px; }
+.tracer { flex: 1 1 320px; min-width: 0; --gutter: 96px; --plot-height: 290px; --gap: 8px; }
 
 header { display: flex; gap: 6px; align-items: center; }
 h3 { flex: 1; margin: 0; font-size: 1rem; }

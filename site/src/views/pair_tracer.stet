@@ -12,6 +12,9 @@ import ./plot { MinutesAxis, Plot, Scale, Tick }
 // Most pairs are never further apart than this many seconds, so most are drawn to the same scale.
 const least_width = 12 * 60
 
+// Any more would be a solid smear, so they're thinned evenly.
+const most_faint_lines = 80
+
 pub view PairTracer() {
   live count = bunches.focused_pairs.size
 
@@ -41,7 +44,7 @@ pub view PairTracer() {
     <p class="pair-story">{story(pair)}</p>
     <SpacingPlot trace={pair.trace}/>
     <p class="caption">
-      "Minutes between the two buses. The faint lines are the stretch’s other pairs."
+      "Minutes between the two buses. The faint lines are others that began on this stretch."
     </p>
   </div>
 }
@@ -83,7 +86,7 @@ fn closing(trace: Trace) -> Text {
 
 fn ending(trace: Trace) -> Text {
   if trace.parted_at() is some(stop) { return "They had come apart again by {stop.title}." }
-  if trace.fate() == :unknown { return "That was their last stop." }
+  if trace.fate() == :unknown { return "That was the last stop that they shared." }
   "They stayed together all the way to {trace.spacings[trace.spacings.size - 1].stop.title}."
 }
 
@@ -95,6 +98,7 @@ view SpacingPlot(trace: Trace) {
     high: F64(trace.spacings[trace.spacings.size - 1].stop.step),
   }
 
+  live stride = max(bunches.focused_pairs.size.ceil_div(most_faint_lines), 1)
   live stops = trace.spacings.map(it => Tick { at: @down.at(it.stop.step), label: it.stop.title })
 
   <Plot label="The pair’s spacing at each stop" across={@axis.ticks} down={@stops}>
@@ -110,7 +114,7 @@ view SpacingPlot(trace: Trace) {
       }
     }
     <rect class="bunched" width={@axis.scale.at(bunched_within)} height="100"/>
-    for i, other in bunches.focused_pairs key i {
+    for i, other in bunches.focused_pairs if i % @stride == 0 key i {
       <polyline class="other" points={line(other.trace.spacings, @axis.scale, @down)}/>
     }
     <polyline class="followed" points={line(trace.spacings, @axis.scale, @down)}/>

@@ -7,3 +7,6 @@
 .is-followed { stroke-width: 3; }
 
 .glow { fill: var(--felt); stroke: var(--felt); stroke-width: 9; stroke-linejoin: round; opacity: 0.3; }
+
+.is-crowded .bus:not(.is-followed) { stroke-width: 0.8; }
+.is-crowded .glow { stroke-width: 5; }

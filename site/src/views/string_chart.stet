@@ -38,7 +38,7 @@ fn is_followed(index: Int) -> Bool {
 pub view StringChart() {
   live names = @stops.map(stop => Tick { at: @down.at(stop.step), label: stop.title })
 
-  <div class="strings">
+  <div class="strings" class.is-crowded={one_day.is_crowded}>
     <DayPlot label="Each bus’s progress down the line" down={@names}>
       <path class="boarding" d="M 0 {@down.at(selection.journey.from.step)} h 100"/>
       for pair in bunches.pairs if pair.day == one_day.index key pair.trips { <Glow pair={pair}/> }

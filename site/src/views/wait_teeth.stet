@@ -8,15 +8,12 @@ import ../selection
 import ./day_plot { DayPlot }
 import ./plot { MinutesAxis, Scale }
 
-// With more gaps than this, there's no room to number their buses.
-const most_numbered = 32
-
 pub view WaitTeeth() {
   live axis = MinutesAxis(one_day.gaps.map(gap => gap.length()).max() else 0)
   live canceled =
     cancellations(one_day.day, selection.service).filter(due => one_day.start <= due <= one_day.end)
 
-  <div class="teeth" class.is-crowded={one_day.gaps.size > most_numbered}>
+  <div class="teeth" class.is-crowded={one_day.is_crowded}>
     <DayPlot label="The wait at {selection.journey.from.title} through the day" down={@axis.ticks}>
       view marks() {
         for i, gap in one_day.gaps key i {
