@@ -1,15 +1,9 @@
-import test_tabs { BrowserTab, css, open_tab, wait }
+import test_tabs { BrowserTab, css, open_tab }
 
 with test_tabs
 
-fn spot(tab: BrowserTab, stop: Stop) -> (F64, F64) {
-  scale = tab.bounding_box(css(".line-map")).width / width
-  (place(stop).x * scale, place(stop).y * scale)
-}
-
 fn point_at(tab: BrowserTab, stop: Stop) {
-  (x, y) = spot(tab, stop)
-  tab.point_at(css(".line-map"), x, y)
+  tab.point_at(css(".line-map"), place(stop).x, place(stop).y)
 }
 
 fn ends(tab: BrowserTab) -> (Text, Text) { (tab.value("From"), tab.value("To")) }
@@ -49,8 +43,7 @@ test "Escape gives up a drag" {
 
 test "a touch that's interrupted changes nothing" {
   tab = open_tab("/")
-  (x, y) = spot(tab, :market)
-  tab.finger_down(css(".line-map"), x, y)
+  tab.finger_down(css(".line-map"), place(:market).x, place(:market).y)
   tab.cancel_touch()
   expect ends(tab) == ("south_bank", "hospital")
   tab.tap(css(".stop text", text: "Cannery"))
@@ -60,11 +53,16 @@ test "a touch that's interrupted changes nothing" {
 test "a drag isn't thrown when the answer above the map changes height" {
   tab = open_tab("/?from=cannery&to=harbor")
   tab.resize(420, 1200)
+  top = tab.bounding_box(css(".line-map")).y
   point_at(tab, :cannery)
   tab.pointer_down()
   point_at(tab, :stadium)
-  wait(200ms)
-  expect tab.is_visible("No bus goes from Cannery to Stadium")
+  shift =
+    (top - tab.bounding_box(css(".line-map")).y) * width / tab.bounding_box(css(".line-map")).width
+  expect shift > 29.0
+
+  // The hand moves a little, and is still where Stadium was on the screen.
+  tab.point_at(css(".line-map"), place(:stadium).x - 2.0, place(:stadium).y + shift)
   tab.pointer_up()
   expect ends(tab) == ("cannery", "stadium")
 }
