@@ -105,3 +105,15 @@ test "nothing that a reader does at random breaks the page" {
   set_time_limit(2m)
   open_tab("/").run_random_steps(60)
 }
+
+test "the three waits are drawn to one scale" {
+  tab = open_tab("/")
+  widths = tab.bounding_boxes(css(".waits .bar")).map(box => box.width)
+  gaps = Question {}.gaps()
+  felt = Question {}.average_wait()
+  expect (widths[0] / widths[2]).is_near(
+    Question { is_by_timetable: true }.average_wait() / felt,
+    0.01,
+  )
+  expect (widths[1] / widths[2]).is_near(F64(gaps.sum()) / F64(gaps.size) / 2.0 / felt, 0.01)
+}

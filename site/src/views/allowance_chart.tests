@@ -39,4 +39,9 @@ test "each hour's column is drawn to its own figures" {
     height = tab.attribute(css("{column} {part}"), "height")?.to_float() else panic("it's drawn")
     expect height.is_near(F64(minutes) / top * 100.0, 0.02)
   }
+
+  suggested = enough_for(Question { ..question, is_by_timetable: true }, 90)
+  path = tab.attribute(css("{column} .timetable"), "d") else panic("it's drawn")
+  y = path.words().list()[2].to_float() else panic("it begins with M, x and y")
+  expect (100.0 - y).is_near(F64(suggested) / top * 100.0, 0.02)
 }

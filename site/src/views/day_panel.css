@@ -32,7 +32,7 @@ header { display: flex; flex-wrap: wrap; gap: 8px 20px; justify-content: space-b
 .cross { color: var(--foreground); }
 
 .player { display: flex; flex-wrap: wrap; gap: 8px 18px; align-items: center; }
-.player button { min-width: 9.5rem; }
+.player button { min-width: 8rem; }
 
 .scrubber { display: flex; flex: 1 1 14rem; gap: 12px; align-items: center; font-size: 0.82rem; white-space: nowrap; }
 .scrubber input { flex: 1; min-width: 0; }

@@ -63,7 +63,7 @@ view Player() {
       if one_day.is_playing {
         <Icon name={icons.pause}/>"Pause"
       } else {
-        <Icon name={icons.play}/>"Play on the map"
+        <Icon name={icons.play}/>"Play the day"
       }
     </button>
     <label class="scrubber">

@@ -73,3 +73,12 @@ test "each day in the strip has its own average wait" {
   expect tab.attribute("Wednesday of week 2", "data-tip")
     == "Wednesday of week 2: riders waited {wait} min"
 }
+
+test "each bus's number stands at the end of its gap" {
+  tab = open_tab("/")
+  for i in 0..Question {}.gaps_on(invent_month(1)[0]).size {
+    style =
+      tab.attribute(css(".teeth :nth-child({i + 1} of .bus)"), "style") else panic("it's placed")
+    expect style.contains("left: {corners(tab, i, is_whole: true)[3].0}%")
+  }
+}

@@ -40,3 +40,15 @@ test "canceled trips are dotted" {
 
   expect lost > 0 and tab.count(css(".strings .is-canceled")) == lost
 }
+
+test "a pair glows at just the stops where it was bunched" {
+  // Monday's first pair is together for the last three stops. The second is together from North
+  // Bank to University, and again at Harbor.
+  tab = open_tab("/")
+  rows = [1, 2, 3].map(nth => {
+    points = tab.attribute(css(".glow:nth-of-type({nth})"), "points") else panic("it's drawn")
+    Set.of(points.words().list().map(point => Text(point.cut(',').1 else ""))).size
+  })
+
+  expect rows == [3, 5, 1]
+}
