@@ -23,17 +23,18 @@ pub live start: Int =
 
 pub live end: Int = max(selection.hours.end(), @gaps.last()?.next.at else selection.hours.end())
 
-// Until the reader picks a moment, it's that of someone who has just missed a bus, and has the
-// longest gap ahead of them. It's always a whole minute, within the chosen hours.
-pub live moment = (@chosen_moment else (@longest_gap_start + 60)).clamp(
-  selection.hours.start(),
-  selection.hours.end() - 1,
-) / 60 * 60
+pub live moment = whole_minute_in_hours(@chosen_moment else unluckiest_moment())
 
-live longest_gap_start = @gaps
-    .filter(gap => gap.missed.at >= selection.hours.start())
-    .max_by(gap => gap.length())?.missed.at
-  else selection.hours.start()
+fn whole_minute_in_hours(second: Int) -> Int {
+  second.clamp(selection.hours.start(), selection.hours.end() - 1) / 60 * 60
+}
+
+// That of someone who has just missed a bus, and has the longest gap ahead of them.
+fn unluckiest_moment() -> Int {
+  inside = @gaps.filter(gap => gap.missed.at >= selection.hours.start())
+  longest = inside.max_by(gap => gap.length()) else return selection.hours.start()
+  longest.missed.at + 60
+}
 
 pub fn choose(day_index: Int) {
   @index = day_index

@@ -53,10 +53,14 @@ fn arrivals(day: Day, service: Service, stop: Stop, source: Source) -> List<Arri
   found
 }
 
-// Whether the day's record has this bus at the stop at this time, on one of the service's routes.
+// Whether the day's record has this bus at both stops at these times, on one of the service's
+// routes.
 spec fn is_real(bus: Arrival, day: Day, service: Service, stop: Stop, source: Source) -> Bool {
   trip = day.trips.get(bus.trip) else return false
-  trip.time_at(stop, source) == bus.at and trip.route == bus.route and service.routes.has(bus.route)
+  trip.time_at(stop, source) == bus.at
+    and trip.time_at(service.journey.to, source) == bus.at_destination
+    and trip.route == bus.route
+    and service.routes.has(bus.route)
 }
 
 // Whether the trip is one of the service's, and came both to the stop and to the destination.

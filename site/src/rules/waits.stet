@@ -20,6 +20,8 @@ pub fn crowd(gap: Gap, hours: Hours) -> Crowd {
 }
 
 pub fn riders(gap: Gap, hours: Hours) -> Second {
+  claim result == max(min(gap.next.at, hours.to * 3600) - max(gap.missed.at, hours.from * 3600), 0)
+
   found = crowd(gap, hours)
   found.to - found.from
 }

@@ -2,7 +2,7 @@
 import ../figures
 import ../rules/allowance { Percent, share_late, time_to_allow }
 import ../rules/gaps { Gap, brushed }
-import ../rules/hours { Hours, Second, each_hour, whole_day }
+import ../rules/hours { Hours, each_hour, whole_day }
 import ../selection
 import ../words { hours_name, percent }
 import ./plot { MinutesAxis, Plot, Scale, hour_ticks }
@@ -58,9 +58,7 @@ view Advice() {
   live found = allowance_in(selection.hours)
 
   allowance = @found else return
-  late = Second.of(allowance.by_timetable * 60)
-      .map(allowed => share_late(figures.chosen_gaps, selection.hours, allowed))
-    else return
+  late = share_late(figures.chosen_gaps, selection.hours, allowance.by_timetable * 60)
 
   <p class="finding">
     "Allow " <strong class="felt">"{allowance.needed} minutes"</strong>

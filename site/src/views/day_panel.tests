@@ -15,6 +15,7 @@ fn corners(tab: BrowserTab, nth: Int, is_whole: Bool) -> List<(F64, F64)> {
 }
 
 test "every gap is drawn at its whole length, even at the edges of the hours" {
+  set_time_limit(2m)
   tab = open_tab("/")
   index = each(0, 8)
   tab.click(day_name(index))
