@@ -35,3 +35,23 @@ test "a pair that sets out together has no stretch to blame" {
 test "a pair that meets at its last stop neither stays nor parts" {
   expect traced([480, 300, 60])?.fate() == :unknown
 }
+
+test "a pair that closes up, holds steady and then meets began where it first closed up" {
+  expect traced([454, 461, 478, 150, 143, 78])?.began == 3
+  expect traced([480, 450, 450, 100])?.began == 1
+}
+
+test "a loss that's mostly won back isn't where a pair began" {
+  expect traced([480, 440, 470, 300, 100])?.began == 3
+  expect traced([480, 440, 450, 300, 100])?.began == 1
+  expect traced([480, 440, 451, 300, 100])?.began == 3
+}
+
+test "small losses don't add up, and a pair that only drifts began where it met" {
+  expect traced([480, 451, 450, 100])?.began == 3
+  expect traced([160, 140, 120])?.began == 2
+}
+
+test "what a pair does after it meets has no say in where it began" {
+  expect traced([480, 300, 300, 100, 600])?.began == 1
+}

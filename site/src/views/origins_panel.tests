@@ -62,3 +62,24 @@ test "no column of the table is cut off" {
     expect table.width <= room.width + 1.0
   }
 }
+
+test "as the page opens, each pair is listed where it first lost half a minute for good" {
+  tab = open_tab("/")
+  expect tab.texts(css(".origins > .finding strong"))
+    == ["156 pairs", "55% began closing up between Market and North Bank", "69% stayed together"]
+  expect tab.texts(css(".line-map .note"))[0] == "86 pairs began"
+
+  rows = tab.texts(css(".origins td")).chunks(4).map(row => "{row[0]}: {row[1]}")
+  expect rows.filter(row => not row.ends_with(": 0")) == [
+    "Northgate → Alder Park: 5",
+    "Westfield → Cannery: 2",
+    "Merging at Union Square: 1",
+    "Mill Road → Union Square: 1",
+    "Brick Lane → Union Square: 2",
+    "Union Square → Market: 29",
+    "Market → North Bank: 86",
+    "North Bank → South Bank: 30",
+  ]
+  expect tab.texts(in_row("Library → Central Station", css("td")))
+    == ["Library → Central Station", "0", "20", "15 of 20"]
+}

@@ -61,3 +61,21 @@ test "a pair that came in together from two branches isn't blamed on a stretch" 
   tab.click("Merging at Union Square")
   expect tab.has_text(css(".pair-story"), "a 4 and a 9 were already together at Union Square")
 }
+
+test "a pair that closed up at the drawbridge and met two stops later is blamed on the bridge" {
+  tab = open_tab("/")
+  tab.click("North Bank → South Bank")
+  story = "On Friday of week 1, a 4 and a 9 were 8.0 minutes apart at North Bank. "
+    + "They began closing up there, and had met by Central Station at 4:18 pm."
+  for _ in 0..30 {
+    if not tab.has_text(css(".pair-story"), story) { tab.click("Next pair") }
+  }
+
+  expect tab.has_text(css(".pair-story"), story)
+
+  // Its line is bold from North Bank to Central Station, the third to the sixth of nine stops.
+  apart = [454.0, 461.0, 478.0, 150.0, 143.0, 78.0]
+  points = List.filled_by(6, i => "{(apart[i] / 720.0 * 100.0).round_to(2)},{F64(i) * 12.5}")
+  expect (tab.attribute(css(".tracer .followed"), "points") else "").starts_with(points.join(" "))
+  expect tab.attribute(css(".tracer .closing"), "points") == points[2..].join(" ")
+}
