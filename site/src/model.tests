@@ -101,16 +101,19 @@ fn Question.are_seen_together(self, runs: [Times], i: Int, j: Int) -> Bool {
   })
 }
 
-// Walks forward down the line, and starts over whenever the pair fails to close by half a minute.
+// Walks back up the line from where the pair met, remembering the widest that it's been since.
 fn follow(one: Times, other: Times) -> Bunch {
   stops = one.keys().filter(stop => other.has(stop))
   apart = stops.map(stop => (one[stop] - other[stop]).abs())
-  var began = 0, at = 0
-  while apart[at] > 120 {
-    if at == 0 or apart[at - 1] - apart[at] < 30 { began = at + 1 }
-    at += 1
+  var met = 0
+  while apart[met] > 120 { met += 1 }
+
+  var began = met, widest = apart[met]
+  for start in reverse 0..met {
+    if apart[start] - widest >= 30 { began = start + 1 }
+    widest = max(widest, apart[start])
   }
 
-  stayed = if at + 1 < stops.size { some(apart[at..].all(it => it <= 120)) } else { none }
-  Bunch { began: stops[began], met: stops[at], stayed }
+  stayed = if met + 1 < stops.size { some(apart[met..].all(it => it <= 120)) } else { none }
+  Bunch { began: stops[began], met: stops[met], stayed }
 }

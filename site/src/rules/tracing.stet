@@ -33,10 +33,38 @@ pub type Trace {
   claim 0 <= @began <= @met < @spacings.size and (@began == 0) == (@met == 0)
   claim @spacings[@met].apart <= bunched_within
   claim every i in 0..@met { @spacings[i].apart > bunched_within }
-  // The pair closed up on every stretch from there to the one on which it met,
-  claim every i in @began..@met { @spacings[i - 1].apart - @spacings[i].apart >= least_closing }
-  // and it didn't on the stretch before.
-  claim @began <= 1 or @spacings[@began - 2].apart - @spacings[@began - 1].apart < least_closing
+  // The pair lost half a minute for good where it began, unless that's where it met,
+  claim @began == @met or lost_for_good(@spacings, @began, @met)
+  // and it did so on no earlier stretch.
+  claim every end in 1..@began { not lost_for_good(@spacings, end, @met) }
+
+// Whether the pair was at least 30 seconds closer than at the start of the stretch that ends at
+// `end`, both there and at every later stop up to and including `met`.
+spec fn lost_for_good(spacings: [Spacing], end: Int, met: Int) -> Bool {
+  every later in end..=met { spacings[later].apart <= spacings[end - 1].apart - 30 }
+}
+
+// No stretch takes the blame for closing that was done before it. From any earlier stop to the
+// start of the blamed stretch, the pair only drifted, by less than half a minute a stretch.
+pub proof fn only_drifted_before(trace: Trace, earlier: Int) {
+  require 0 <= earlier < trace.began - 1
+  decreases trace.began - earlier
+
+  spec start = trace.began - 1
+  claim trace.spacings[earlier].apart - trace.spacings[start].apart < 30 * (start - earlier)
+
+  prove every later in earlier + 1..start {
+    trace.spacings[later].apart - trace.spacings[start].apart < 30 * (start - later)
+  } by {
+    only_drifted_before(trace, later)
+  }
+}
+
+// Nor does a stretch on which the pair got no closer.
+pub proof fn got_closer_where_it_began(trace: Trace) {
+  require trace.began > 0
+  claim trace.spacings[trace.began].apart < trace.spacings[trace.began - 1].apart
+}
 
 pub fn trace_back(take spacings: List<Spacing>) -> Trace? {
   claim (result is none) == (every spacing in old spacings { spacing.apart > bunched_within })
