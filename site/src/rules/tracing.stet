@@ -71,12 +71,14 @@ pub fn trace_back(take spacings: List<Spacing>) -> Trace? {
   claim if result is some(found) { found.spacings == old spacings }
 
   met = try spacings.find_where(spacing => spacing.apart <= bunched_within)
-  var began = met
-  while began > 1 and spacings[began - 2].apart - spacings[began - 1].apart >= least_closing {
-    began -= 1
+  for began in 1..met {
+    closer = spacings[began - 1].apart - least_closing
+    if spacings[began..=met].all(spacing => spacing.apart <= closer) {
+      return Trace { spacings, began, met }
+    }
   }
 
-  Trace { spacings, began, met }
+  Trace { spacings, began: met, met }
 }
 
 pub fn Trace.fate(self) -> Fate {

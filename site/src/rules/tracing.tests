@@ -8,7 +8,7 @@ fn traced(apart: [Second]) -> Trace? {
 
 test "a pair is traced back past where it met, to where it began closing up" {
   found = traced([480, 400, 410, 330, 200, 100, 40]) else panic("they bunch")
-  expect found.began_on() == Stretch { from: :mill_road, to: :union_square }
+  expect found.began_on() == Stretch { from: :northgate, to: :alder_park }
   expect found.met_on() == Stretch { from: :market, to: :north_bank }
   expect found.fate() == :stayed
 }

@@ -21,8 +21,10 @@ pub view Method() {
         "its riders wait for their bus even if it comes later."
       </Note>
       <Note title="Bunches">
-        "Two buses are bunched when one arrives within two minutes of the other. From the stop where "
-        "they first were, the pair is traced back for as long as it was closing by half a minute a stop."
+        "Two buses are bunched when one arrives within two minutes of the other. They began closing "
+        "up on the first stretch where they lost half a minute for good: from its end until they met, "
+        "they were always at least 30 seconds closer than at its start. With no such stretch, they "
+        "began on the one where they met."
       </Note>
       <Note title="The data">
         "It’s all invented. Buses meet traffic, a drawbridge and the crowds at Market, and about one in "

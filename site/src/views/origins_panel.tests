@@ -38,8 +38,8 @@ test "each stretch has its own pairs, even above the chosen stops" {
 
 test "a stretch stays chosen until no pair began there" {
   tab = open_tab("/")
-  tab.click("Library → Central Station")
-  expect tab.texts(css(".stretch[aria-pressed=true]")) == ["Library → Central Station"]
+  tab.click("North Bank → South Bank")
+  expect tab.texts(css(".stretch[aria-pressed=true]")) == ["North Bank → South Bank"]
   tab.type("From", "Market")
   tab.type("To", "North Bank")
   expect tab.texts(css(".stretch[aria-pressed=true]")) == ["Market → North Bank"]

@@ -17,6 +17,7 @@ fn bus_at_north_bank(route: Route, minutes: [Int]) -> Times {
 
 test "a pair's story and its dots are its two buses' own times" {
   tab = open_tab("/")
+  tab.click("Next pair")
   (four, nine) = (bus_at_north_bank(:four, [3, 4, 5]), bus_at_north_bank(:nine, [3, 4, 5]))
   stops = Route.four.stops()[3..].list()
   apart = stops.map(stop => F64((four[stop] - nine[stop]).abs()))
@@ -35,12 +36,12 @@ test "a pair's story and its dots are its two buses' own times" {
 
 test "the buttons go round the pairs that began on the chosen stretch" {
   tab = open_tab("/")
-  tab.click("Library → Central Station")
-  count = Question {}.bunches().count(bunch => bunch.began == :central)
+  tab.click("North Bank → South Bank")
+  count = Question {}.bunches().count(bunch => bunch.began == :south_bank)
   expect tab.is_visible("Pair 1 of {count}") and tab.count(css(".tracer .other")) == count
   tab.click("Previous pair")
   expect tab.is_visible("Pair {count} of {count}")
-  expect tab.has_text(css(".pair-story"), "minutes apart at Library")
+  expect tab.has_text(css(".pair-story"), "minutes apart at North Bank")
   tab.click("Next pair")
   expect tab.is_visible("Pair 1 of {count}")
 }
