@@ -21,6 +21,8 @@ fn expect_headline(tab: BrowserTab, question: Question, scheduled_gap: Int) {
 test "the page opens on two routes that are due every eight minutes between them" {
   tab = open_tab("/")
   expect tab.is_visible("South Bank to Hospital · routes 4 and 9 · weekdays, 4 pm to 7 pm")
+  expect tab.has_text(css(".headline h2"), "A bus every 8.4 minutes")
+  expect tab.texts(css(".headline em")) == ["6.2 minutes"]
   expect_headline(tab, Question {}, 8)
 }
 

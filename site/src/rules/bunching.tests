@@ -63,3 +63,20 @@ test "the share bunched counts the buses that come within two minutes of another
   expect share_bunched(gaps_at([0, 2, 5, 5, 20])) == 0.5
   expect share_bunched([]) is none and fates([]).share_stayed() is none
 }
+
+// The share bunched in the hours, of buses that come at these minutes after 8:00.
+fn share_among(minutes: [Int], hours: Hours) -> F64? {
+  share_bunched(brushed(gaps_at(minutes), hours))
+}
+
+test "a bus counts only in the hour that it came, even if the one in front came before" {
+  // They come at 4:50, 5:20, 5:59, 6:00, 6:30 and 7:10 pm.
+  evening = [530, 560, 599, 600, 630, 670]
+  expect share_among(evening, Hours { from: 17, to: 18 }) == 0.0
+  expect share_among(evening, Hours { from: 18, to: 19 }) == 0.5
+}
+
+test "the day's first bus counts, though it has none in front" {
+  expect share_among([10, 11], eight_to_nine) == 0.5
+  expect share_among([10], eight_to_nine) == 0.0
+}

@@ -64,3 +64,12 @@ test "a drag is dropped if its rows change under it" {
   tab.pointer_up()
   expect tab.is_visible("South Bank to Library · routes 4, 9 and 22 · weekdays, 4 pm to 7 pm")
 }
+
+test "the sentence and the cells give what someone counting at the stop would" {
+  expect open_tab("/").texts(css(".bunch-grid .finding strong")) == ["16%", "28%"]
+
+  // South Bank and Hospital are the fourth and eighth rows, and 5 pm is the twelfth column.
+  tab = open_tab("/?hours=17-18")
+  expect tab.texts(css(".bunch-grid .finding strong")) == ["21%", "34%"]
+  expect tab.texts(css(".shares:is(:nth-child(4), :nth-child(8)) :nth-child(12)")) == ["21", "34"]
+}
