@@ -62,6 +62,22 @@ pub fn Question.gaps_on(self, day: Day) -> List<Int> {
 
 pub fn Question.gaps(self) -> List<Int> { invent_month(@month).flat_map(day => @gaps_on(day)) }
 
+// The share of the buses that come to the first stop in the hours with another just ahead, as a
+// percentage.
+pub fn Question.bunched(self) -> Text {
+  var came = 0, bunched = 0
+  for day in invent_month(@month) {
+    times = @buses(day).map(bus => bus.0)
+    for i, at in times {
+      if at / 3600 < @first_hour or at / 3600 >= @end_hour { continue }
+      came += 1
+      if times[..i].any(ahead => at - ahead <= 120) { bunched += 1 }
+    }
+  }
+
+  as_percent(bunched, came)
+}
+
 pub fn Question.average_wait(self) -> F64 {
   riders = @riders()
   riders.sum(rider => rider.wait) / F64(riders.size)

@@ -1,15 +1,39 @@
 // Finds the bunched pairs that a rider meets, and adds up where they came from.
-import ./gaps { Gap, brushed, day_gaps }
+import ./gaps { Gap, brushed, day_gaps, times_seen }
 import ./hours { Hours }
 import ./journey { Service }
+import ./town { Stop }
 import ./tracing { Stretch, Trace, bunched_within, spacings, trace_back }
 import ./trips { Day }
 import ./waits { ratio }
 
 pub fn is_bunched(gap: Gap) -> Bool { gap.length() <= bunched_within }
 
-// The share of buses that come right behind another.
-pub fn share_bunched(gaps: [Gap]) -> F64? { ratio(gaps.count(is_bunched), gaps.size) }
+// How many buses came to a stop, and how many of those came right behind another.
+pub data BusCount { came: Int, bunched: Int }
+
+pub fn count_buses(gaps: [Gap], hours: Hours) -> BusCount {
+  picked = brushed(gaps, hours)
+  BusCount { came: picked.size, bunched: picked.count(is_bunched) }
+}
+
+pub fn BusCount.share_bunched(self) -> F64? { ratio(@bunched, @came) }
+
+// The count is the one that someone would get by standing at the stop for those hours.
+pub proof fn counts_the_buses_that_came(day: Day, service: Service, stop: Stop, hours: Hours) {
+  claim count_buses(day_gaps(day, service, stop, :street), hours).came
+    == times_seen(day, service, stop, :street)
+      .count(at => hours.from * 3600 <= at < hours.to * 3600)
+}
+
+// Where one range of hours ends and the next begins, no bus is counted twice or missed.
+pub proof fn counts_add_up(gaps: [Gap], early: Hours, late: Hours, both: Hours) {
+  require both.from == early.from and early.to == late.from and late.to == both.to
+
+  spec (one, other) = (count_buses(gaps, early), count_buses(gaps, late))
+  claim count_buses(gaps, both).came == one.came + other.came
+  claim count_buses(gaps, both).bunched == one.bunched + other.bunched
+}
 
 // `trips` are two of the day's, with the lower first.
 pub data Pair { day: Int, trips: (Int, Int), trace: Trace }

@@ -1,3 +1,4 @@
+import ./invent { invent_month }
 import ./journey { Journey }
 import ./samples { after_eight, gaps_at }
 import ./town { Route }
@@ -59,24 +60,35 @@ test "buses from two branches are compared only at the stops that they share" {
     == [Stretch { from: none, to: :union_square }]
 }
 
-test "the share bunched counts the buses that come within two minutes of another" {
-  expect share_bunched(gaps_at([0, 2, 5, 5, 20])) == 0.5
-  expect share_bunched([]) is none and fates([]).share_stayed() is none
-}
+// The count in the hours, of buses that come to Market at these minutes after 8:00.
+fn count_among(minutes: [Int], hours: Hours) -> BusCount { count_buses(gaps_at(minutes), hours) }
 
-// The share bunched in the hours, of buses that come at these minutes after 8:00.
-fn share_among(minutes: [Int], hours: Hours) -> F64? {
-  share_bunched(brushed(gaps_at(minutes), hours))
+test "the share bunched counts the buses that come within two minutes of another" {
+  expect count_among([-10, 0, 2, 5, 5], eight_to_nine).share_bunched() == 0.5
+  expect count_among([], eight_to_nine).share_bunched() is none and fates([]).share_stayed() is none
 }
 
 test "a bus counts only in the hour that it came, even if the one in front came before" {
   // They come at 4:50, 5:20, 5:59, 6:00, 6:30 and 7:10 pm.
   evening = [530, 560, 599, 600, 630, 670]
-  expect share_among(evening, Hours { from: 17, to: 18 }) == 0.0
-  expect share_among(evening, Hours { from: 18, to: 19 }) == 0.5
+  expect count_among(evening, Hours { from: 17, to: 18 }) == BusCount { came: 2, bunched: 0 }
+  expect count_among(evening, Hours { from: 18, to: 19 }) == BusCount { came: 2, bunched: 1 }
 }
 
 test "the day's first bus counts, though it has none in front" {
-  expect share_among([10, 11], eight_to_nine) == 0.5
-  expect share_among([10], eight_to_nine) == 0.0
+  expect count_among([10, 11], eight_to_nine) == BusCount { came: 2, bunched: 1 }
+  expect count_among([10], eight_to_nine) == BusCount { came: 1, bunched: 0 }
+}
+
+test "the month's counts are the ones made at the stop" {
+  service = Service(Journey { from: :south_bank, to: :hospital }, Route.all)
+  for (stop, from, to, came, bunched) in [
+    (Stop.south_bank, 16, 19, 440, 69),
+    (:hospital, 16, 19, 427, 120),
+    (:south_bank, 17, 18, 144, 30),
+    (:hospital, 17, 18, 145, 49),
+  ] {
+    seen = invent_month(1).flat_map(day => day_gaps(day, service, stop, :street))
+    expect count_buses(seen, Hours { from, to }) == BusCount { came, bunched }
+  }
 }

@@ -70,6 +70,13 @@ spec fn calls(trip: Trip, service: Service, stop: Stop, source: Source) -> Bool 
     and trip.time_at(service.journey.to, source) is not none
 }
 
+// When each of those trips came to the stop, in the order of the day's record.
+pub spec fn times_seen(day: Day, service: Service, stop: Stop, source: Source) -> [Second] {
+  day.trips
+    .filter(trip => calls(trip, service, stop, source))
+    .filter_map(trip => trip.time_at(stop, source))
+}
+
 // Every gap at one stop on one day. There's none before the first bus, or after the last.
 pub fn day_gaps(day: Day, service: Service, stop: Stop, source: Source) -> List<Gap> {
   // Both ends are buses that came, so a canceled trip never ends a gap.

@@ -1,7 +1,7 @@
 // How much bunching there is at each stop in each hour. A drag across it brushes both at once.
 import ../figures
-import ../rules/bunching { share_bunched }
-import ../rules/gaps { all_gaps, brushed }
+import ../rules/bunching { count_buses }
+import ../rules/gaps { all_gaps }
 import ../rules/hours { Hours, each_hour, first_hour, last_hour }
 import ../rules/journey { Journey }
 import ../rules/town { Stop }
@@ -21,7 +21,9 @@ var drag: Drag? = none
 
 live stops = selection.service.shared_stops()
 live gaps_by_stop = @stops.map(stop => all_gaps(figures.days, selection.service, stop, :street))
-live shares = @gaps_by_stop.map(gaps => each_hour().map(hour => share_bunched(brushed(gaps, hour))))
+
+live shares =
+  @gaps_by_stop.map(gaps => each_hour().map(hour => count_buses(gaps, hour).share_bunched()))
 
 live marked_hours =
   @drag.map(it => Hours.spanning(it.anchor.hour, it.latest.hour)) else selection.hours
@@ -72,7 +74,7 @@ fn row_of(stop: Stop) -> Int {
 }
 
 fn share_at(stop: Stop) -> F64? {
-  share_bunched(brushed(@gaps_by_stop[row_of(stop)], selection.hours))
+  count_buses(@gaps_by_stop[row_of(stop)], selection.hours).share_bunched()
 }
 
 pub view BunchGrid() {

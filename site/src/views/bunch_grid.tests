@@ -1,12 +1,7 @@
 import test_tabs { BrowserTab, css, open_tab }
-import ../model { Question, as_percent }
+import ../model { Question }
 
 with test_tabs
-
-fn bunched(question: Question) -> Text {
-  gaps = question.gaps()
-  as_percent(gaps.count(gap => gap <= 120), gaps.size)
-}
 
 // The page opens with nine rows, from Union Square to Harbor.
 fn point_at(tab: BrowserTab, row: F64, hour: F64) {
@@ -18,15 +13,13 @@ test "the grid has the share of bunched buses at each stop that the routes share
   tab = open_tab("/")
   names = tab.texts(css(".stop-names span"))
   expect names.size == 9 and names[0] == "Union Square" and names[5] == "Central Station"
-  expect tab.texts(css(".shares:nth-child(6) span")).map(cell => "{cell}%")
-    == List.filled_by(16, i => bunched(Question {
-      from: :central,
-      first_hour: 6 + i,
-      end_hour: 7 + i,
-    }))
+  expect tab.texts(css(".shares:nth-child(6) span")).map(cell => "{cell}%") == List.filled_by(
+    16,
+    i => Question { from: :central, first_hour: 6 + i, end_hour: 7 + i }.bunched(),
+  )
 
   expect tab.texts(css(".bunch-grid .finding strong"))
-    == [bunched(Question {}), bunched(Question { from: :hospital })]
+    == [Question {}.bunched(), Question { from: :hospital }.bunched()]
 }
 
 test "a drag across the grid picks stops and hours when it ends" {
