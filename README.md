@@ -26,10 +26,11 @@ The address keeps the stops, hours, routes and month, so a link shows the same f
 3. Brushing hours never invents or shortens a gap. Gaps are measured over a whole day, and one that crosses an edge is kept whole.
 4. Riders turn up at a steady rate, so a long gap catches more of them. Those who turn up in the chosen hours count, and each waits for the next bus, even if it comes after those hours.
 5. A pair of buses *began* closing up on the first stretch where it lost half a minute for good. At the end of that stretch, and at every later stop up to and including the one where it met, it was at least 30 seconds closer than at the start of that stretch. If no stretch is like that, it began on the stretch where it met. The rule has a limit: a drift of less than half a minute on every stretch is put down to the stretch where the pair met.
+6. The share of buses that come in pairs, in the grid and the sentence above it, counts just the buses that reach the stop in those hours, from their first second up to but not including their end. So each bus is in one hour's cell only. A bus is bunched if it came within two minutes of the one in front, even if that one came before the hours.
 
 The brief left these open:
 
-- A gap that crosses an edge counts in the hours on both sides. Long gaps are likelier to cross one, so the average gap runs a little high in a short range. The riders' wait has no such lean.
+- A gap that crosses an edge counts in the hours on both sides, for the average gap and the chart of gaps. Long gaps are likelier to cross one, so the average gap runs a little high in a short range. The riders' wait has no such lean.
 - The time to allow is a rider's wait plus the ride of the bus that they board, rounded up to a minute. No bus is ever too full to board.
 - Two buses are bunched when one comes within two minutes of the other. A pair counts once, if it came one behind the other at a chosen stop in the chosen hours.
 - A pair *met* on the stretch before the first stop where it was bunched. It *stayed* if it was bunched at every later stop that both buses serve. Tracing looks beyond the chosen stops and hours.
@@ -45,6 +46,7 @@ These are proved of the functions in site/src/rules, for any input on which they
 - A gap's riders are those who turn up within both it and the hours, and its total wait equals their waits added up one by one. Dividing that into an average is only tested.
 - The time to allow is enough for the chosen share of riders, and a second less isn't.
 - The chart of gaps has as many gaps and riders as it was given. Which column each goes in is only tested.
+- A day's count of buses at a stop is the number of those routes' buses that came there in the hours, on their way to the chosen destination. Those counted as bunched are just the ones that came within two minutes of the one in front. Where two ranges of hours meet, no bus is counted twice or missed. Joining the days and dividing into a share are only tested.
 - Given a pair's spacings, the trace finds where it first met, where it began closing up and whether it stayed, as defined above. So it's never said to have begun later than a stretch where it lost half a minute for good, or on a stretch where it got no closer. Before the blamed stretch, it had closed by less than half a minute a stretch on average. Finding the pairs, measuring their spacings and counting them by stretch are only tested.
 
 Everything else is only tested: the invented data, the links, the gestures, and what the page passes to those functions and draws from them. The page tests read back the figures and the charts, and compare them with site/src/model.tests, a slow model that sends riders to the stop one at a time.

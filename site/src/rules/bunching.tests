@@ -1,6 +1,6 @@
 import ./invent { invent_month }
 import ./journey { Journey }
-import ./samples { after_eight, gaps_at }
+import ./samples { after_eight, bus, market_to_hospital }
 import ./town { Route }
 import ./tracing { Stretch }
 import ./trips { Times, Trip }
@@ -61,7 +61,10 @@ test "buses from two branches are compared only at the stops that they share" {
 }
 
 // The count in the hours, of buses that come to Market at these minutes after 8:00.
-fn count_among(minutes: [Int], hours: Hours) -> BusCount { count_buses(gaps_at(minutes), hours) }
+fn count_among(minutes: [Int], hours: Hours) -> BusCount {
+  day = Day { trips: minutes.map(minute => bus(minute, minute)) }
+  count_buses(sightings(day, market_to_hospital(), :market), hours)
+}
 
 test "the share bunched counts the buses that come within two minutes of another" {
   expect count_among([-10, 0, 2, 5, 5], eight_to_nine).share_bunched() == 0.5
@@ -88,7 +91,7 @@ test "the month's counts are the ones made at the stop" {
     (:south_bank, 17, 18, 144, 30),
     (:hospital, 17, 18, 145, 49),
   ] {
-    seen = invent_month(1).flat_map(day => day_gaps(day, service, stop, :street))
+    seen = all_sightings(invent_month(1), service, stop)
     expect count_buses(seen, Hours { from, to }) == BusCount { came, bunched }
   }
 }

@@ -32,7 +32,7 @@ fn arrival_of(day: Day, index: Int, service: Service, stop: Stop, source: Source
 
 // The buses in the order in which they reached the stop, whatever order they set out in. Of two
 // that come at the same second, the one that gets the rider there sooner is first.
-fn arrivals(day: Day, service: Service, stop: Stop, source: Source) -> List<Arrival> {
+pub fn arrivals(day: Day, service: Service, stop: Stop, source: Source) -> List<Arrival> {
   claim every i in 0..result.size {
     every j in i..result.size { result[i].at <= result[j].at }
   }
@@ -43,6 +43,7 @@ fn arrivals(day: Day, service: Service, stop: Stop, source: Source) -> List<Arri
   }
 
   claim result.size == day.trips.count(trip => calls(trip, service, stop, source))
+  claim is_permutation(result.map(bus => bus.at), times_seen(day, service, stop, source))
 
   var found = List<Arrival>()
   for index in 0..day.trips.size {

@@ -1,7 +1,6 @@
 // How much bunching there is at each stop in each hour. A drag across it brushes both at once.
 import ../figures
-import ../rules/bunching { count_buses }
-import ../rules/gaps { all_gaps }
+import ../rules/bunching { all_sightings, count_buses }
 import ../rules/hours { Hours, each_hour, first_hour, last_hour }
 import ../rules/journey { Journey }
 import ../rules/town { Stop }
@@ -20,10 +19,10 @@ data Drag { pointer: Int, anchor: Cell, latest: Cell }
 var drag: Drag? = none
 
 live stops = selection.service.shared_stops()
-live gaps_by_stop = @stops.map(stop => all_gaps(figures.days, selection.service, stop, :street))
+live seen_by_stop = @stops.map(stop => all_sightings(figures.days, selection.service, stop))
 
 live shares =
-  @gaps_by_stop.map(gaps => each_hour().map(hour => count_buses(gaps, hour).share_bunched()))
+  @seen_by_stop.map(seen => each_hour().map(hour => count_buses(seen, hour).share_bunched()))
 
 live marked_hours =
   @drag.map(it => Hours.spanning(it.anchor.hour, it.latest.hour)) else selection.hours
@@ -74,7 +73,7 @@ fn row_of(stop: Stop) -> Int {
 }
 
 fn share_at(stop: Stop) -> F64? {
-  count_buses(@gaps_by_stop[row_of(stop)], selection.hours).share_bunched()
+  count_buses(@seen_by_stop[row_of(stop)], selection.hours).share_bunched()
 }
 
 pub view BunchGrid() {
@@ -98,7 +97,7 @@ pub view BunchGrid() {
       </div>
     </div>
     <p class="caption">
-      "The percentage of buses that are bunched. Drag across the grid to pick stops and hours together."
+      "Of the buses that reach each stop in each hour, the percentage that are bunched. Drag across the grid to pick stops and hours together."
     </p>
   </section>
 }
