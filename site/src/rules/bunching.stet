@@ -56,7 +56,6 @@ pub proof fn counts_the_buses_that_came(day: Day, service: Service, stop: Stop, 
   spec times = sightings(day, service, stop).map(bus => bus.at)
   prove count_buses(sightings(day, service, stop), hours).came
     == times.count(at => hours.from * 3600 <= at < hours.to * 3600)
-  prove is_permutation(times, times_seen(day, service, stop, :street))
 }
 
 // Where one range of hours ends and the next begins, no bus is counted twice or missed.

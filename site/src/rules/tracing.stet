@@ -60,7 +60,7 @@ pub proof fn only_drifted_before(trace: Trace, earlier: Int) {
   }
 }
 
-// Nor does a stretch on which the pair got no closer.
+// No stretch takes the blame if the pair got no closer on it.
 pub proof fn got_closer_where_it_began(trace: Trace) {
   require trace.began > 0
   claim trace.spacings[trace.began].apart < trace.spacings[trace.began - 1].apart
