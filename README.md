@@ -30,7 +30,7 @@ The address keeps the stops, hours, routes and month, so a link shows the same f
 
 The brief left these open:
 
-- A gap that crosses an edge counts in the hours on both sides, for the average gap and the chart of gaps. Long gaps are likelier to cross one, so the average gap runs a little high in a short range. The riders' wait has no such lean.
+- A gap that crosses an edge counts in the hours on both sides, for the average gap, the chart of gaps and which pairs count. Long gaps are likelier to cross one, so the average gap runs a little high in a short range. The riders' wait has no such lean.
 - The time to allow is a rider's wait plus the ride of the bus that they board, rounded up to a minute. No bus is ever too full to board.
 - Two buses are bunched when one comes within two minutes of the other. A pair counts once, if it came one behind the other at a chosen stop in the chosen hours.
 - A pair *met* on the stretch before the first stop where it was bunched. It *stayed* if it was bunched at every later stop that both buses serve. Tracing looks beyond the chosen stops and hours.
