@@ -20,6 +20,13 @@ pub fn Gap.touches(self, hours: Hours) -> Bool {
 
 // A trip's arrival at a stop, if it's one that the rider could use.
 fn arrival_of(day: Day, index: Int, service: Service, stop: Stop, source: Source) -> Arrival? {
+  claim (result is not none)
+    == (0 <= index < day.trips.size and calls(day.trips[index], service, stop, source))
+
+  claim if result is some(bus) {
+    bus.trip == index and is_real(bus, day, service, stop, source)
+  }
+
   trip = try day.trips.get(index)
   if not service.routes.has(trip.route) { return none }
   Arrival {
@@ -30,11 +37,23 @@ fn arrival_of(day: Day, index: Int, service: Service, stop: Stop, source: Source
   }
 }
 
+// Whether one bus is before the other at a stop. If they're level both there and at the
+// destination, they go by the order of the day's record.
+pub spec fn is_ahead(one: Arrival, other: Arrival) -> Bool {
+  if one.at != other.at { return one.at < other.at }
+  if one.at_destination != other.at_destination { return one.at_destination < other.at_destination }
+  one.trip < other.trip
+}
+
 // The buses in the order in which they reached the stop, whatever order they set out in. Of two
 // that come at the same second, the one that gets the rider there sooner is first.
 pub fn arrivals(day: Day, service: Service, stop: Stop, source: Source) -> List<Arrival> {
   claim every i in 0..result.size {
     every j in i..result.size { result[i].at <= result[j].at }
+  }
+
+  claim every i in 0..result.size {
+    every j in i + 1..result.size { is_ahead(result[i], result[j]) }
   }
 
   claim every bus in result { arrival_of(day, bus.trip, service, stop, source) == bus }
@@ -47,10 +66,12 @@ pub fn arrivals(day: Day, service: Service, stop: Stop, source: Source) -> List<
 
   var found = List<Arrival>()
   for index in 0..day.trips.size {
+    invariant found.all_distinct(bus => bus.trip) and every bus in found { bus.trip < index }
+
     if arrival_of(day, index, service, stop, source) is some(bus) { found.push(bus) }
   }
 
-  found.sort_by(bus => (bus.at, bus.at_destination))
+  found.sort_by(bus => (bus.at, bus.at_destination, bus.trip))
   found
 }
 
@@ -95,6 +116,12 @@ pub fn day_gaps(day: Day, service: Service, stop: Stop, source: Source) -> List<
     }
   }
 
+  // Of two buses that come in the same second, the quicker ends the gap that riders stood in.
+  claim every gap in result { is_ahead(gap.missed, gap.next) }
+
+  // No bus ends two gaps.
+  claim result.all_distinct(gap => gap.next.trip)
+
   // Each gap begins where the one before it ended, and there's one for every bus but the first.
   claim every i in 1..result.size { result[i].missed == result[i - 1].next }
   claim result.size == max(day.trips.count(trip => calls(trip, service, stop, source)) - 1, 0)
@@ -105,11 +132,35 @@ pub fn day_gaps(day: Day, service: Service, stop: Stop, source: Source) -> List<
 
 // The gaps at a stop on all the days. None runs overnight.
 pub fn all_gaps(days: [Day], service: Service, stop: Stop, source: Source) -> List<Gap> {
+  claim result.size
+    == days.sum(day => max(day.trips.count(trip => calls(trip, service, stop, source)) - 1, 0))
+
+  claim every gap: Gap {
+    result.has(gap) == any day in days { day_gaps(day, service, stop, source).has(gap) }
+  }
+
   days.flat_map(day => day_gaps(day, service, stop, source))
+}
+
+// Whether someone was waiting in the gap during the hours. Nobody waits between two buses that come
+// in the same second, so their gap falls in the hours if that second does.
+pub spec fn falls_in(gap: Gap, hours: Hours) -> Bool {
+  if gap.missed.at == gap.next.at { return hours.from * 3600 <= gap.next.at < hours.to * 3600 }
+  max(gap.missed.at, hours.from * 3600) < min(gap.next.at, hours.to * 3600)
 }
 
 // The gaps that a brush picks. One that crosses an edge is kept whole.
 pub fn brushed(gaps: [Gap], hours: Hours) -> List<Gap> {
+  claim result == gaps.filter(gap => falls_in(gap, hours))
+
+  // No gap is given more often than it came, and none of no length is lost.
+  claim every gap in gaps { result.count_of(gap) <= gaps.count_of(gap) }
+  claim every gap in gaps {
+    if gap.missed.at == gap.next.at and hours.from <= gap.next.at / 3600 < hours.to {
+      result.count_of(gap) == gaps.count_of(gap)
+    }
+  }
+
   // No gap is invented or shortened.
   claim every gap in result { gaps.has(gap) }
 
@@ -126,6 +177,11 @@ pub fn brushed(gaps: [Gap], hours: Hours) -> List<Gap> {
   }
 
   gaps.filter(gap => gap.touches(hours))
+}
+
+// A brush never gives one of a day's gaps twice.
+pub proof fn no_gap_twice(day: Day, service: Service, stop: Stop, source: Source, hours: Hours) {
+  claim brushed(day_gaps(day, service, stop, source), hours).all_distinct(gap => gap.next.trip)
 }
 
 // When the service's canceled trips were due at the journey's first stop.

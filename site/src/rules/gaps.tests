@@ -46,6 +46,18 @@ test "a bus that comes on the hour ends one hour's gap and begins the next one's
   expect minutes(brushed(gaps_at([-9, 0, 0, 60, 60, 67]), eight_to_nine)) == [0, 60]
 }
 
+test "buses that come in the same second leave one gap of no length for each but the first" {
+  picked = brushed(gaps_at([-5, -5, 30, 30, 30, 65, 65]), eight_to_nine)
+  expect minutes(picked) == [35, 0, 0, 35]
+  expect picked.map(gap => gap.next.trip) == [2, 3, 4, 5]
+}
+
+test "two days' gaps both count, even if they're just alike" {
+  day = Day { trips: [bus(0, 0), bus(8, 8), bus(16, 8)] }
+  gaps = all_gaps([day, day], market_to_hospital(), :market, :street)
+  expect minutes(brushed(gaps, eight_to_nine)) == [8, 0, 8, 0]
+}
+
 test "canceling a trip joins its two gaps and leaves the rest" (came: List<u8>, pick: u8) {
   if came.size < 3 { return }
   sorted = came.sorted().map(minute => Int(minute))
