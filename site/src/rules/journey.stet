@@ -1,5 +1,5 @@
 // The two stops that a rider chooses, and the routes that may be combined between them.
-import ./town { Route, Stop }
+import ./town { Route, Stop, is_listed }
 
 pub data Journey { from: Stop, to: Stop } where from.step < to.step
 
@@ -29,6 +29,11 @@ pub fn Journey.starting_at(self, stop: Stop) -> Journey? {
 
 // The first of the two stops that the route doesn't call at.
 pub fn Journey.stop_missed_by(self, route: Route) -> Stop? {
+  claim (result is none) == (is_listed(route, @from) and is_listed(route, @to))
+  claim if result is some(stop) {
+    (stop == @from or stop == @to) and not is_listed(route, stop)
+  }
+
   if not route.serves(@from) { return @from }
   if not route.serves(@to) { return @to }
   none
@@ -37,13 +42,15 @@ pub fn Journey.stop_missed_by(self, route: Route) -> Stop? {
 // The buses that a rider would board. Every figure on the page is worked out from one of these, so
 // none can count a route that misses either stop.
 pub type Service { pub readonly journey: Journey, pub readonly routes: List<Route> }
-  claim every route in @routes { route.serves(@journey.from) and route.serves(@journey.to) }
+  claim every route in @routes {
+    is_listed(route, @journey.from) and is_listed(route, @journey.to)
+  }
 
 pub fn Service.new(journey: Journey, wanted: [Route]) -> Service {
   claim result.journey == journey
   claim every route: Route {
     result.routes.has(route)
-      == (wanted.has(route) and route.serves(journey.from) and route.serves(journey.to))
+      == (wanted.has(route) and is_listed(route, journey.from) and is_listed(route, journey.to))
   }
 
   routes = Route.all.filter(route => wanted.has(route) and journey.stop_missed_by(route) is none)
@@ -52,11 +59,23 @@ pub fn Service.new(journey: Journey, wanted: [Route]) -> Service {
 
 // The stops at which all of the routes call, up and down the line from the journey too.
 pub fn Service.shared_stops(self) -> List<Stop> {
+  claim every stop: Stop {
+    result.has(stop) == (@routes.size > 0 and every route in @routes { is_listed(route, stop) })
+  }
+
   if @routes.is_empty() { return [] }
   Stop.all.filter(stop => @routes.all(route => route.serves(stop)))
 }
 
+// Whether a rider could pass the stop on the journey, on any one of the routes.
+pub spec fn Service.passes(self, stop: Stop) -> Bool {
+  @journey.from.step <= stop.step <= @journey.to.step
+    and any route in @routes { is_listed(route, stop) }
+}
+
 // The stops that the rider passes, with both ends. There are none if no route makes the journey.
 pub fn Service.stops(self) -> List<Stop> {
+  claim every stop: Stop { result.has(stop) == @passes(stop) }
+
   @shared_stops().filter(stop => @journey.from.step <= stop.step <= @journey.to.step)
 }

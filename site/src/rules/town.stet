@@ -29,11 +29,33 @@ pub table Route | number: Int | first_stop: Stop | last_stop: Stop | minutes_apa
   twenty_two    | 22          | :northgate       | :airport        | 8
 }
 
+// Whether the route's leaflet lists the stop. Claims ask this, and the code works it out from the
+// tables above, so a slip in either one shows.
+pub spec fn is_listed(route: Route, stop: Stop) -> Bool {
+  match stop {
+    :northgate | :alder_park | :mill_road => route is :four | :twenty_two
+    :westfield | :cannery | :brick_lane => route == :nine
+    :union_square | :market | :north_bank | :south_bank | :library | :central => true
+    :stadium | :fairground | :airport => route == :twenty_two
+    :university | :hospital | :harbor => route is :four | :nine
+  }
+}
+
 pub fn Route.serves(self, stop: Stop) -> Bool {
+  claim result == is_listed(self, stop)
+
   if stop.side == 0 { return true }
   end = if stop.step < Stop.union_square.step { @first_stop } else { @last_stop }
   stop.side == end.side
 }
 
 // The route's stops, in the order that a bus reaches them.
-pub fn Route.stops(self) -> List<Stop> { Stop.all.filter(stop => @serves(stop)) }
+pub fn Route.stops(self) -> List<Stop> {
+  claim every stop: Stop { result.has(stop) == is_listed(self, stop) }
+
+  // It runs from its first stop to its last one step at a time, so it's never on both branches.
+  claim result.first() == @first_stop and result.last() == @last_stop
+  claim every i, stop in result { stop.step == i }
+
+  Stop.all.filter(stop => @serves(stop))
+}
