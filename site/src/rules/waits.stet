@@ -2,8 +2,21 @@
 // catches twice as many, and keeps each of them twice as long.
 //
 // To keep the sums exact, one rider turns up in the middle of every second of the chosen hours.
-import ./gaps { Gap }
+import ./gaps { Gap, brushed }
 import ./hours { Hours, Second }
+
+// A gap's riders, each known by the second in which they turn up. The claims go through these one
+// at a time, where the code has a formula.
+pub spec fn turning_up(gap: Gap, hours: Hours) -> [Int] {
+  range_list(max(gap.missed.at, hours.from * 3600), min(gap.next.at, hours.to * 3600))
+}
+
+// The half seconds from a rider's turning up until a later time.
+pub spec fn halves_until(time: Int, rider: Int) -> Int { 2 * time - (2 * rider + 1) }
+
+pub spec fn head_count(gaps: [Gap], hours: Hours) -> Int {
+  gaps.sum(gap => turning_up(gap, hours).size)
+}
 
 // The seconds in which a gap's riders turn up: `from` and on, but not `to`.
 pub data Crowd { from: Second, to: Second } where from <= to
@@ -45,7 +58,14 @@ proof fn waits_are_squares(from: Int, to: Int, bus: Int) {
 // All the waiting that a gap's riders do, in half seconds.
 fn total_wait(gap: Gap, hours: Hours) -> Int {
   claim result == waits_one_by_one(crowd(gap, hours).from, crowd(gap, hours).to, gap.next.at)
+  claim result == turning_up(gap, hours).sum(rider => halves_until(gap.next.at, rider))
   claim result >= 0
+
+  // If the whole gap is in the hours, its riders wait for half of it on average.
+  spec length = gap.next.at - gap.missed.at
+  claim if hours.from * 3600 <= gap.missed.at and gap.next.at <= hours.to * 3600 {
+    result == length * length
+  }
 
   found = crowd(gap, hours)
   proof waits_are_squares(found.from, found.to, gap.next.at)
@@ -56,24 +76,73 @@ fn total_wait(gap: Gap, hours: Hours) -> Int {
 
 // The averages are in seconds, and are none if there's nothing to average.
 pub fn average_wait(gaps: [Gap], hours: Hours) -> F64? {
+  spec waited =
+    gaps.sum(gap => turning_up(gap, hours).sum(rider => halves_until(gap.next.at, rider)))
+
+  claim is_quotient(result, waited, 2 * head_count(gaps, hours))
+
   ratio(gaps.sum(gap => total_wait(gap, hours)), 2 * all_riders(gaps, hours))
 }
 
-pub fn average_gap(gaps: [Gap]) -> F64? { ratio(gaps.sum(gap => Int(gap.length())), gaps.size) }
+// A brush loses no rider and no waiting, so the headline, which is given the brushed gaps, agrees
+// with the bars for hours and days, which are given all of them.
+pub proof fn brush_keeps_the_wait(gaps: [Gap], hours: Hours) {
+  claim head_count(brushed(gaps, hours), hours) == head_count(gaps, hours)
+  claim identical(average_wait(brushed(gaps, hours), hours), average_wait(gaps, hours))
+}
 
-pub fn all_riders(gaps: [Gap], hours: Hours) -> Int { gaps.sum(gap => Int(riders(gap, hours))) }
+pub fn average_gap(gaps: [Gap]) -> F64? {
+  claim is_quotient(result, gaps.sum(gap => gap.next.at - gap.missed.at), gaps.size)
+
+  ratio(gaps.sum(gap => Int(gap.length())), gaps.size)
+}
+
+pub fn all_riders(gaps: [Gap], hours: Hours) -> Int {
+  claim result == head_count(gaps, hours)
+
+  gaps.sum(gap => Int(riders(gap, hours)))
+}
 
 // The share of riders who wait for longer than `limit` seconds.
 pub fn share_waiting_over(limit: Second, gaps: [Gap], hours: Hours) -> F64? {
-  late = gaps.sum(gap => {
-    found = crowd(gap, hours)
-    (gap.next.at - limit).clamp(found.from, found.to) - found.from
+  spec kept_waiting = gaps.sum(gap => {
+    turning_up(gap, hours).count(rider => halves_until(gap.next.at, rider) > 2 * limit)
   })
 
-  ratio(late, all_riders(gaps, hours))
+  claim is_quotient(result, kept_waiting, head_count(gaps, hours))
+  claim if result is some(share) { 0.0 <= share <= 1.0 }
+
+  ratio(gaps.sum(gap => waiting_over(limit, gap, hours)), all_riders(gaps, hours))
+}
+
+fn waiting_over(limit: Second, gap: Gap, hours: Hours) -> Int {
+  claim result
+    == turning_up(gap, hours).count(rider => halves_until(gap.next.at, rider) > 2 * limit)
+
+  found = crowd(gap, hours)
+  proof earliest_take_longest(found.from, found.to, gap.next.at, limit)
+  (gap.next.at - limit).clamp(found.from, found.to) - found.from
+}
+
+// Those who turn up more than `limit` seconds before `time` are the first so many of a crowd.
+pub proof fn earliest_take_longest(from: Int, to: Int, time: Int, limit: Int) {
+  decreases max(to - from, 0)
+  claim range_list(from, to).count(rider => halves_until(time, rider) > 2 * limit)
+    == max(min(time - limit, to) - from, 0)
+
+  if from < to { earliest_take_longest(from, to - 1, time, limit) }
+}
+
+// Whether a figure is one count divided by another, as floats divide, or is none for want of any.
+pub spec fn is_quotient(figure: F64?, part: Int, whole: Int) -> Bool {
+  value = figure else return whole == 0
+  whole != 0 and identical(value, F64(part) / F64(whole))
 }
 
 pub fn ratio(part: Int, whole: Int) -> F64? {
+  claim is_quotient(result, part, whole)
+  claim if 0 <= part <= whole and result is some(share) { 0.0 <= share <= 1.0 }
+
   if whole == 0 { return none }
   F64(part) / F64(whole)
 }
