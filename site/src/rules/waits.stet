@@ -146,27 +146,3 @@ pub fn ratio(part: Int, whole: Int) -> F64? {
   if whole == 0 { return none }
   F64(part) / F64(whole)
 }
-
-pub const bin_minutes = 2
-pub const bin_count = 13
-
-// The gaps of about one length, and the riders whom they catch.
-pub data Bin { gaps: Int = 0, riders: Int = 0 }
-
-// Each bin is two minutes wide, and holds its upper edge. The last has all that are longer.
-pub fn histogram(gaps: [Gap], hours: Hours) -> List<Bin> {
-  claim result.size == bin_count
-  claim result.sum(bin => bin.gaps) == gaps.size
-  claim result.sum(bin => bin.riders) == all_riders(gaps, hours)
-
-  var bins = List.filled(bin_count, Bin {})
-  for gap in gaps {
-    index = min(max(gap.length() - 1, 0) / (bin_minutes * 60), bin_count - 1)
-    bins[index] = Bin {
-      gaps: bins[index].gaps + 1,
-      riders: bins[index].riders + riders(gap, hours),
-    }
-  }
-
-  bins
-}

@@ -31,12 +31,6 @@ test "there's no average without riders" {
   expect average_wait(gaps_at([70, 80]), eight_to_nine) is none
 }
 
-test "the histogram counts a gap at its whole length, with just the riders in the hours" {
-  bins = histogram(gaps_at([0, 0, 2, 5, 13, 50, 70]), eight_to_nine)
-  expect bins.map(bin => bin.gaps) == [2, 1, 0, 1, 0, 0, 0, 0, 0, 1, 0, 0, 1]
-  expect bins.map(bin => bin.riders / 60) == [2, 3, 0, 8, 0, 0, 0, 0, 0, 10, 0, 0, 37]
-}
-
 test "uneven buses never beat half the average gap" (came: List<u8>) {
   gaps = gaps_at(came.map(minute => Int(minute)))
   wait = average_wait(gaps, Hours { from: 6, to: 22 }) else return

@@ -1,6 +1,6 @@
 // The same gaps counted twice: once for each bus, and once for each rider.
 import ../figures
-import ../rules/waits { Bin, bin_count, bin_minutes, histogram, ratio }
+import ../rules/lengths { bin_count, bin_minutes, shares_by_length, shares_over }
 import ../selection
 import ../words { percent }
 
@@ -9,23 +9,22 @@ import ../words { percent }
 const long_gap_factor = 1.5
 
 pub view GapChart() {
-  live bins = histogram(figures.chosen_gaps, selection.hours)
-  live all = total(@bins)
-  live tallest = @bins.map(bin => max(gap_share(bin, @all), rider_share(bin, @all))).max() else 1.0
+  live bins = shares_by_length(figures.chosen_gaps, selection.hours)
+  live tallest = @bins.map(bin => max(bin.of_gaps else 0.0, bin.of_riders else 0.0)).max() else 1.0
   live first_long = (
     F64(figures.longest_promised) * long_gap_factor / F64(bin_minutes * 60)
   ).to_int_clamped(0, bin_count - 1)
-  live long = total(@bins[@first_long..])
+  live long = shares_over(@first_long * bin_minutes * 60, figures.chosen_gaps, selection.hours)
 
   <section class="panel gap-chart">
     <h2>"Long gaps catch the crowds"</h2>
     <p class="finding">
       "Gaps of over {@first_long * bin_minutes} minutes are "
       <strong>
-        "{percent(ratio(@long.gaps, @all.gaps))} of the {@all.gaps.with_commas()} gaps"
+        "{percent(@long.of_gaps)} of the {figures.chosen_gaps.size.with_commas()} gaps"
       </strong>
       ", and they catch "
-      <strong class="felt">"{percent(ratio(@long.riders, @all.riders))} of the riders"</strong>
+      <strong class="felt">"{percent(@long.of_riders)} of the riders"</strong>
       "."
     </p>
     <ul class="legend">
@@ -36,8 +35,8 @@ pub view GapChart() {
       for i, bin in @bins key i {
         <Column
           index={i}
-          gaps={gap_share(bin, @all)}
-          riders={rider_share(bin, @all)}
+          gaps={bin.of_gaps else 0.0}
+          riders={bin.of_riders else 0.0}
           tallest={@tallest}
           is_long={i >= @first_long}
         />
@@ -77,10 +76,3 @@ fn bin_name(index: Int) -> Text {
   low = index * bin_minutes
   if index == bin_count - 1 { "Over {low} min" } else { "{low} to {low + bin_minutes} min" }
 }
-
-fn total(bins: [Bin]) -> Bin {
-  Bin { gaps: bins.sum(bin => bin.gaps), riders: bins.sum(bin => bin.riders) }
-}
-
-fn gap_share(bin: Bin, all: Bin) -> F64 { ratio(bin.gaps, all.gaps) else 0.0 }
-fn rider_share(bin: Bin, all: Bin) -> F64 { ratio(bin.riders, all.riders) else 0.0 }
