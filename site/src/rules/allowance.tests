@@ -24,6 +24,14 @@ test "the trip of a rider at the edge of the hours isn't cut short" {
   expect time_to_allow(gaps_at([50, 80]), eight_to_nine, 50) == 45 * 60
 }
 
+test "the advice is rounded up to a minute, unless it's a whole one already" {
+  // Riders take 20 to 30 minutes, and each percent of them takes six seconds more.
+  gaps = gaps_at([0, 10])
+  expect minutes_to_allow(gaps, eight_to_nine, 50) == 25
+  expect minutes_to_allow(gaps, eight_to_nine, 51) == 26
+  expect minutes_to_allow(gaps, Hours { from: 9, to: 10 }, 50) is none
+}
+
 test "there's no time to allow without riders" {
   expect time_to_allow([], eight_to_nine, 90) is none
   expect share_late([], eight_to_nine, 600) is none

@@ -1,7 +1,6 @@
 // The time to allow for the trip, in the chosen hours and in each hour of the day.
 import ../figures
-import ../rules/allowance { Percent, share_late, time_to_allow }
-import ../rules/gaps { Gap, brushed }
+import ../rules/allowance { Percent, minutes_to_allow, share_late }
 import ../rules/hours { Hours, each_hour, whole_day }
 import ../selection
 import ../words { hours_name, percent }
@@ -17,10 +16,6 @@ var certainty = Certainty.good
 
 // Each is in whole minutes, rounded up so that it's always enough.
 data Allowance { hours: Hours, typical: Int, needed: Int, by_timetable: Int }
-
-fn minutes_to_allow(gaps: [Gap], hours: Hours, percent: Percent) -> Int? {
-  (try time_to_allow(brushed(gaps, hours), hours, percent)).ceil_div(60)
-}
 
 fn allowance_in(hours: Hours) -> Allowance? {
   Allowance {
