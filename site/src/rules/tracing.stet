@@ -1,6 +1,6 @@
 // Follows one pair of buses down the line, to find where they came together.
 import ./hours { Second }
-import ./town { Stop }
+import ./town { Stop, is_listed }
 import ./trips { Trip }
 
 // Two buses are bunched when they reach a stop within this many seconds of each other.
@@ -12,8 +12,29 @@ pub const least_closing = 30
 // How far apart two buses reached a stop, whichever was in front.
 pub data Spacing { stop: Stop, apart: Second }
 
+// The seconds between two buses at a stop, by the record of what they did.
+pub spec fn seconds_apart(one: Trip, other: Trip, stop: Stop) -> Int? {
+  (first, second) = (try one.actual?.get(stop), try other.actual?.get(stop))
+  max(first, second) - min(first, second)
+}
+
+// Whether there's a true spacing for every stop that both buses reached, once each and in order.
+pub spec fn are_spacings_of(spacings: [Spacing], one: Trip, other: Trip) -> Bool {
+  (every spacing in spacings {
+    seconds_apart(one, other, spacing.stop) == Int(spacing.apart)
+  })
+    and (every stop: Stop {
+      seconds_apart(one, other, stop) is none or any spacing in spacings { spacing.stop == stop }
+    })
+    and (every later in 0..spacings.size {
+      every earlier in 0..later { Int(spacings[earlier].stop) < Int(spacings[later].stop) }
+    })
+}
+
 // The pair's spacing at each stop that both reached, in order down the line.
 pub fn spacings(one: Trip, other: Trip) -> List<Spacing> {
+  claim are_spacings_of(result, one, other)
+
   Stop.all.filter_map(stop => {
     difference: Int = (try one.time_at(stop, :street)) - (try other.time_at(stop, :street))
     Spacing { stop, apart: difference.abs() }
@@ -31,8 +52,8 @@ pub type Trace {
   pub readonly met: Int,
 }
   claim 0 <= @began <= @met < @spacings.size and (@began == 0) == (@met == 0)
-  claim @spacings[@met].apart <= bunched_within
-  claim every i in 0..@met { @spacings[i].apart > bunched_within }
+  claim @spacings[@met].apart <= 120
+  claim every i in 0..@met { @spacings[i].apart > 120 }
   // The pair lost half a minute for good where it began, unless that's where it met,
   claim @began == @met or lost_for_good(@spacings, @began, @met)
   // and it did so on no earlier stretch.
@@ -67,7 +88,7 @@ pub proof fn got_closer_where_it_began(trace: Trace) {
 }
 
 pub fn trace_back(take spacings: List<Spacing>) -> Trace? {
-  claim (result is none) == (every spacing in old spacings { spacing.apart > bunched_within })
+  claim (result is none) == (every spacing in old spacings { spacing.apart > 120 })
   claim if result is some(found) { found.spacings == old spacings }
 
   met = try spacings.find_where(spacing => spacing.apart <= bunched_within)
@@ -82,7 +103,7 @@ pub fn trace_back(take spacings: List<Spacing>) -> Trace? {
 }
 
 pub fn Trace.fate(self) -> Fate {
-  spec has_parted = any i in @met + 1..@spacings.size { @spacings[i].apart > bunched_within }
+  spec has_parted = any i in @met + 1..@spacings.size { @spacings[i].apart > 120 }
   claim (result == :parted) == has_parted
   claim (result == :unknown) == (@met == @spacings.size - 1)
 
@@ -92,6 +113,15 @@ pub fn Trace.fate(self) -> Fate {
 
 // The first stop after the pair met at which it was no longer bunched.
 pub fn Trace.parted_at(self) -> Stop? {
+  claim (result is none) == (every i in @met..@spacings.size { @spacings[i].apart <= 120 })
+  claim if result is some(stop) {
+    any at in @met..@spacings.size {
+      @spacings[at].stop == stop
+        and @spacings[at].apart > 120
+        and every i in @met..at { @spacings[i].apart <= 120 }
+    }
+  }
+
   @spacings[@met + 1..].first_where(spacing => spacing.apart > bunched_within)?.stop
 }
 
@@ -99,8 +129,41 @@ pub fn Trace.parted_at(self) -> Stop? {
 // stop: they left a terminal together, or came in together from two branches.
 pub data Stretch { from: Stop?, to: Stop }
 
-pub fn Trace.began_on(self) -> Stretch { @stretch_ending_at(@began) }
-pub fn Trace.met_on(self) -> Stretch { @stretch_ending_at(@met) }
+// Whether the stretch runs to the stop of this spacing, from that of the one before.
+pub spec fn Stretch.leads_to(self, spacings: [Spacing], end: Int) -> Bool {
+  0 <= end < spacings.size
+    and @to == spacings[end].stop
+    and if end == 0 { @from is none } else { @from == spacings[end - 1].stop }
+}
+
+pub fn Trace.began_on(self) -> Stretch {
+  claim result.leads_to(@spacings, @began)
+
+  @stretch_ending_at(@began)
+}
+
+pub fn Trace.met_on(self) -> Stretch {
+  claim result.leads_to(@spacings, @met)
+
+  @stretch_ending_at(@met)
+}
+
+// No pair is blamed on a stretch that isn't a road. If both buses called at just their routes'
+// stops, each spacing is one stop further down the line than the last, on both of the routes.
+pub proof fn stretches_are_roads(spacings: [Spacing], one: Trip, other: Trip, end: Int) {
+  require are_spacings_of(spacings, one, other), 0 < end < spacings.size
+  require keeps_to_route(one), keeps_to_route(other)
+
+  spec (from, to) = (spacings[end - 1].stop, spacings[end].stop)
+  claim to.step == from.step + 1
+  claim every route in [one.route, other.route] { is_listed(route, from) and is_listed(route, to) }
+}
+
+spec fn keeps_to_route(trip: Trip) -> Bool {
+  every stop: Stop {
+    (trip.actual?.get(stop) is not none) == is_listed(trip.route, stop)
+  }
+}
 
 fn Trace.stretch_ending_at(self, index: Int) -> Stretch {
   Stretch { from: @spacings.get(index - 1)?.stop, to: @spacings[index].stop }

@@ -1,3 +1,4 @@
+import ./samples { bus, canceled }
 import ./town { Route }
 
 // A pair's trace, from its spacing in seconds at route 4's stops from Northgate on.
@@ -54,4 +55,12 @@ test "small losses don't add up, and a pair that only drifts began where it met"
 
 test "what a pair does after it meets has no say in where it began" {
   expect traced([480, 300, 300, 100, 600])?.began == 1
+}
+
+test "a pair's spacing is the same whichever bus is in front, and a canceled one has none" {
+  // The bus that's three minutes ahead at Market is two behind at Hospital.
+  (slow, quick) = (bus(0, 0, ride: 25), bus(8, 3))
+  expected = [Spacing { stop: :market, apart: 180 }, Spacing { stop: :hospital, apart: 120 }]
+  expect spacings(slow, quick) == expected and spacings(quick, slow) == expected
+  expect spacings(slow, canceled(0)).is_empty()
 }
