@@ -1,6 +1,6 @@
 import ./invent { invent_month }
 import ./journey { Journey }
-import ./samples { after_eight, bus, market_to_hospital }
+import ./samples { after_eight, bus, canceled, market_to_hospital }
 import ./town { Route }
 import ./tracing { Stretch }
 import ./trips { Times, Trip }
@@ -58,6 +58,26 @@ test "buses from two branches are compared only at the stops that they share" {
   service = Service(Journey { from: :market, to: :central }, Route.all)
   expect bunched_pairs([day], service, eight_to_nine).map(pair => pair.trace.began_on())
     == [Stretch { from: none, to: :union_square }]
+}
+
+fn trips_paired(take trips: List<Trip>) -> List<(Int, Int)> {
+  bunched_pairs([Day { trips }], market_to_hospital(), eight_to_nine).map(pair => pair.trips)
+}
+
+test "three buses in a bunch make two pairs, even in the same second" {
+  expect trips_paired([bus(0, 10), bus(8, 12), bus(16, 11)]) == [(0, 2), (1, 2)]
+  expect trips_paired([bus(0, 10), bus(8, 10), bus(16, 10)]) == [(0, 1), (1, 2)]
+}
+
+test "neither a canceled trip nor another route's bus comes between a pair" {
+  expect trips_paired([bus(0, 10), canceled(11), bus(4, 11, route: :twenty_two), bus(8, 12)])
+    == [(0, 3)]
+}
+
+test "the same two trips on another day are another pair" {
+  service = Service(Journey { from: :central, to: :harbor }, Route.all)
+  pairs = bunched_pairs([morning(), Day { trips: [] }, morning()], service, eight_to_nine)
+  expect pairs.map(pair => (pair.day, pair.trips)) == [(0, (0, 1)), (2, (0, 1))]
 }
 
 // The count in the hours, of buses that come to Market at these minutes after 8:00.

@@ -99,8 +99,24 @@ pub spec fn times_seen(day: Day, service: Service, stop: Stop, source: Source) -
     .filter_map(trip => trip.time_at(stop, source))
 }
 
+// Whether the day's record has these two buses at the stop, one right behind the other.
+pub spec fn is_gap_of(gap: Gap, day: Day, service: Service, stop: Stop, source: Source) -> Bool {
+  is_real(gap.missed, day, service, stop, source)
+    and is_real(gap.next, day, service, stop, source)
+    and is_ahead(gap.missed, gap.next)
+    and every bus: Arrival {
+      not (is_real(bus, day, service, stop, source)
+        and is_ahead(gap.missed, bus)
+        and is_ahead(bus, gap.next))
+    }
+}
+
 // Every gap at one stop on one day. There's none before the first bus, or after the last.
 pub fn day_gaps(day: Day, service: Service, stop: Stop, source: Source) -> List<Gap> {
+  claim every gap: Gap {
+    result.has(gap) == is_gap_of(gap, day, service, stop, source)
+  }
+
   // Both ends are buses that came, so a canceled trip never ends a gap.
   claim every gap in result {
     is_real(gap.missed, day, service, stop, source)
@@ -127,7 +143,19 @@ pub fn day_gaps(day: Day, service: Service, stop: Stop, source: Source) -> List<
   claim result.size == max(day.trips.count(trip => calls(trip, service, stop, source)) - 1, 0)
 
   buses = arrivals(day, service, stop, source)
-  List.filled_by(max(buses.size - 1, 0), i => Gap { missed: buses[i], next: buses[i + 1] })
+  gaps = List.filled_by(max(buses.size - 1, 0), i => Gap { missed: buses[i], next: buses[i + 1] })
+  prove every gap: Gap {
+    if is_gap_of(gap, day, service, stop, source) { gaps.has(gap) }
+  } by {
+    spec (ahead, behind) = (buses.find(gap.missed) else 0, buses.find(gap.next) else 0)
+    prove buses.has(gap.missed) and buses.has(gap.next)
+    prove ahead < behind
+    prove is_real(buses[ahead + 1], day, service, stop, source)
+    prove behind == ahead + 1
+    prove gaps[ahead] == gap
+  }
+
+  gaps
 }
 
 // The gaps at a stop on all the days. None runs overnight.
@@ -136,7 +164,7 @@ pub fn all_gaps(days: [Day], service: Service, stop: Stop, source: Source) -> Li
     == days.sum(day => max(day.trips.count(trip => calls(trip, service, stop, source)) - 1, 0))
 
   claim every gap: Gap {
-    result.has(gap) == any day in days { day_gaps(day, service, stop, source).has(gap) }
+    result.has(gap) == any day in days { is_gap_of(gap, day, service, stop, source) }
   }
 
   days.flat_map(day => day_gaps(day, service, stop, source))
