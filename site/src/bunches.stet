@@ -1,6 +1,6 @@
 // The bunched pairs that the reader's choices pick, and the one that they're following.
 import ./figures
-import ./rules/bunching { bunched_pairs, origins }
+import ./rules/bunching { bunched_pairs, origins, pairs_begun_on, worst_of }
 import ./rules/tracing { Stretch }
 import ./selection
 
@@ -13,14 +13,14 @@ pub live pairs = bunched_pairs(figures.days, selection.service, selection.hours)
 pub live by_stretch = origins(@pairs)
 
 // The stretch on which the most pairs began closing up.
-pub live worst = @by_stretch.max_by(origin => origin.began)
+pub live worst = worst_of(@by_stretch)
 
 // The reader's choice holds for as long as some pair began there.
 pub live focus = @by_stretch.first_where(
   origin => origin.stretch == @chosen_stretch and origin.began > 0
 ) else @worst
 
-pub live focused_pairs = @pairs.filter(pair => pair.trace.began_on() == @focus?.stretch)
+pub live focused_pairs = @focus.map(origin => pairs_begun_on(origin.stretch, @pairs)) else []
 
 // The pair that's followed stop by stop, and its place among the focused ones.
 pub live position = @focused_pairs.find_where(pair => (pair.day, pair.trips) == @chosen_pair) else 0

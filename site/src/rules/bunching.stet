@@ -6,7 +6,7 @@ import ./journey { Service }
 import ./town { Stop }
 import ./tracing { Stretch, Trace, are_spacings_of, bunched_within, spacings, trace_back }
 import ./trips { Day }
-import ./waits { ratio }
+import ./waits { is_quotient, ratio }
 
 pub fn is_bunched(gap: Gap) -> Bool { gap.length() <= bunched_within }
 
@@ -194,19 +194,80 @@ fn trips_of(gap: Gap) -> (Int, Int) {
 pub data Fates { stayed: Int, parted: Int }
 
 pub fn fates(pairs: [Pair]) -> Fates {
+  claim result.stayed == pairs.count(pair => pair.trace.has_stayed())
+  claim result.parted == pairs.count(pair => pair.trace.has_parted())
+
   Fates {
     stayed: pairs.count(pair => pair.trace.fate() == :stayed),
     parted: pairs.count(pair => pair.trace.fate() == :parted),
   }
 }
 
-pub fn Fates.share_stayed(self) -> F64? { ratio(@stayed, @stayed + @parted) }
+pub fn Fates.share_stayed(self) -> F64? {
+  claim is_quotient(result, @stayed, @stayed + @parted)
+
+  ratio(@stayed, @stayed + @parted)
+}
 
 // How many pairs began closing up on a stretch, how many met on it, and what became of those.
 pub data Origin { stretch: Stretch, began: Int, met: Int, fates: Fates }
 
+spec fn Pair.has_begun_on(self, stretch: Stretch) -> Bool {
+  stretch.leads_to(@trace.spacings, @trace.began)
+}
+
+spec fn Pair.has_met_on(self, stretch: Stretch) -> Bool {
+  stretch.leads_to(@trace.spacings, @trace.met)
+}
+
+// Whether the row's counts are those of the pairs that began on its stretch, and that met on it.
+spec fn Origin.is_true_of(self, pairs: [Pair]) -> Bool {
+  met = pairs.filter(pair => pair.has_met_on(@stretch))
+  @began == pairs.count(pair => pair.has_begun_on(@stretch))
+    and @met == met.size
+    and @fates.stayed == met.count(pair => pair.trace.has_stayed())
+    and @fates.parted == met.count(pair => pair.trace.has_parted())
+}
+
 // Every stretch on which a pair began closing up or met, in order down the line.
 pub fn origins(pairs: [Pair]) -> List<Origin> {
+  claim result.all_distinct(row => row.stretch)
+  claim every row in result { row.is_true_of(pairs) and row.began + row.met > 0 }
+
+  // No pair is lost or counted twice, in either column.
+  claim result.sum(row => row.began) == pairs.size
+  claim result.sum(row => row.met) == pairs.size
+
+  stretches = stretches_of(pairs)
+  proof each_is_counted_once(pairs, stretches, pair => pair.trace.began_on())
+  proof each_is_counted_once(pairs, stretches, pair => pair.trace.met_on())
+  stretches.map(stretch => origin(pairs, stretch))
+}
+
+proof fn each_is_counted_once(pairs: [Pair], stretches: [Stretch], place: fn(Pair) -> Stretch) {
+  require stretches.all_distinct(stretch => stretch)
+  require every pair in pairs { stretches.has(place(pair)) }
+  claim stretches.sum(stretch => pairs.count(pair => place(pair) == stretch)) == pairs.size
+
+  sum_by_rows_or_columns(
+    stretches,
+    pairs,
+    (stretch, pair) => Int(place(pair) == stretch),
+    stretch => pairs.count(pair => place(pair) == stretch),
+    pair => 1,
+  )
+}
+
+fn stretches_of(pairs: [Pair]) -> List<Stretch> {
+  claim result.all_distinct(stretch => stretch)
+  claim every pair in pairs {
+    result.has(pair.trace.began_on()) and result.has(pair.trace.met_on())
+  }
+
+  claim every stretch in result {
+    any pair in pairs { pair.has_begun_on(stretch) or pair.has_met_on(stretch) }
+  }
+
   var stretches = List<Stretch>()
   for pair in pairs {
     stretches.push_unique(pair.trace.began_on())
@@ -214,11 +275,30 @@ pub fn origins(pairs: [Pair]) -> List<Origin> {
   }
 
   stretches.sort_by(stretch => (Int(stretch.to), stretch.from.map(stop => Int(stop)) else -1))
-  stretches.map(stretch => origin(pairs, stretch))
+  stretches
 }
 
 fn origin(pairs: [Pair], stretch: Stretch) -> Origin {
+  claim result.stretch == stretch and result.is_true_of(pairs)
+
   met = pairs.filter(pair => pair.trace.met_on() == stretch)
   began = pairs.count(pair => pair.trace.began_on() == stretch)
   Origin { stretch, began, met: met.size, fates: fates(met) }
+}
+
+// The stretch on which the most pairs began closing up. Of those that tie, it's the first.
+pub fn worst_of(rows: [Origin]) -> Origin? {
+  claim (result is none) == rows.is_empty()
+  claim if result is some(worst) {
+    rows.has(worst) and every row in rows { row.began <= worst.began }
+  }
+
+  rows.max_by(row => row.began)
+}
+
+// The pairs that a reader steps through, which are the ones that the stretch's row counts.
+pub fn pairs_begun_on(stretch: Stretch, pairs: [Pair]) -> List<Pair> {
+  claim identical(result, pairs.filter(pair => pair.has_begun_on(stretch)))
+
+  pairs.filter(pair => pair.trace.began_on() == stretch)
 }

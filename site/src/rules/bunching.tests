@@ -47,6 +47,14 @@ test "pairs are counted once, and traced to stretches above the chosen stops" {
   expect fates(pairs).share_stayed() == 0.5
 }
 
+test "of two stretches that tie, the one further up the line is the worst" {
+  pairs = pairs_from(Journey { from: :library, to: :hospital })
+  expect worst_of(origins(pairs.reversed()))?.stretch == market_street
+  expect pairs_begun_on(market_street, pairs).map(pair => pair.trips) == [(0, 1)]
+  expect pairs_begun_on(bridge, pairs).map(pair => pair.trips) == [(2, 3)]
+  expect worst_of(origins([])) is none
+}
+
 test "a pair counts only if it's bunched at the chosen stops, in the chosen hours" {
   expect pairs_from(Journey { from: :central, to: :harbor }).map(pair => pair.trips) == [(0, 1)]
   expect pairs_from(Journey { from: :union_square, to: :north_bank }).is_empty()

@@ -102,9 +102,15 @@ pub fn trace_back(take spacings: List<Spacing>) -> Trace? {
   Trace { spacings, began: met, met }
 }
 
+pub spec fn Trace.has_parted(self) -> Bool {
+  any i in @met + 1..@spacings.size { @spacings[i].apart > 120 }
+}
+
+pub spec fn Trace.has_stayed(self) -> Bool { @met < @spacings.size - 1 and not @has_parted() }
+
 pub fn Trace.fate(self) -> Fate {
-  spec has_parted = any i in @met + 1..@spacings.size { @spacings[i].apart > 120 }
-  claim (result == :parted) == has_parted
+  claim (result == :parted) == @has_parted()
+  claim (result == :stayed) == @has_stayed()
   claim (result == :unknown) == (@met == @spacings.size - 1)
 
   if @met == @spacings.size - 1 { return :unknown }
