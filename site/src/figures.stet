@@ -1,5 +1,5 @@
 // What several of the charts draw from. The month's gaps don't depend on the hours.
-import ./rules/gaps { all_gaps, brushed, day_gaps }
+import ./rules/gaps { all_gaps, brushed, day_gaps, longest }
 import ./rules/hours { Second }
 import ./rules/invent { invent_month }
 import ./selection
@@ -16,4 +16,4 @@ pub live chosen_gaps = brushed(@street_gaps, selection.hours)
 pub live promised_gaps = brushed(@timetable_gaps, selection.hours)
 
 // By the timetable, nobody waits longer than this many seconds.
-pub live longest_promised: Second = @promised_gaps.map(gap => gap.length()).max() else 0
+pub live longest_promised: Second = longest(@promised_gaps)

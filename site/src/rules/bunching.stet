@@ -29,7 +29,23 @@ pub fn sightings(day: Day, service: Service, stop: Stop) -> List<Sighting> {
   })
 }
 
+spec fn came_in(bus: Sighting, hours: Hours) -> Bool {
+  hours.from * 3600 <= bus.at < hours.to * 3600
+}
+
 pub fn all_sightings(days: [Day], service: Service, stop: Stop) -> List<Sighting> {
+  // In any hours, the month's counts are its days' counts added up.
+  claim every hours: Hours {
+    result.count(bus => came_in(bus, hours))
+      == days.sum(day => sightings(day, service, stop).count(bus => came_in(bus, hours)))
+  }
+
+  claim every hours: Hours {
+    result.count(bus => bus.is_bunched and came_in(bus, hours)) == days.sum(
+      day => sightings(day, service, stop).count(bus => bus.is_bunched and came_in(bus, hours))
+    )
+  }
+
   days.flat_map(day => sightings(day, service, stop))
 }
 
@@ -45,7 +61,11 @@ pub fn count_buses(seen: [Sighting], hours: Hours) -> BusCount {
   BusCount { came: picked.size, bunched: picked.count(bus => bus.is_bunched) }
 }
 
-pub fn BusCount.share_bunched(self) -> F64? { ratio(@bunched, @came) }
+pub fn BusCount.share_bunched(self) -> F64? {
+  claim is_quotient(result, @bunched, @came)
+
+  ratio(@bunched, @came)
+}
 
 // The count is the one that someone would get by standing at the stop for those hours.
 pub proof fn counts_the_buses_that_came(day: Day, service: Service, stop: Stop, hours: Hours) {

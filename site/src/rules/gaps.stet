@@ -212,8 +212,34 @@ pub proof fn no_gap_twice(day: Day, service: Service, stop: Stop, source: Source
   claim brushed(day_gaps(day, service, stop, source), hours).all_distinct(gap => gap.next.trip)
 }
 
+// The bus for someone who turns up at that second, if they do so in one of a day's gaps.
+pub fn next_bus(gaps: [Gap], second: Int) -> Arrival? {
+  claim (result is none) == every gap in gaps { second < gap.missed.at or gap.next.at <= second }
+  claim if result is some(bus) {
+    any gap in gaps { gap.missed.at <= second < gap.next.at and gap.next == bus }
+  }
+
+  gaps.first_where(gap => gap.missed.at <= second < gap.next.at)?.next
+}
+
+// The length of the longest gap, or 0 if there are none.
+pub fn longest(gaps: [Gap]) -> Second {
+  claim every gap in gaps { gap.next.at - gap.missed.at <= result }
+  claim result == 0 or any gap in gaps { gap.next.at - gap.missed.at == result }
+
+  gaps.map(gap => gap.length()).max() else 0
+}
+
 // When the service's canceled trips were due at the journey's first stop.
 pub fn cancellations(day: Day, service: Service) -> List<Second> {
+  claim every due: Second {
+    result.has(due) == any trip in day.trips {
+      trip.actual is none
+        and service.routes.has(trip.route)
+        and trip.scheduled.get(service.journey.from) == due
+    }
+  }
+
   day.trips
     .filter(trip => trip.actual is none and service.routes.has(trip.route))
     .filter_map(trip => trip.time_at(service.journey.from, :timetable))

@@ -1,4 +1,4 @@
-import ./samples { bus, canceled, gaps_at, gaps_of, market_to_hospital }
+import ./samples { after_eight, bus, canceled, gaps_at, gaps_of, market_to_hospital }
 
 const eight_to_nine = Hours { from: 8, to: 9 }
 
@@ -74,4 +74,12 @@ test "only the service's own cancellations are listed" {
   other = Trip { ..canceled(4), route: :twenty_two }
   day = Day { trips: [bus(0, 0), other, canceled(8)] }
   expect cancellations(day, market_to_hospital()) == [8 * 3600 + 8 * 60]
+}
+
+test "someone who turns up as a bus comes has missed it, and boards the quicker of the next two" {
+  gaps = gaps_of([bus(0, 0), bus(8, 10, ride: 30), bus(16, 10, ride: 20), bus(24, 24)])
+  expect next_bus(gaps, after_eight(0))?.trip == 2
+  expect next_bus(gaps, after_eight(10) - 1)?.trip == 2
+  expect next_bus(gaps, after_eight(10))?.trip == 3
+  expect next_bus(gaps, after_eight(24)) is none
 }

@@ -3,6 +3,7 @@ import icons { Icon }
 import ../bunches
 import ../figures
 import ../one_day
+import ../rules/gaps { next_bus }
 import ../rules/waits { average_wait }
 import ../selection
 import ../words { clock_time, day_name, minutes }
@@ -83,7 +84,7 @@ view Player() {
 
 view RiderStory() {
   moment = one_day.moment
-  bus = one_day.gaps.first_where(gap => moment < gap.next.at)?.next else return
+  bus = next_bus(one_day.gaps, moment) else return
 
   <p class="finding story">
     "Reach {selection.journey.from.title} at " <strong>{clock_time(moment)}</strong>

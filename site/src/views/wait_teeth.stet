@@ -2,14 +2,14 @@
 // is a triangle, and its area is all the waiting done in it.
 import ../one_day
 import ../rules/bunching { is_bunched }
-import ../rules/gaps { Gap, cancellations }
+import ../rules/gaps { Gap, cancellations, longest }
 import ../rules/waits { crowd }
 import ../selection
 import ./day_plot { DayPlot }
 import ./plot { MinutesAxis, Scale }
 
 pub view WaitTeeth() {
-  live axis = MinutesAxis(one_day.gaps.map(gap => gap.length()).max() else 0)
+  live axis = MinutesAxis(longest(one_day.gaps))
   live canceled =
     cancellations(one_day.day, selection.service).filter(due => one_day.start <= due <= one_day.end)
 
