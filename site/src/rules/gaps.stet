@@ -132,6 +132,15 @@ pub fn day_gaps(day: Day, service: Service, stop: Stop, source: Source) -> List<
     }
   }
 
+  // The gaps run from the day's first bus to its last.
+  claim every trip in day.trips {
+    if result.size > 0
+        and calls(trip, service, stop, source)
+        and trip.time_at(stop, source) is some(at) {
+      result[0].missed.at <= at <= result[result.size - 1].next.at
+    }
+  }
+
   // Of two buses that come in the same second, the quicker ends the gap that riders stood in.
   claim every gap in result { is_ahead(gap.missed, gap.next) }
 

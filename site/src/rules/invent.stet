@@ -58,10 +58,24 @@ type Street { rng: Rng, lifts: List<Lift>, crowding: F64 }
 
 // The same number always gives the same month.
 pub fn invent_month(number: Int) -> List<Day> {
+  claim result.size == 20 and every day in result { day.has_early_and_late_buses() }
+
   List.filled_by(days_in_month, index => invent_day(random.stream(number, index)))
 }
 
-fn invent_day(take rng: Rng) -> Day {
+// Very rarely, all of a route's first or last few trips are canceled. Some riders would then have
+// no bus to wait for and would go uncounted, so such a day is drawn again.
+fn invent_day(start: Rng) -> Day {
+  claim result.has_early_and_late_buses()
+
+  var rng = start
+  loop {
+    day = draw_day(edit rng)
+    if day.covers_the_hours() { return day }
+  }
+}
+
+fn draw_day(edit rng: Rng) -> Day {
   lifts = bridge_lifts(edit rng)
   crowding = 0.85 + 0.35 * rng.float()
   var street = Street { rng, lifts, crowding }
@@ -73,6 +87,7 @@ fn invent_day(take rng: Rng) -> Day {
   for stop in Stop.all { street.call_at(stop, edit buses, trips) }
 
   for bus in take buses { trips[bus.trip].actual = bus.times }
+  rng = street.rng
   Day { trips }
 }
 

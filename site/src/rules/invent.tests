@@ -31,6 +31,13 @@ test "every rider from 6 to 10 has a bus to wait for, on any one route" (seed: u
   }
 }
 
+test "no rider is left without a bus in the months that once canceled a route's last few" {
+  (month, index, route) = each((268, 1, Route.nine), (5425, 1, Route.four))
+  service = Service(Journey { from: route.first_stop, to: route.last_stop }, [route])
+  gaps = day_gaps(invent_month(month)[index], service, route.first_stop, :street)
+  expect all_riders(gaps, whole_day) == 16 * 3600
+}
+
 test "the timetable has a bus every eight minutes, and riders wait well over four" {
   month = invent_month(each(1, 2, 3))
   promised = brushed(all_gaps(month, to_hospital(), :south_bank, :timetable), whole_day)

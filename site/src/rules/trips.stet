@@ -1,6 +1,6 @@
 // The record of what the buses were meant to do, and what they did.
-import ./hours { Second }
-import ./town { Route, Stop }
+import ./hours { Second, latest_second, whole_day }
+import ./town { Route, Stop, is_listed }
 
 pub type Times = Map<Stop, Second>
 
@@ -20,6 +20,46 @@ pub fn Trip.time_at(self, stop: Stop, source: Source) -> Second? {
     :timetable => @scheduled.get(stop)
     :street => (try @actual).get(stop)
   }
+}
+
+// Whether the bus came to all of its route's stops, and to each between these two seconds.
+spec fn Trip.ran_between(self, from: Int, to: Int) -> Bool {
+  every stop: Stop {
+    if is_listed(@route, stop) { @actual?.get(stop) is some(at) and from <= at <= to }
+  }
+}
+
+// Whether each route ran a whole trip by 6 am, and another from 10 pm on.
+pub spec fn Day.has_early_and_late_buses(self) -> Bool {
+  every route: Route {
+    (any trip in @trips { trip.route == route and trip.ran_between(0, 6 * 3600) })
+      and (any trip in @trips {
+        trip.route == route and trip.ran_between(22 * 3600, 48 * 3600)
+      })
+  }
+}
+
+// Whether everyone who turns up in the hours that can be brushed is between two buses.
+pub fn Day.covers_the_hours(self) -> Bool {
+  claim result == @has_early_and_late_buses()
+
+  Route.all.all(route => {
+    @has_run(route, 0, whole_day.start()) and @has_run(route, whole_day.end(), latest_second)
+  })
+}
+
+fn Day.has_run(self, route: Route, from: Int, to: Int) -> Bool {
+  claim result == any trip in @trips { trip.route == route and trip.ran_between(from, to) }
+
+  @trips.any(trip => trip.route == route and trip.is_within(from, to))
+}
+
+fn Trip.is_within(self, from: Int, to: Int) -> Bool {
+  claim result == @ran_between(from, to)
+
+  Stop.all.all(stop => {
+    not @route.serves(stop) or (@time_at(stop, :street) is some(at) and from <= at <= to)
+  })
 }
 
 // A bus is this fraction of the way from one stop to the next.

@@ -8,3 +8,23 @@ test "a bus is somewhere only between its first stop and its last" {
   expect trip.whereabouts(999) is none and trip.whereabouts(2100) is none
   expect Trip { ..trip, actual: none }.whereabouts(1225) is none
 }
+
+// A trip that takes 100 seconds a stop, and so 1,100 in all.
+fn leaving_at(second: Int, route: Route) -> Trip {
+  times = Map.of(route.stops(), stop => (stop, Second(second + 100 * stop.step)))
+  Trip { route, scheduled: times, actual: times }
+}
+
+test "a day covers the hours only if every route runs a trip before them and one after" {
+  (early, late) = (6 * 3600 - 1100, 22 * 3600)
+  trips = Route.all.flat_map(route => [leaving_at(early, route), leaving_at(late, route)])
+  expect Day { trips }.covers_the_hours()
+
+  for i, trip in trips {
+    var changed = trips
+    changed[i].actual = none
+    expect not Day { trips: changed }.covers_the_hours()
+    changed[i] = leaving_at(if i % 2 == 0 { early + 1 } else { late - 1 }, trip.route)
+    expect not Day { trips: changed }.covers_the_hours()
+  }
+}

@@ -2,8 +2,10 @@
 // catches twice as many, and keeps each of them twice as long.
 //
 // To keep the sums exact, one rider turns up in the middle of every second of the chosen hours.
-import ./gaps { Gap, brushed }
+import ./gaps { Gap, brushed, day_gaps }
 import ./hours { Hours, Second }
+import ./journey { Service }
+import ./trips { Day }
 
 // A gap's riders, each known by the second in which they turn up. The claims go through these one
 // at a time, where the code has a formula.
@@ -89,6 +91,29 @@ pub fn average_wait(gaps: [Gap], hours: Hours) -> F64? {
 pub proof fn brush_keeps_the_wait(gaps: [Gap], hours: Hours) {
   claim head_count(brushed(gaps, hours), hours) == head_count(gaps, hours)
   claim identical(average_wait(brushed(gaps, hours), hours), average_wait(gaps, hours))
+}
+
+// On a day like those that are invented, everyone who turns up in the hours is counted, and once.
+pub proof fn counts_every_rider(day: Day, service: Service, hours: Hours) {
+  require day.has_early_and_late_buses(), service.routes.size > 0
+
+  spec gaps = day_gaps(day, service, service.journey.from, :street)
+  claim head_count(gaps, hours) == (hours.to - hours.from) * 3600
+
+  prove gaps.size > 0
+  prove gaps[0].missed.at <= 6 * 3600
+  prove gaps[gaps.size - 1].next.at >= 22 * 3600
+  riders_follow_on(gaps, hours)
+}
+
+proof fn riders_follow_on(gaps: [Gap], hours: Hours) {
+  require gaps.size > 0, every i in 1..gaps.size { gaps[i].missed == gaps[i - 1].next }
+
+  spec (start, end) = (hours.from * 3600, hours.to * 3600)
+  claim head_count(gaps, hours)
+    == gaps[gaps.size - 1].next.at.clamp(start, end) - gaps[0].missed.at.clamp(start, end)
+
+  if gaps.size > 1 { riders_follow_on(gaps[..gaps.size - 1], hours) }
 }
 
 pub fn average_gap(gaps: [Gap]) -> F64? {
