@@ -1,5 +1,6 @@
 import test_tabs { BrowserTab, css, open_tab, wait }
-import ./model { Question, as_minutes, as_percent }
+import ./model { Question, as_minutes, as_percent, enough_for }
+import ./rules/town { Stop }
 
 with test_tabs
 
@@ -89,6 +90,92 @@ test "the address keeps the choices through a reload" {
   }
 
   expect_headline(tab, question, 16)
+}
+
+fn expect_long_gaps(tab: BrowserTab, question: Question, minutes: Int) {
+  (gaps, riders) = (question.gaps(), question.riders())
+  of_gaps = as_percent(gaps.count(gap => gap > minutes * 60), gaps.size)
+  of_riders = as_percent(riders.count(rider => rider.gap > minutes * 60), riders.size)
+  expect tab.texts(css(".gap-chart .finding")) == [
+    "Gaps of over {minutes} minutes are {of_gaps} of the {gaps.size.with_commas()} gaps, and they catch {of_riders} of the riders.",
+  ]
+}
+
+fn expect_bunches(tab: BrowserTab, question: Question) {
+  expect tab.texts(css(".bunch-grid .finding strong"))
+    == [question.bunched(), Question { ..question, from: question.to }.bunched()]
+
+  // The model knows a stretch by its last stop, so the roads into Union Square are added together.
+  found = question.bunches()
+  rows = tab.texts(css(".origins td"))
+  for stop in Stop.all {
+    ending_here = rows.chunks(4).filter(row => row[0].ends_with(stop.title))
+    total =
+      [1, 2].map(column => ending_here.sum(row => row[column].to_int() else panic("it's a count")))
+    expect total
+      == [found.count(bunch => bunch.began == stop), found.count(bunch => bunch.met == stop)]
+  }
+}
+
+// The proofs stop at the rules, so this checks that each panel gives them the reader's own choices.
+test "every panel follows the stops, hours, routes and month that are chosen" {
+  set_time_limit(2m)
+  (link, question, scheduled_gap) = each(
+    (
+      "from=union_square&to=central&hours=8-9&month=2",
+      Question {
+        from: :union_square,
+        to: :central,
+        routes: Route.all.list(),
+        first_hour: 8,
+        end_hour: 9,
+        month: 2,
+      },
+      4,
+    ),
+    (
+      "from=northgate&to=airport&hours=6-7&month=3",
+      Question {
+        from: :northgate,
+        to: :airport,
+        routes: [:twenty_two],
+        first_hour: 6,
+        end_hour: 7,
+        month: 3,
+      },
+      8,
+    ),
+    (
+      "from=mill_road&to=library&hours=17-18&routes=4-9&month=4",
+      Question {
+        from: :mill_road,
+        to: :library,
+        routes: [:four],
+        first_hour: 17,
+        end_hour: 18,
+        month: 4,
+      },
+      16,
+    ),
+    (
+      "from=westfield&to=harbor&hours=21-22&month=268",
+      Question {
+        from: :westfield,
+        to: :harbor,
+        routes: [:nine],
+        first_hour: 21,
+        end_hour: 22,
+        month: 268,
+      },
+      16,
+    ),
+  )
+
+  tab = open_tab("/?{link}")
+  expect_headline(tab, question, scheduled_gap)
+  expect_long_gaps(tab, question, scheduled_gap * 3 / 2)
+  expect tab.texts(css(".allowance .finding .felt")) == ["{enough_for(question, 90)} minutes"]
+  expect_bunches(tab, question)
 }
 
 test "a link can't combine a route that misses a stop, and its nonsense is ignored" {

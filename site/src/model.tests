@@ -83,6 +83,12 @@ pub fn Question.average_wait(self) -> F64 {
   riders.sum(rider => rider.wait) / F64(riders.size)
 }
 
+// The trip of the rider who is `percent` of the way from the quickest to the slowest.
+pub fn enough_for(question: Question, percent: Int) -> Int {
+  trips = question.riders().map(rider => rider.trip.ceil().to_int_clamped()).sorted()
+  trips[(trips.size * percent).ceil_div(100) - 1].ceil_div(60)
+}
+
 pub fn as_minutes(seconds: F64) -> Text { (seconds / 60.0).to_fixed(1) }
 
 pub fn as_percent(part: Int, whole: Int) -> Text {

@@ -26,6 +26,8 @@ pub fn Hours.spanning(one: Int, other: Int) -> Hours {
 }
 
 pub fn each_hour() -> List<Hours> {
+  claim result.size == 16 and every i, hour in result { hour.from == 6 + i and hour.to == 7 + i }
+
   List.filled_by(last_hour - first_hour, i => Hours.spanning(first_hour + i, first_hour + i))
 }
 

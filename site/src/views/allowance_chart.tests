@@ -1,13 +1,7 @@
 import test_tabs { css, open_tab }
-import ../model { Question, as_percent }
+import ../model { Question, as_percent, enough_for }
 
 with test_tabs
-
-// The trip of the rider who is `percent` of the way from the quickest to the slowest.
-fn enough_for(question: Question, percent: Int) -> Int {
-  trips = question.riders().map(rider => rider.trip.ceil().to_int_clamped()).sorted()
-  trips[(trips.size * percent).ceil_div(100) - 1].ceil_div(60)
-}
 
 test "the advice is enough for the chosen share of riders" {
   tab = open_tab("/")
