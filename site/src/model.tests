@@ -119,8 +119,18 @@ fn Question.are_seen_together(self, runs: [Times], i: Int, j: Int) -> Bool {
     (early, late) = (min(one, runs[j][stop]), max(one, runs[j][stop]))
     if late - early > 120 or early >= @end_hour * 3600 { return false }
     if max(late, early + 1) <= @first_hour * 3600 { return false }
-    not runs.any(run => early < run[stop] < late)
+    places = [@place(runs, i, stop), @place(runs, j, stop)].sorted()
+    for k in 0..runs.size {
+      if places[0] < @place(runs, k, stop) < places[1] { return false }
+    }
+
+    true
   })
+}
+
+// Buses that come in the same second queue with the quickest first, and then as they're listed.
+fn Question.place(self, runs: [Times], index: Int, stop: Stop) -> (Int, Int, Int) {
+  (runs[index][stop], runs[index][@to], index)
 }
 
 // Walks back up the line from where the pair met, remembering the widest that it's been since.

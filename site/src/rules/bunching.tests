@@ -1,3 +1,5 @@
+import ../model { Question }
+import ./hours { whole_day }
 import ./invent { invent_month }
 import ./journey { Journey }
 import ./samples { after_eight, bus, canceled, market_to_hospital }
@@ -121,5 +123,27 @@ test "the month's counts are the ones made at the stop" {
   ] {
     seen = all_sightings(invent_month(1), service, stop)
     expect count_buses(seen, Hours { from, to }) == BusCount { came, bunched }
+  }
+}
+
+test "a whole day's pairs on three routes are the model's, ties and all" {
+  set_time_limit(2m)
+  service = Service(Journey { from: :market, to: :central }, Route.all)
+  pairs = bunched_pairs(invent_month(1), service, whole_day)
+  question = Question {
+    from: :market,
+    to: :central,
+    routes: Route.all.list(),
+    first_hour: 6,
+    end_hour: 22,
+  }
+
+  expected = question.bunches()
+  expect pairs.size == expected.size
+  expect pairs.map(pair => (Int(pair.trace.began_on().to), Int(pair.trace.met_on().to))).sorted()
+    == expected.map(bunch => (Int(bunch.began), Int(bunch.met))).sorted()
+  expect fates(pairs) == Fates {
+    stayed: expected.count(bunch => bunch.stayed == true),
+    parted: expected.count(bunch => bunch.stayed == false),
   }
 }
