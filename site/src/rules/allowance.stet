@@ -82,7 +82,6 @@ pub fn minutes_to_allow(gaps: [Gap], hours: Hours, percent: Percent) -> Int? {
   }
 
   picked = brushed(gaps, hours)
-  proof brush_keeps_the_late(gaps, hours, 0)
   seconds = try time_to_allow(picked, hours, percent)
   minutes = seconds.ceil_div(60)
   proof brush_keeps_the_late(gaps, hours, minutes * 60)

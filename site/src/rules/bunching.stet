@@ -145,13 +145,7 @@ pub fn bunched_pairs(days: [Day], service: Service, hours: Hours) -> List<Pair> 
     invariant pairs.all_distinct(pair => (pair.day, pair.trips))
     invariant every pair in pairs { pair.day < index }
 
-    seen = bunched_trips(day, service, hours)
-    for at, trips in seen {
-      invariant pairs.all_distinct(pair => (pair.day, pair.trips))
-      invariant every pair in pairs {
-        pair.day < index or (pair.day == index and seen[..at].has(pair.trips))
-      }
-
+    for trips in bunched_trips(day, service, hours) {
       trace = trace_back(spacings(day.trips[trips.0], day.trips[trips.1]))
         else panic("a bunched pair was bunched at one of its stops")
       pairs.push(Pair { day: index, trips, trace })

@@ -153,6 +153,8 @@ pub fn day_gaps(day: Day, service: Service, stop: Stop, source: Source) -> List<
 
   buses = arrivals(day, service, stop, source)
   gaps = List.filled_by(max(buses.size - 1, 0), i => Gap { missed: buses[i], next: buses[i + 1] })
+
+  // Two real buses with none between them stand next to each other in the list.
   prove every gap: Gap {
     if is_gap_of(gap, day, service, stop, source) { gaps.has(gap) }
   } by {
