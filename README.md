@@ -33,23 +33,51 @@ The brief left these open:
 - A gap that crosses an edge counts in the hours on both sides, for the average gap, the chart of gaps and which pairs count. Long gaps are likelier to cross one, so the average gap runs a little high in a short range. The riders' wait has no such lean.
 - The time to allow is a rider's wait plus the ride of the bus that they board, rounded up to a minute. No bus is ever too full to board.
 - Two buses are bunched when one comes within two minutes of the other. A pair counts once, if it came one behind the other at a chosen stop in the chosen hours.
+- Of two buses that come in the same second, the one that reaches the chosen destination sooner is in front. So three in a bunch make two pairs at that stop, even in a tie.
 - A pair *met* on the stretch before the first stop where it was bunched. It *stayed* if it was bunched at every later stop that both buses serve. Tracing looks beyond the chosen stops and hours.
 - A pair that meets at its last shared stop is left out of the share that stayed. One that's bunched at its first shared stop is listed under leaving or merging.
+- Every route runs a whole trip by 6 am and another from 10 pm on, so every rider has a bus to wait for. A day on which all of those are canceled, in about one month in a thousand, is invented again.
 
 ## What's proved, and what's tested
 
-These are proved of the functions in site/src/rules, for any input on which they return:
+These are proved of the functions in site/src/rules, for any input on which they return. An average or a share is proved to be one exact count divided by another in floating point, or none if there's nothing to divide by.
 
-- The routes that are combined are just the wanted ones that serve both stops. Which stops a route serves is only tested.
-- Both ends of a day's gap are buses of those routes that really came then, and no bus that a rider could have taken came in between. The gaps follow on from each other, with one for each bus but the first.
-- A brush gives only whole gaps from among those it was given. It keeps every gap that someone was waiting in during the hours, and none that was over before them or began after them.
-- A gap's riders are those who turn up within both it and the hours, and its total wait equals their waits added up one by one. Dividing that into an average is only tested.
-- The time to allow is enough for the chosen share of riders, and a second less isn't.
-- The chart of gaps has as many gaps and riders as it was given. Which column each goes in is only tested.
-- A day's count of buses at a stop is the number of those routes' buses that came there in the hours, on their way to the chosen destination. Those counted as bunched are just the ones that came within two minutes of the one in front. Where two ranges of hours meet, no bus is counted twice or missed. Joining the days and dividing into a share are only tested.
-- Given a pair's spacings, the trace finds where it first met, where it began closing up and whether it stayed, as defined above. So it's never said to have begun later than a stretch where it lost half a minute for good, or on a stretch where it got no closer. Before the blamed stretch, it had closed by less than half a minute a stretch on average. Finding the pairs, measuring their spacings and counting them by stretch are only tested.
+**Routes**
 
-Everything else is only tested: the invented data, the links, the gestures, and what the page passes to those functions and draws from them. The page tests read back the figures and the charts, and compare them with site/src/model.tests, a slow model that sends riders to the stop one at a time.
+- Each route serves just the stops that are listed for it by name in town.stet, one step at a time from its first to its last. The code doesn't read that list.
+- The routes that are combined are just the wanted ones that serve both stops. The journey's stops are just those that the routes call at between its ends.
+
+**Gaps**
+
+- A day's gaps are just the buses of those routes that really came one right behind the other, so a canceled trip never ends one. They follow on from the first bus to the last, with one for each bus but the first. Of two buses in the same second, the quicker is first.
+- A brush gives just the gaps that someone was waiting in during the hours, and those of no length that lie in them. Each is whole, and is given as often as it came, so none of a day's is there twice.
+- The average gap is the gaps' total length over their number.
+- In the chart of gaps, each gap and its riders are in the one column whose range holds its length. The shares in each column, and those over a given length, are of all the gaps and all the riders.
+
+**Waits**
+
+- A gap's riders are those who turn up within both it and the hours, one in the middle of each second. The average wait, and the share who wait longer than a limit, are what you'd get by taking those riders one at a time. Brushing the gaps first doesn't change the average wait.
+- On an invented day with any route chosen, the gaps on the street have exactly one rider for each second of the hours. That rests on each route having an early bus and a late one, which is checked as each day is invented.
+- The time to allow is the fewest whole minutes that are enough for the chosen share of riders, again taken one at a time, as they are for the share who'd be late. Wanting to be surer never means allowing less.
+- Someone who turns up in a gap is given the bus that ends it.
+
+**Bunches**
+
+- A day's count of buses at a stop is the number of those routes' buses that came there in the hours, on their way to the chosen destination. Those counted as bunched are just the ones that came within two minutes of the one in front, and the share is the one count over the other. A month's counts are its days' added up. Where two ranges of hours meet, no bus is counted twice or missed.
+- The pairs are just those that came one right behind the other within two minutes, at a stop on the journey, with their gap in the hours. None is listed twice.
+- A pair's spacings are its own two buses', at every stop that both reached. From those, the trace finds where it first met, where it began closing up, whether it stayed and where it parted, as defined above. So it's never said to have begun later than a stretch where it lost half a minute for good, or on a stretch where it got no closer. Before the blamed stretch, it had closed by less than half a minute a stretch on average.
+- A stretch between two stops is a road that both buses' routes take, if each bus called at just its route's stops. That the invented ones do is only tested.
+- Each pair is counted once under the stretch where it began, and once under the one where it met, so both columns add up to the number of pairs. No stretch has two rows. The counts of those that stayed and parted are the traces' own, and no stretch has more beginnings than the one that's called the worst.
+
+**Checked as the page runs,** wherever the compiler hasn't proved them: that a time, a range of hours and a journey are valid, that no sum overflows, and that a pair which was found has a stop where it met. A failure there is a panic, and not a wrong figure.
+
+**Only tested:**
+
+- What the page passes to those functions and draws from them. That includes joining the days' gaps on the street, halving the average gap, choosing what counts as a long gap, the worst stretch's share of the pairs, and rounding a figure to print it.
+- The order of the table's rows and the grid's, and which stretch is the worst in a tie.
+- The timetable, the rest of the invented data, the links, the gestures and the buses on the map.
+
+The page tests read back the figures and the charts, and compare them with site/src/model.tests, a slow model that sends riders to the stop one at a time. They do that for several choices of stops, hours, routes and month.
 
 ## The code
 
