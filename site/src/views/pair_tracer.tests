@@ -80,3 +80,14 @@ test "a pair that closed up at the drawbridge and met two stops later is blamed 
   expect (tab.attribute(css(".tracer .followed"), "points") else "").starts_with(points.join(" "))
   expect tab.attribute(css(".tracer .closing"), "points") == points[2..].join(" ")
 }
+
+test "two 9s aren't drawn at Northgate, where they never call" {
+  tab = open_tab("/?from=market&to=central&hours=17-18&routes=4-9")
+  tab.click("North Bank → South Bank")
+  for _ in 0..3 { tab.click("Next pair") }
+  expect tab.has_text(css(".pair-story"), "two 4s")
+
+  // Of the other seven pairs, one is two 9s, and the rest are a 4 and a 9.
+  expect tab.count(css(".tracer .other")) == 8
+  expect tab.count(css(".tracer .other[points*=',0 ']")) == 1
+}
