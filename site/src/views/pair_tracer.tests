@@ -1,6 +1,10 @@
-import test_tabs { css, open_tab }
+import test_tabs { BrowserTab, css, open_tab }
 import ../model { Question, as_minutes }
+import ../rules/bunching { bunched_pairs }
+import ../rules/hours { Hours }
 import ../rules/invent { invent_month }
+import ../rules/journey { Journey, Service }
+import ../rules/link { write_routes }
 import ../rules/town { Route }
 import ../rules/trips { Times }
 
@@ -90,4 +94,47 @@ test "two 9s aren't drawn at Northgate, where they never call" {
   // Of the other seven pairs, one is two 9s, and the rest are a 4 and a 9.
   expect tab.count(css(".tracer .other")) == 8
   expect tab.count(css(".tracer .other[points*=',0 ']")) == 1
+}
+
+fn number(text: Str?) -> F64 { text?.to_float() else panic("it's a number") }
+
+// What a reader would take from the nth faint line: the name of each row that it has a point on,
+// and the seconds that the axis gives there.
+fn read_faint_line(tab: BrowserTab, nth: Int) -> List<(Text, Int)> {
+  rows = tab.texts(css(".tracer .y-label"))
+  width = 60.0 * number(tab.texts(css(".tracer .x-label")).last()?.cut(' ').0)
+  points =
+    tab.attribute(css(".tracer .other:nth-of-type({nth})"), "points") else panic("it's drawn")
+  points.words().list().filter_map(point => {
+    (x, y) = point.cut(',')
+    row = (number(y) / 100.0 * F64(rows.size - 1)).round().to_int_clamped()
+    (Text(try rows.get(row)), (number(x) / 100.0 * width).round().to_int_clamped())
+  })
+}
+
+test "each faint line gives its own pair's spacing at the stops that name the rows" {
+  set_time_limit(2m)
+  routes = each([Route.four, Route.nine], [Route.four, Route.twenty_two])
+  service = Service(Journey { from: :market, to: :central }, routes)
+  pairs = bunched_pairs(invent_month(1), service, Hours { from: 17, to: 18 })
+    .filter(pair => pair.trace.began_on().to == :south_bank)
+  tab = open_tab("/?from=market&to=central&hours=17-18&routes={write_routes(routes)}")
+  tab.click("North Bank → South Bank")
+
+  var rows_tried = Set<List<Text>>()
+  for _ in pairs {
+    rows = tab.texts(css(".tracer .y-label"))
+    if not rows_tried.has(rows) {
+      for i, pair in pairs {
+        spacings = pair.trace.spacings.map(it => (Text(it.stop.title), Int(it.apart)))
+        expect read_faint_line(tab, i + 1) == spacings.filter(it => rows.has(it.0))
+      }
+    }
+
+    rows_tried.add(rows)
+    tab.click("Next pair")
+  }
+
+  // Two buses of the one route have been followed, two of the other, and one of each.
+  expect rows_tried.size == 3
 }
