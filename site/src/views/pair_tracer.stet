@@ -115,7 +115,9 @@ view SpacingPlot(trace: Trace) {
     }
     <rect class="bunched" width={@axis.scale.at(bunched_within)} height="100"/>
     for i, other in bunches.focused_pairs if i % @stride == 0 key i {
-      <polyline class="other" points={line(other.trace.spacings, @axis.scale, @down)}/>
+      // A pair on another branch is level with rows that aren't its stops.
+      shared = other.trace.spacings.filter(it => trace.spacings.any(row => row.stop == it.stop))
+      <polyline class="other" points={line(shared, @axis.scale, @down)}/>
     }
     <polyline class="followed" points={line(trace.spacings, @axis.scale, @down)}/>
     <polyline
