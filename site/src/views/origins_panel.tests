@@ -83,3 +83,9 @@ test "as the page opens, each pair is listed where it first lost half a minute f
   expect tab.texts(in_row("Library → Central Station", css("td")))
     == ["Library → Central Station", "0", "20", "15 of 20"]
 }
+
+test "the map doesn't blame Union Square for pairs that came to it together" {
+  tab = open_tab("/?from=union_square&to=market&hours=16-19")
+  expect tab.has_text(css(".origins"), "42% began closing up before their routes merged")
+  expect tab.texts(css(".line-map .note")) == ["67 pairs came", "here together"]
+}
