@@ -1,6 +1,7 @@
 import test_tabs { css, in_row, open_tab }
 import ../model { Question, as_percent }
 import ../rules/town { Stop }
+import ./map_layout { line_through }
 
 with test_tabs
 
@@ -88,4 +89,29 @@ test "the map doesn't blame Union Square for pairs that came to it together" {
   tab = open_tab("/?from=union_square&to=market&hours=16-19")
   expect tab.has_text(css(".origins"), "42% began closing up before their routes merged")
   expect tab.texts(css(".line-map .note")) == ["67 pairs came", "here together"]
+}
+
+test "whichever stretch is chosen, the map agrees with its row and with its pairs' story" {
+  set_time_limit(2m)
+  tab = open_tab("/?from=union_square&to=central&hours=16-19")
+  var notes_read = 0
+  for row in tab.texts(css(".origins td")).chunks(4) {
+    (name, began) = (row[0], row[1])
+    if began == "0" { continue }
+    tab.click(name)
+
+    named = Stop.all.filter(stop => name.contains(stop.title))
+    expect tab.attribute(css(".line-map .focused"), "points")
+      == line_through([named[0], named[named.size - 1]])
+
+    // The branches have no room for a note.
+    if named.any(stop => stop.side != 0) { continue }
+    note = tab.texts(css(".line-map .note")).join(" ")
+    expect note.starts_with("{began} pair")
+    expect note.contains("closing up") == tab.has_text(css(".pair-story"), "closing up")
+    notes_read += 1
+  }
+
+  // That's the merge, and each of the shared road's five stretches.
+  expect notes_read == 6
 }
