@@ -85,10 +85,14 @@ view FocusedStretch() {
   // Only the shared road has room beside it for a note.
   if from.side == 0 and to.side == 0 {
     y = (place(from).y + place(to).y) / 2.0
-    <text class="note" x={place(to).x - 19.0} y={y - 2.0}>
-      "{origin.began.with_noun("pair", "pairs")} began"
-    </text>
-    <text class="note" x={place(to).x - 19.0} y={y + 10.0}>"closing up here"</text>
+    pairs = origin.began.with_noun("pair", "pairs")
+
+    // Pairs that merge here did their closing up on their own branches.
+    (verb, rest) =
+      if origin.stretch.from is none { ("came", "here together") } else { ("began", "closing up here") }
+
+    <text class="note" x={place(to).x - 19.0} y={y - 2.0}>"{pairs} {verb}"</text>
+    <text class="note" x={place(to).x - 19.0} y={y + 10.0}>{rest}</text>
   }
 }
 
