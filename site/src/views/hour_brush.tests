@@ -62,3 +62,9 @@ test "the slider picks hours, but never none" {
   tab.click("All day")
   expect chosen(tab) == "6 am to 10 pm" and tab.value("Start hour") == "6"
 }
+
+test "a thumb that's sent to its far end stops an hour short of the other" {
+  tab = open_tab("/?hours=8-12")
+  tab.press_in("Start hour", "end")
+  expect chosen(tab) == "11 am to 12 pm"
+}
