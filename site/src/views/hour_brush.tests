@@ -1,3 +1,4 @@
+import random
 import test_tabs { BrowserTab, css, open_tab }
 import ../model { Question, as_minutes }
 
@@ -67,4 +68,26 @@ test "a thumb that's sent to its far end stops an hour short of the other" {
   tab = open_tab("/?hours=8-12")
   tab.press_in("Start hour", "end")
   expect chosen(tab) == "11 am to 12 pm"
+}
+
+test "a thumb that jumps ends up where one that went an hour at a time would" {
+  set_time_limit(2m)
+  tab = open_tab("/?from=westfield&to=cannery&hours=8-12")
+  var rng = random.new(1), start = 8, end = 12
+  for _ in 0..30 {
+    // The slider itself lets a thumb go as far as the other, and no further.
+    goal = 6 + rng.below(17)
+    if rng.chance(0.5) {
+      tab.type("Start hour", "{min(goal, end)}")
+      while start > goal { start -= 1 }
+      while start < goal and end - start > 1 { start += 1 }
+    } else {
+      tab.type("End hour", "{max(goal, start)}")
+      while end < goal { end += 1 }
+      while end > goal and end - start > 1 { end -= 1 }
+    }
+
+    expect (tab.value("Start hour"), tab.value("End hour")) == ("{start}", "{end}")
+    expect chosen(tab) == hours_name(Hours { from: start, to: end })
+  }
 }
