@@ -79,7 +79,8 @@ view HourBars() {
   </div>
 }
 
-// The slider's thumbs may meet, but a range has at least an hour in it.
+// The slider's thumbs may meet, but a range has at least an hour in it. So the thumb that moves
+// stops an hour short of the other.
 view HourSlider() {
   var range = thumbs_for(selection.hours)
 
@@ -90,10 +91,9 @@ view HourSlider() {
   }
 
   fn apply() {
-    if @range.low < @range.high {
-      selection.set_hours(Hours.spanning(@range.low, @range.high - 1))
-    }
-
+    first = min(@range.low, selection.hours.to - 1)
+    last = max(@range.high - 1, selection.hours.from)
+    selection.set_hours(Hours.spanning(first, last))
     @range = thumbs_for(selection.hours)
   }
 
