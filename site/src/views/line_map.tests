@@ -1,4 +1,4 @@
-import test_tabs { BrowserTab, css, open_tab }
+import test_tabs { BrowserTab, css, open_tab, wait }
 
 with test_tabs
 
@@ -65,4 +65,16 @@ test "a drag isn't thrown when the answer above the map changes height" {
   tab.point_at(css(".line-map"), place(:stadium).x - 2.0, place(:stadium).y + shift)
   tab.pointer_up()
   expect ends(tab) == ("cannery", "stadium")
+}
+
+test "a drag ends at the stop under the pointer, after scrolling down to it" {
+  tab = open_tab("/")
+  tab.resize(1280, 320)
+  point_at(tab, :market)
+  tab.pointer_down()
+  tab.scroll_by(css(".line-map"), 0.0, 90.0)
+  wait(1s)
+  point_at(tab, :harbor)
+  tab.pointer_up()
+  expect ends(tab) == ("market", "harbor")
 }
