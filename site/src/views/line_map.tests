@@ -78,3 +78,22 @@ test "a drag ends at the stop under the pointer, after scrolling down to it" {
   tab.pointer_up()
   expect ends(tab) == ("market", "harbor")
 }
+
+test "whatever scrolls during a drag, and whichever way, the drag keeps up" {
+  set_time_limit(2m)
+  tab = open_tab("/?from=market&to=central")
+  tab.resize(each(1280, 420), 400)
+  (anchor, rows) = each((Stop.union_square, 1), (Stop.central, -1))
+  tab.scroll_by(css(".line-map"), 0.0, tab.bounding_box(css(".line-map")).y)
+  wait(1s)
+
+  // The hand stays where South Bank was while a row scrolls past it.
+  point_at(tab, anchor)
+  tab.pointer_down()
+  point_at(tab, :south_bank)
+  row_height = 29.0 * tab.bounding_box(css(".line-map")).width / width
+  tab.scroll_by(css(".line-map"), 0.0, F64(rows) * row_height)
+  wait(1s)
+  tab.pointer_up()
+  expect ends(tab) == if rows > 0 { ("union_square", "library") } else { ("north_bank", "central") }
+}
