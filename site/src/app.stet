@@ -28,7 +28,7 @@ view Page() {
         <Icon name={icons.dices}/>"Invent another month"
       </button>
     </header>
-    <div class="sidebar"><Controls/></div>
+    <div class="sidebar" on.scroll={line_map.follow_scroll()}><Controls/></div>
     <main>
       if selection.service.routes.is_empty() {
         <NoService/>

@@ -1,4 +1,5 @@
 // The map of the routes, on which the reader brushes a run of stops.
+import page
 import ../bunches
 import ../one_day
 import ../rules/journey { Journey }
@@ -7,8 +8,8 @@ import ../selection
 import ./map_layout { Point, height, lane, line_through, nearest_stop, place, width }
 import ./moving_buses { MovingBuses }
 
-// `before` is put back if the drag is interrupted. `top` is where the map was when it was pressed,
-// since in a narrow window the answer above it changes height as the drag goes on.
+// `before` is put back if the drag is interrupted. `top` is where the map was when it was pressed
+// or last scrolled, since in a narrow window the answer above it changes height during the drag.
 data Drag { pointer: Int, top: F64, anchor: Stop, before: Journey, has_moved: Bool = false }
 
 var drag: Drag? = none
@@ -33,6 +34,8 @@ fn move(event: PointerEvent) {
 }
 
 fn release(event: PointerEvent) {
+  // The map may have scrolled since the last move.
+  move(event)
   held = @drag else return
   if held.pointer != event.id { return }
   @drag = none
@@ -42,6 +45,21 @@ fn release(event: PointerEvent) {
 }
 
 pub fn cancel_drag() { selection.set_journey(@drag.take()?.before) }
+
+// The controls scroll by themselves in a wide window, and with the whole page in a narrow one.
+pub fn follow_scroll() {
+  held = @drag else return
+  @drag = Drag { ..held, top: page.rect(".line-map")?.y else panic("the map is always drawn") }
+}
+
+task follow_window {
+  run while @drag is not none
+
+  loop {
+    await Window.wait_for(["scroll"])
+    follow_scroll()
+  }
+}
 
 pub view LineMap() {
   <svg
@@ -88,8 +106,11 @@ view FocusedStretch() {
     pairs = origin.began.with_noun("pair", "pairs")
 
     // Pairs that merge here did their closing up on their own branches.
-    (verb, rest) =
-      if origin.stretch.from is none { ("came", "here together") } else { ("began", "closing up here") }
+    (verb, rest) = if origin.stretch.from is none {
+      ("came", "here together")
+    } else {
+      ("began", "closing up here")
+    }
 
     <text class="note" x={place(to).x - 19.0} y={y - 2.0}>"{pairs} {verb}"</text>
     <text class="note" x={place(to).x - 19.0} y={y + 10.0}>{rest}</text>
