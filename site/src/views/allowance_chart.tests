@@ -1,4 +1,4 @@
-import test_tabs { css, open_tab }
+import test_tabs { css, open_tab, role, wait }
 import ../model { Question, as_percent, enough_for }
 
 with test_tabs
@@ -38,4 +38,15 @@ test "each hour's column is drawn to its own figures" {
   path = tab.attribute(css("{column} .timetable"), "d") else panic("it's drawn")
   y = path.words().list()[2].to_float() else panic("it begins with M, x and y")
   expect (100.0 - y).is_near(F64(suggested) / top * 100.0, 0.02)
+}
+
+test "the time that's enough for half of the riders can be read without a mouse" {
+  tab = open_tab("/")
+  tab.focus("19 in 20")
+  tab.press("tab")
+  wait(1s)
+  question = Question { first_hour: 6, end_hour: 7 }
+  expect tab.texts(role(:tooltip)) == [
+    "6 am to 7 am: allow {enough_for(question, 90)} min, and half take {enough_for(question, 50)} or less",
+  ]
 }
