@@ -206,3 +206,18 @@ test "the three waits are drawn to one scale" {
   )
   expect (widths[1] / widths[2]).is_near(F64(gaps.sum()) / F64(gaps.size) / 2.0 / felt, 0.01)
 }
+
+// The chart of gaps is left out, since it prints its tooltips' figures over its bars.
+test "Tab reaches everything that has a tooltip" {
+  set_time_limit(2m)
+  tab = open_tab("/")
+  tab.focus("Invent another month")
+  tab.press("tab")
+  var reached = 0
+  while not tab.is_focused("Invent another month") {
+    reached += tab.count(css("[data-tip]:focus"))
+    tab.press("tab")
+  }
+
+  expect reached > 0 and reached == tab.count(css("[data-tip]:not(.bin)"))
+}
