@@ -80,11 +80,15 @@ view ByHour() {
 view HourColumn(allowance: Allowance, up: Scale) {
   (left, right) = (time.at(allowance.hours.start()), time.at(allowance.hours.end()))
   (needed, typical) = (up.at(allowance.needed * 60), up.at(allowance.typical * 60))
+  summary = "{hours_name(allowance.hours)}: allow {allowance.needed} min, and half take {allowance.typical} or less"
 
   <g
     class="hour"
     class.is-chosen={selection.hours.has(allowance.hours.from)}
-    data-tip="{hours_name(allowance.hours)}: allow {allowance.needed} min, and half take {allowance.typical} or less"
+    role="img"
+    tabindex="0"
+    aria-label={summary}
+    data-tip={summary}
   >
     <rect
       class="needed"

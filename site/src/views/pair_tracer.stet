@@ -104,10 +104,14 @@ view SpacingPlot(trace: Trace) {
   <Plot label="The pair’s spacing at each stop" across={@axis.ticks} down={@stops}>
     view notes() {
       for i, spacing in trace.spacings key i {
+        summary = "{minutes(F64(spacing.apart))} min apart at {spacing.stop.title}"
         <span
           class="dot"
           class.is-bunched={spacing.apart <= bunched_within}
-          data-tip="{minutes(F64(spacing.apart))} min apart at {spacing.stop.title}"
+          role="img"
+          tabindex="0"
+          aria-label={summary}
+          data-tip={summary}
           style.left="{@axis.scale.at(spacing.apart)}%"
           style.top="{@down.at(spacing.stop.step)}%"
         ></span>
