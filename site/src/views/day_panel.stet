@@ -32,7 +32,7 @@ pub view DayPanel() {
           ", and the bold pair is followed further down the page"
         }
       </li>
-      <li><i class="key felt faint"></i>"Bunched"</li>
+      <li><i class="key felt faint"></i>"Pairs that were bunched at your stops in your hours"</li>
       <li><i class="key dotted"></i>"Canceled"</li>
     </ul>
   </section>
