@@ -1,6 +1,7 @@
 // The time to allow for the trip, in the chosen hours and in each hour of the day.
 import ../figures
 import ../rules/allowance { Percent, minutes_to_allow, share_late }
+import ../rules/gaps { Gap }
 import ../rules/hours { Hours, each_hour, whole_day }
 import ../selection
 import ../words { hours_name, percent }
@@ -17,13 +18,17 @@ var certainty = Certainty.good
 // Each is in whole minutes, rounded up so that it's always enough.
 data Allowance { hours: Hours, typical: Int, needed: Int, by_timetable: Int }
 
-fn allowance_in(hours: Hours) -> Allowance? {
+fn allowance_in(hours: Hours) -> Allowance {
   Allowance {
     hours,
-    typical: try minutes_to_allow(figures.street_gaps, hours, 50),
-    needed: try minutes_to_allow(figures.street_gaps, hours, @certainty.percent),
-    by_timetable: try minutes_to_allow(figures.timetable_gaps, hours, @certainty.percent),
+    typical: minutes_for(50, figures.street_gaps, hours),
+    needed: minutes_for(@certainty.percent, figures.street_gaps, hours),
+    by_timetable: minutes_for(@certainty.percent, figures.timetable_gaps, hours),
   }
+}
+
+fn minutes_for(share: Percent, gaps: [Gap], hours: Hours) -> Int {
+  minutes_to_allow(gaps, hours, share) else panic("a route that's chosen has riders in every hour")
 }
 
 pub view AllowanceChart() {
@@ -50,9 +55,7 @@ pub view AllowanceChart() {
 }
 
 view Advice() {
-  live found = allowance_in(selection.hours)
-
-  allowance = @found else return
+  allowance = allowance_in(selection.hours)
   late = share_late(figures.chosen_gaps, selection.hours, allowance.by_timetable * 60)
 
   <p class="finding">
@@ -66,7 +69,7 @@ view Advice() {
 const time = Scale { low: F64(whole_day.start()), high: F64(whole_day.end()) }
 
 view ByHour() {
-  live allowances = each_hour().filter_map(hour => allowance_in(hour))
+  live allowances = each_hour().map(hour => allowance_in(hour))
   live axis =
     MinutesAxis(60 * (@allowances.map(it => max(it.needed, it.by_timetable)).max() else 0))
 

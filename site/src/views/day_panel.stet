@@ -84,7 +84,7 @@ view Player() {
 
 view RiderStory() {
   moment = one_day.moment
-  bus = next_bus(one_day.gaps, moment) else return
+  bus = next_bus(one_day.gaps, moment) else panic("everyone in the hours has a bus to wait for")
 
   <p class="finding story">
     "Reach {selection.journey.from.title} at " <strong>{clock_time(moment)}</strong>
