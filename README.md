@@ -9,15 +9,24 @@ It's written in Stet, whose pages are experimental, and it has been tried only i
     stet prove
     stet release        # writes the site to site/dist
 
+## Questions for the owner
+
+The page keeps its rules in each of these cases, but could still mislead a reader.
+
+1. **Should a small first loss take the blame for a large one after it?** By rule 5, a pair that's 476, 445 and then 22 seconds apart is blamed on the stretch where it lost 31 seconds. As the page opens, 59 of the 156 pairs did less than a quarter of their closing on the stretch that's blamed. Going by each pair's largest loss, the drawbridge would have 62 pairs where it has 30, and Union Square → Market 2 where it has 29.
+2. **Should the headline explain a wait that's shorter than half the average gap?** That happens in about 3% of one-hour choices, as at `?from=northgate&to=alder_park&hours=6-7&routes=4`. The average gap takes in the whole of a gap that crosses an edge, and the wait takes just the riders in the hours.
+3. **Should a pair be traced to the meeting that the rider saw?** It's traced to its first, even if it parted and met again before the chosen stops, as 6 of the 156 did. Another 4 passed each other between two stops, which doesn't count as meeting.
+4. **Should the day's chart shade every bunch?** It draws all the stops that the routes share, but shades only the pairs that the chosen stops and hours pick.
+
 ## Using it
 
 - **Stops.** Drag from one to another on the map, click one to move the nearer end, or use From and To.
-- **Hours.** Drag across the bars, or use the slider. A drag across the grid of bunching picks stops and hours together. Escape gives up any drag.
+- **Hours.** Drag across the bars, or use the slider. A drag across the grid of bunching picks stops and hours together. Escape gives up a drag on the map, the bars or the grid.
 - **Routes.** Click one to leave it out. One that misses either stop says which.
 - **One day.** Pick a day, and point at its chart to be a rider who turns up then. Play moves the buses on the map.
 - **Bunches.** Click a stretch to step through the pairs that began closing up there.
 
-The address keeps the stops, hours, routes and month, so a link shows the same figures.
+The address keeps the stops, hours, routes and month, so a link shows the same figures. It doesn't keep the day, the stretch, the pair or how sure the time to allow is, which start over.
 
 ## The rules it keeps
 
@@ -30,9 +39,9 @@ The address keeps the stops, hours, routes and month, so a link shows the same f
 
 The brief left these open:
 
-- A gap that crosses an edge counts in the hours on both sides, for the average gap, the chart of gaps and which pairs count. Long gaps are likelier to cross one, so the average gap runs a little high in a short range. The riders' wait has no such lean.
+- A gap that crosses an edge counts in the hours on both sides, for the average gap, the chart of gaps and which pairs count. Long gaps are likelier to cross one, so the average gap runs high in a short range. In a single hour, that's about 2% as a rule, and has reached 18%. The riders' wait has no such lean.
 - The time to allow is a rider's wait plus the ride of the bus that they board, rounded up to a minute. No bus is ever too full to board.
-- Two buses are bunched when one comes within two minutes of the other. A pair counts once, if it came one behind the other at a chosen stop in the chosen hours.
+- Two buses are bunched when one comes within two minutes of the other. A pair counts once, if it came one behind the other at a chosen stop, with its gap in the chosen hours. A gap that ends just as they begin isn't in them, though the grid counts its bus.
 - Of two buses that come in the same second, the one that reaches the chosen destination sooner is in front. So three in a bunch make two pairs at that stop, even in a tie.
 - A pair *met* on the stretch before the first stop where it was bunched. It *stayed* if it was bunched at every later stop that both buses serve. Tracing looks beyond the chosen stops and hours.
 - A pair that meets at its last shared stop is left out of the share that stayed. One that's bunched at its first shared stop is listed under leaving or merging.
@@ -69,11 +78,11 @@ These are proved of the functions in site/src/rules, for any input on which they
 - A stretch between two stops is a road that both buses' routes take, if each bus called at just its route's stops. That the invented ones do is only tested.
 - Each pair is counted once under the stretch where it began, and once under the one where it met, so both columns add up to the number of pairs. No stretch has two rows. The counts of those that stayed and parted are the traces' own, and no stretch has more beginnings than the one that's called the worst.
 
-**Checked as the page runs,** wherever the compiler hasn't proved them: that a time, a range of hours and a journey are valid, that no sum overflows, and that a pair which was found has a stop where it met. A failure there is a panic, and not a wrong figure.
+**Checked as the page runs,** wherever the compiler hasn't proved them: that a time, a range of hours and a journey are valid, that no sum overflows, that the rider's story and the time to allow have a bus to go by, and that a pair which was found has a stop where it met. A failure there is a panic, and not a wrong figure.
 
 **Only tested:**
 
-- What the page passes to those functions and draws from them. That includes joining the days' gaps on the street, halving the average gap, choosing what counts as a long gap, the worst stretch's share of the pairs, and rounding a figure to print it.
+- What the page passes to those functions and draws from them. That includes counting each day's gaps just once in the month, halving the average gap, choosing what counts as a long gap, the worst stretch's share of the pairs, and rounding a figure to print it.
 - The order of the table's rows and the grid's, and which stretch is the worst in a tie.
 - The timetable, the rest of the invented data, the links, the gestures and the buses on the map.
 
