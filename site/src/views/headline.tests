@@ -1,6 +1,11 @@
-import test_tabs { css, open_tab }
+import test_tabs { css, open_blank_tab, open_tab }
 
 with test_tabs
+
+const if_higher =
+  "When buses come unevenly, the long gaps catch more people, and keep each of them longer."
+
+const if_equal = "Here riders wait about half the average gap."
 
 const if_lower = "Riders wait less than half the average gap because that average counts the whole "
   + "of each gap that crosses an edge of your hours, while the wait counts only the riders within them."
@@ -12,4 +17,32 @@ test "a wait that's under half the average gap is put down to the edges of the h
   expect tab.texts(css(".because")) == [
     "{if_lower} Here 6% of riders wait more than 16 minutes, which by the timetable nobody should.",
   ]
+}
+
+test "the wait and half the gap are compared as they're printed" {
+  // In both hours they're under three seconds apart, but at noon they round different ways.
+  (hours, half, wait, explanation) =
+    each(("19-20", "8.4", "8.4", if_equal), ("12-13", "8.1", "8.2", if_higher))
+  tab = open_tab("/?from=northgate&to=alder_park&hours={hours}&routes=4")
+  expect tab.texts(css(".waits dd"))[1..] == ["{half} min", "{wait} min"]
+  expect tab.texts(css(".because"))[0].starts_with("{explanation} Here ")
+}
+
+test "in every hour, the explanation agrees with the figures that are printed above it" {
+  set_time_limit(2m)
+
+  // At North Bank some waits reach 10.0, which as text would come before 8.9.
+  trip = each("from=northgate&to=alder_park&routes=4", "from=north_bank&to=south_bank&routes=9")
+  tab = open_blank_tab()
+  var seen = Set<Text>()
+  for hour in 6..22 {
+    tab.visit("/?{trip}&hours={hour}-{hour + 1}")
+    [_, half, wait] = tab.texts(css(".waits dd")).filter_map(text => text.cut(' ').0.to_float())
+      else panic("there are three waits")
+    explanation = if wait > half { if_higher } else if wait < half { if_lower } else { if_equal }
+    expect tab.texts(css(".because"))[0].starts_with("{explanation} Here ")
+    seen.add(explanation)
+  }
+
+  expect seen.size == 3
 }
