@@ -14,9 +14,8 @@ It's written in Stet, whose pages are experimental, and it has been tried only i
 The page keeps its rules in each of these cases, but could still mislead a reader.
 
 1. **Should a small first loss take the blame for a large one after it?** By rule 5, a pair that's 476, 445 and then 22 seconds apart is blamed on the stretch where it lost 31 seconds. As the page opens, 59 of the 156 pairs did less than a quarter of their closing on the stretch that's blamed. Going by each pair's largest loss, the drawbridge would have 62 pairs where it has 30, and Union Square → Market 2 where it has 29.
-2. **Should the headline explain a wait that's shorter than half the average gap?** That happens in about 3% of one-hour choices, as at `?from=northgate&to=alder_park&hours=6-7&routes=4`. The average gap takes in the whole of a gap that crosses an edge, and the wait takes just the riders in the hours.
-3. **Should a pair be traced to the meeting that the rider saw?** It's traced to its first, even if it parted and met again before the chosen stops, as 6 of the 156 did. Another 4 passed each other between two stops, which doesn't count as meeting.
-4. **Should the day's chart shade every bunch?** It draws all the stops that the routes share, but shades only the pairs that the chosen stops and hours pick.
+2. **Should a pair be traced to the meeting that the rider saw?** It's traced to its first, even if it parted and met again before the chosen stops, as 6 of the 156 did. Another 4 passed each other between two stops, which doesn't count as meeting.
+3. **Should the day's chart shade every bunch?** It draws all the stops that the routes share, but shades only the pairs that the chosen stops and hours pick.
 
 ## Using it
 
@@ -36,6 +35,7 @@ The address keeps the stops, hours, routes and month, so a link shows the same f
 4. Riders turn up at a steady rate, so a long gap catches more of them. Those who turn up in the chosen hours count, and each waits for the next bus, even if it comes after those hours.
 5. A pair of buses *began* closing up on the first stretch where it lost half a minute for good. At the end of that stretch, and at every later stop up to and including the one where it met, it was at least 30 seconds closer than at the start of that stretch. If no stretch is like that, it began on the stretch where it met. The rule has a limit: a drift of less than half a minute on every stretch is put down to the stretch where the pair met.
 6. The share of buses that come in pairs, in the grid and the sentence above it, counts just the buses that reach the stop in those hours, from their first second up to but not including their end. So each bus is in one hour's cell only. A bus is bunched if it came within two minutes of the one in front, even if that one came before the hours.
+7. The headline's explanation never contradicts the figures above it. It goes by the riders' wait and half the average gap, both as printed. A higher wait is put down to the long gaps, an equal one is called about half the gap, and a lower one is put down to the gaps that cross an edge of the hours.
 
 The brief left these open:
 

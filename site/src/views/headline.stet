@@ -26,10 +26,26 @@ pub view Headline() {
       <Wait label="Riders’ average wait" seconds={@felt} longest={@longest} is_felt={true}/>
     </dl>
     <p class="because">
-      "When buses come unevenly, the long gaps catch more people, and keep each of them longer. "
+      <Explanation felt={as_printed(@felt)} if_even={as_printed(@if_even)}/>
       <LongWaits/>
     </p>
   </section>
+}
+
+// The minutes that a reader sees. Two waits that print alike can't be explained as different.
+fn as_printed(seconds: F64?) -> F64 {
+  minutes(seconds).to_float() else panic("a route that's chosen has riders in every hour")
+}
+
+view Explanation(felt: F64, if_even: F64) {
+  if felt > if_even {
+    "When buses come unevenly, the long gaps catch more people, and keep each of them longer. "
+  } else if felt < if_even {
+    "Riders wait less than half the average gap because that average counts the whole of each gap "
+    "that crosses an edge of your hours, while the wait counts only the riders within them. "
+  } else {
+    "Here riders wait about half the average gap. "
+  }
 }
 
 view Wait(label: Str, seconds: F64?, longest: F64, is_felt: Bool = false) {
