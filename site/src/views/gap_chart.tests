@@ -36,3 +36,12 @@ test "the bars are drawn to one scale" {
     / tab.bounding_box(css(".bin:first-child .gaps")).height
   expect drawn.is_near(stranded / bunched, 0.02)
 }
+
+test "long gaps that catch less than their share of riders are put down to the edges" {
+  tab = open_tab("/?from=library&to=central&hours=9-10&routes=4")
+  expect tab.has_text(css(".gap-chart .finding"), "minutes are 7% of the")
+  expect tab.texts(css(".gap-chart .finding"))[0].ends_with(
+    "they catch 5% of the riders. That’s less than their share because some cross an edge of your "
+      + "hours, and only the riders within those hours count."
+  )
+}
