@@ -1,4 +1,4 @@
-import test_tabs { css, open_tab }
+import test_tabs { css, open_blank_tab, open_tab }
 import ../model { Question, as_percent }
 
 with test_tabs
@@ -44,4 +44,22 @@ test "long gaps that catch less than their share of riders are put down to the e
     "they catch 5% of the riders. That’s less than their share because some cross an edge of your "
       + "hours, and only the riders within those hours count."
   )
+}
+
+test "in every hour, the printed shares either bear out the heading or are explained" {
+  set_time_limit(2m)
+  tab = open_blank_tab()
+  var seen = Set<Int>()
+  for hour in 6..22 {
+    tab.visit("/?from=market&to=north_bank&routes=4&hours={hour}-{hour + 1}")
+    [of_gaps, of_riders] = tab.texts(css(".gap-chart .finding strong"))
+        .filter_map(text => text.cut('%').0.to_int())
+      else panic("there are two shares")
+    expect tab.has_text(css(".gap-chart .finding"), "less than their share")
+      == (of_riders < of_gaps)
+    seen.add((of_riders - of_gaps).clamp(-1, 1))
+  }
+
+  // The riders' share has been higher, the same and lower.
+  expect seen.size == 3
 }
