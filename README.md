@@ -35,7 +35,7 @@ The address keeps the stops, hours, routes and month, so a link shows the same f
 4. Riders turn up at a steady rate, so a long gap catches more of them. Those who turn up in the chosen hours count, and each waits for the next bus, even if it comes after those hours.
 5. A pair of buses *began* closing up on the first stretch where it lost half a minute for good. At the end of that stretch, and at every later stop up to and including the one where it met, it was at least 30 seconds closer than at the start of that stretch. If no stretch is like that, it began on the stretch where it met. The rule has a limit: a drift of less than half a minute on every stretch is put down to the stretch where the pair met.
 6. The share of buses that come in pairs, in the grid and the sentence above it, counts just the buses that reach the stop in those hours, from their first second up to but not including their end. So each bus is in one hour's cell only. A bus is bunched if it came within two minutes of the one in front, even if that one came before the hours.
-7. The headline's explanation never contradicts the figures above it. It goes by the riders' wait and half the average gap, both as printed. A higher wait is put down to the long gaps, an equal one is called about half the gap, and a lower one is put down to the gaps that cross an edge of the hours.
+7. The headline's explanation never contradicts the figures above it. It goes by the riders' wait and half the average gap, both as printed. A higher wait is put down to the long gaps, an equal one is called about half the gap, and a lower one is put down to the gaps that cross an edge of the hours. The chart of gaps gives the same reason when its long gaps' share of the riders prints lower than their share of the gaps.
 
 The brief left these open:
 

@@ -26,6 +26,10 @@ pub view GapChart() {
       ", and they catch "
       <strong class="felt">"{percent(@long.of_riders)} of the riders"</strong>
       "."
+      if prints_lower(@long.of_riders, @long.of_gaps) {
+        " That’s less than their share because some cross an edge of your hours, and only the riders "
+        "within those hours count."
+      }
     </p>
     <ul class="legend">
       <li><i class="key planned"></i>"% of gaps"</li>
@@ -66,6 +70,11 @@ view Column(index: Int, gaps: F64, riders: F64, tallest: F64, is_long: Bool) {
       "{index * bin_minutes}" if index == bin_count - 1 { "+" }
     </span>
   </div>
+}
+
+fn prints_lower(share: F64?, other: F64?) -> Bool {
+  (some(low), some(high)) = (share, other) else return false
+  low < high and percent(low) != percent(high)
 }
 
 fn whole_percent(share: F64) -> Text {

@@ -51,7 +51,7 @@ test "in every hour, the printed shares either bear out the heading or are expla
   tab = open_blank_tab()
   var seen = Set<Int>()
   for hour in 6..22 {
-    tab.visit("/?from=market&to=north_bank&routes=4&hours={hour}-{hour + 1}")
+    tab.visit("/?from=central&to=university&routes=4&hours={hour}-{hour + 1}")
     [of_gaps, of_riders] = tab.texts(css(".gap-chart .finding strong"))
         .filter_map(text => text.cut('%').0.to_int())
       else panic("there are two shares")
