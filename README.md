@@ -9,14 +9,6 @@ It's written in Stet, whose pages are experimental, and it has been tried only i
     stet prove
     stet release        # writes the site to site/dist
 
-## Questions for the owner
-
-The page keeps its rules in each of these cases, but could still mislead a reader.
-
-1. **Should a small first loss take the blame for a large one after it?** By rule 5, a pair that's 476, 445 and then 22 seconds apart is blamed on the stretch where it lost 31 seconds. As the page opens, 59 of the 156 pairs did less than a quarter of their closing on the stretch that's blamed. Going by each pair's largest loss, the drawbridge would have 62 pairs where it has 30, and Union Square → Market 2 where it has 29.
-2. **Should a pair be traced to the meeting that the rider saw?** It's traced to its first, even if it parted and met again before the chosen stops, as 6 of the 156 did. Another 4 passed each other between two stops, which doesn't count as meeting.
-3. **Should the day's chart shade every bunch?** It draws all the stops that the routes share, but shades only the pairs that the chosen stops and hours pick.
-
 ## Using it
 
 - **Stops.** Drag from one to another on the map, click one to move the nearer end, or use From and To.
@@ -36,6 +28,7 @@ The address keeps the stops, hours, routes and month, so a link shows the same f
 5. A pair of buses *began* closing up on the first stretch where it lost half a minute for good. At the end of that stretch, and at every later stop up to and including the one where it met, it was at least 30 seconds closer than at the start of that stretch. If no stretch is like that, it began on the stretch where it met. The rule has a limit: a drift of less than half a minute on every stretch is put down to the stretch where the pair met.
 6. The share of buses that come in pairs, in the grid and the sentence above it, counts just the buses that reach the stop in those hours, from their first second up to but not including their end. So each bus is in one hour's cell only. A bus is bunched if it came within two minutes of the one in front, even if that one came before the hours.
 7. The headline's explanation never contradicts the figures above it. It goes by the riders' wait and half the average gap, both as printed. A higher wait is put down to the long gaps, an equal one is called about half the gap, and a lower one is put down to the gaps that cross an edge of the hours. The chart of gaps gives the same reason when its long gaps' share of the riders prints lower than their share of the gaps.
+8. A pair's loss on a stretch is its spacing at the start minus its spacing at the end. It *lost the most* on the stretch with the largest loss, among those from where it began to where it met, both included. In a tie, it's the earliest. So each pair is counted exactly once under Lost most, never before it began or after it met, and no stretch in that span took more from it.
 
 The brief left these open:
 
@@ -43,8 +36,11 @@ The brief left these open:
 - The time to allow is a rider's wait plus the ride of the bus that they board, rounded up to a minute. No bus is ever too full to board.
 - Two buses are bunched when one comes within two minutes of the other. A pair counts once, if it came one behind the other at a chosen stop, with its gap in the chosen hours. A gap that ends just as they begin isn't in them, though the grid counts its bus.
 - Of two buses that come in the same second, the one that reaches the chosen destination sooner is in front. So three in a bunch make two pairs at that stop, even in a tie.
-- A pair *met* on the stretch before the first stop where it was bunched. It *stayed* if it was bunched at every later stop that both buses serve. Tracing looks beyond the chosen stops and hours.
-- A pair that meets at its last shared stop is left out of the share that stayed. One that's bunched at its first shared stop is listed under leaving or merging.
+- A pair *met* on the stretch before the first stop where it was bunched. It *stayed* if it was bunched at every later stop that both buses serve. Tracing looks beyond the chosen stops and hours, and goes to the first meeting even if the pair parted and met again before the chosen stops. Passing between two stops isn't meeting.
+- If a pair parted and was bunched again further on, its story names the first stop after the parting where it was back together. It still doesn't count as having stayed.
+- A pair that meets at its last shared stop is left out of the share that stayed. One that's bunched at its first shared stop is listed under leaving or merging, for Began, Lost most and Met alike, and its story names no loss. Any other pair's story names the stretch where it lost the most, and the loss in minutes to one decimal.
+- A stretch has a row in the table if any of those three counts is above 0. The finding names the stretch where the most pairs began and the one where the most lost the most, each with its share of all the pairs. In a tie, it's the higher row in the table's usual order. Clicking a stretch, and the note on the map, go by where pairs began.
+- The day's chart draws all the stops that the routes share, and shades only the pairs that the chosen stops and hours pick.
 - Every route runs a whole trip by 6 am and another from 10 pm on, so every rider has a bus to wait for. A day on which all of those are canceled, in about one month in a thousand, is invented again.
 
 ## What's proved, and what's tested
