@@ -102,6 +102,43 @@ pub fn trace_back(take spacings: List<Spacing>) -> Trace? {
   Trace { spacings, began: met, met }
 }
 
+// The seconds by which the pair got closer on the stretch that ends at `end`.
+spec fn Trace.closed_by(self, end: Int) -> Int {
+  if 0 < end < @spacings.size { @spacings[end - 1].apart - @spacings[end].apart } else { 0 }
+}
+
+// The spacing at the end of the stretch where the pair lost the most. Like `began` and `met`, it's
+// 0 if the pair was bunched from the outset.
+pub fn Trace.lost_most(self) -> Int {
+  claim @began <= result <= @met
+
+  // No stretch in that span took more from the pair, and none before this one took as much.
+  claim every end in @began..=@met { @closed_by(end) <= @closed_by(result) }
+  claim every end in @began..result { @closed_by(end) < @closed_by(result) }
+
+  var most = @began
+  for end in @began + 1..=@met {
+    if @loss_ending_at(end) > @loss_ending_at(most) { most = end }
+  }
+
+  most
+}
+
+// The seconds that the pair lost there, or none if it was bunched from the outset.
+pub fn Trace.largest_loss(self) -> Int? {
+  claim (result is none) == (@spacings[0].apart <= 120)
+  claim if result is some(loss) { loss == @closed_by(@lost_most()) }
+
+  // No stretch takes the blame if the pair got no closer on it.
+  claim if result is some(loss) { loss > 0 }
+
+  if @met == 0 { none } else { @loss_ending_at(@lost_most()) }
+}
+
+fn Trace.loss_ending_at(self, index: Int) -> Int {
+  @spacings[index - 1].apart - @spacings[index].apart
+}
+
 pub spec fn Trace.has_parted(self) -> Bool {
   any i in @met + 1..@spacings.size { @spacings[i].apart > 120 }
 }
@@ -146,6 +183,12 @@ pub fn Trace.began_on(self) -> Stretch {
   claim result.leads_to(@spacings, @began)
 
   @stretch_ending_at(@began)
+}
+
+pub fn Trace.lost_most_on(self) -> Stretch {
+  claim result.leads_to(@spacings, @lost_most())
+
+  @stretch_ending_at(@lost_most())
 }
 
 pub fn Trace.met_on(self) -> Stretch {

@@ -57,6 +57,34 @@ test "what a pair does after it meets has no say in where it began" {
   expect traced([480, 300, 300, 100, 600])?.began == 1
 }
 
+test "a pair can lose the most on a later stretch than the one where it began" {
+  found = traced([476, 445, 22]) else panic("they bunch")
+  expect found.began_on() == Stretch { from: :northgate, to: :alder_park }
+  expect found.lost_most_on() == Stretch { from: :alder_park, to: :mill_road }
+  expect found.largest_loss() == 423
+}
+
+test "of two equal losses the earlier is the most, and a second more decides it" {
+  expect traced([235, 202, 166, 135, 99])?.lost_most() == 2
+  expect traced([235, 202, 166, 135, 98])?.lost_most() == 4
+}
+
+test "a loss before a pair began or after it met doesn't count" {
+  expect traced([172, 143, 118])?.largest_loss() == 25
+  expect traced([400, 130, 400, 250, 100])?.lost_most() == 3
+  expect traced([200, 100, 600, 10])?.largest_loss() == 100
+}
+
+test "a gain isn't a loss, however large" {
+  expect traced([600, 500, 400, 300, 550, 400, 250, 100])?.lost_most() == 5
+}
+
+test "a pair that sets out together has no loss, and goes under leaving" {
+  found = traced([90, 300, 10]) else panic("they bunch")
+  expect found.lost_most_on() == Stretch { from: none, to: :northgate }
+  expect found.largest_loss() is none
+}
+
 test "a pair's spacing is the same whichever bus is in front, and a canceled one has none" {
   // The bus that's three minutes ahead at Market is two behind at Hospital.
   (slow, quick) = (bus(0, 0, ride: 25), bus(8, 3))

@@ -6,7 +6,7 @@ import ../one_day
 import ../rules/bunching { Pair }
 import ../rules/tracing { Spacing, Trace, bunched_within }
 import ../rules/trips { Trip }
-import ../words { clock_time, day_name, minutes }
+import ../words { clock_time, day_name, minutes, stretch_phrase }
 import ./plot { MinutesAxis, Plot, Scale, Tick }
 
 // Most pairs are never further apart than this many seconds, so most are drawn to the same scale.
@@ -75,13 +75,18 @@ fn story(pair: Pair) -> Text {
     "a {one.route.number} and a {other.route.number}"
   }
 
-  "On {day_name(pair.day)}, {who} {closing(pair.trace)} at {clock_time(meeting_time(pair))}. {ending(pair.trace)}"
+  "On {day_name(pair.day)}, {who} {closing(pair.trace)} at {clock_time(meeting_time(pair))}. {losing(pair.trace)}{ending(pair.trace)}"
 }
 
 fn closing(trace: Trace) -> Text {
   met_at = trace.met_on().to.title
   before = trace.spacings.get(trace.began - 1) else return "were already together at {met_at}"
   "were {minutes(F64(before.apart))} minutes apart at {before.stop.title}. They began closing up there, and had met by {met_at}"
+}
+
+fn losing(trace: Trace) -> Text {
+  loss = trace.largest_loss() else return ""
+  "They lost the most, {minutes(F64(loss))} minutes, {stretch_phrase(trace.lost_most_on())}. "
 }
 
 fn ending(trace: Trace) -> Text {

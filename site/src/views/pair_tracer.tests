@@ -28,6 +28,7 @@ test "a pair's story and its dots are its two buses' own times" {
   expect tab.texts(css(".pair-story")) == [
     "On Monday of week 1, a 4 and a 9 were {as_minutes(apart[1])} minutes apart at Market. "
       + "They began closing up there, and had met by North Bank at 4:03 pm. "
+      + "They lost the most, {as_minutes(apart[1] - apart[2])} minutes, between Market and North Bank. "
       + "They had come apart again by Hospital.",
   ]
   expect apart[2..7].all(it => it <= 120.0) and apart[7] > 120.0
@@ -65,6 +66,7 @@ test "a pair that came in together from two branches isn't blamed on a stretch" 
   tab = open_tab("/")
   tab.click("Merging at Union Square")
   expect tab.has_text(css(".pair-story"), "a 4 and a 9 were already together at Union Square")
+  expect not tab.has_text(css(".pair-story"), "lost")
 }
 
 test "a pair that closed up at the drawbridge and met two stops later is blamed on the bridge" {
@@ -85,6 +87,37 @@ test "a pair that closed up at the drawbridge and met two stops later is blamed 
   expect tab.attribute(css(".tracer .closing"), "points") == points[2..].join(" ")
 }
 
+// Steps to the pair that began on the stretch and has these spacings at its first stops.
+fn story_of(tab: BrowserTab, stretch: Str, apart: [Int]) -> Text {
+  tab.click(stretch)
+  first = tab.texts(css(".tracer h3"))
+  while not read_line(tab, ".followed").map(point => point.1).starts_with(apart) {
+    tab.click("Next pair")
+    if tab.texts(css(".tracer h3")) == first { panic("no such pair began there") }
+  }
+
+  tab.texts(css(".pair-story"))[0]
+}
+
+test "a pair that began at Market is told as losing the most at the drawbridge" {
+  expect story_of(open_tab("/"), "Market → North Bank", [485, 459, 390, 17, 14, 145, 83, 4, 68])
+    == "On Monday of week 1, a 4 and a 9 were 7.7 minutes apart at Market. "
+      + "They began closing up there, and had met by South Bank at 5:25 pm. "
+      + "They lost the most, 6.2 minutes, between North Bank and South Bank. "
+      + "They had come apart again by Central Station."
+}
+
+test "a story names the earlier of two equal losses, and none from before the pair began" {
+  tab = open_tab("/?from=union_square&to=market&hours=16-19")
+  tied = story_of(tab, "Northgate → Alder Park", [235, 202, 166, 135, 99])
+  expect tied.starts_with("On Tuesday of week 2, two 22s")
+  expect tied.contains("They lost the most, 0.6 minutes, between Alder Park and Mill Road.")
+
+  drifting = story_of(tab, "Alder Park → Mill Road", [172, 143, 118])
+  expect drifting.starts_with("On Tuesday of week 1, a 4 and a 22")
+  expect drifting.contains("They lost the most, 0.4 minutes, between Alder Park and Mill Road.")
+}
+
 test "two 9s aren't drawn at Northgate, where they never call" {
   tab = open_tab("/?from=market&to=central&hours=17-18&routes=4-9")
   tab.click("North Bank → South Bank")
@@ -98,13 +131,12 @@ test "two 9s aren't drawn at Northgate, where they never call" {
 
 fn number(text: Str?) -> F64 { text?.to_float() else panic("it's a number") }
 
-// What a reader would take from the nth faint line: the name of each row that it has a point on,
-// and the seconds that the axis gives there.
-fn read_faint_line(tab: BrowserTab, nth: Int) -> List<(Text, Int)> {
+// What a reader would take from one of the lines: the name of each row that it has a point on, and
+// the seconds that the axis gives there.
+fn read_line(tab: BrowserTab, selector: Str) -> List<(Text, Int)> {
   rows = tab.texts(css(".tracer .y-label"))
   width = 60.0 * number(tab.texts(css(".tracer .x-label")).last()?.cut(' ').0)
-  points =
-    tab.attribute(css(".tracer .other:nth-of-type({nth})"), "points") else panic("it's drawn")
+  points = tab.attribute(css(".tracer {selector}"), "points") else panic("it's drawn")
   points.words().list().filter_map(point => {
     (x, y) = point.cut(',')
     row = (number(y) / 100.0 * F64(rows.size - 1)).round().to_int_clamped()
@@ -127,7 +159,8 @@ test "each faint line gives its own pair's spacing at the stops that name the ro
     if not rows_tried.has(rows) {
       for i, pair in pairs {
         spacings = pair.trace.spacings.map(it => (Text(it.stop.title), Int(it.apart)))
-        expect read_faint_line(tab, i + 1) == spacings.filter(it => rows.has(it.0))
+        expect read_line(tab, ".other:nth-of-type({i + 1})")
+          == spacings.filter(it => rows.has(it.0))
       }
     }
 
