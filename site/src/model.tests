@@ -96,8 +96,8 @@ pub fn as_percent(part: Int, whole: Int) -> Text {
 }
 
 // A bunched pair: the stops that end the stretches where it began closing and met, and whether it
-// stayed together, if it had any stops left.
-pub data Bunch { began: Stop, met: Stop, stayed: Bool? }
+// stayed together, if it had any stops left. If it didn't, it may have been back together later.
+pub data Bunch { began: Stop, met: Stop, stayed: Bool?, rejoined: Stop? }
 
 pub fn Question.bunches(self) -> List<Bunch> {
   var bunches = List<Bunch>()
@@ -147,5 +147,10 @@ fn follow(one: Times, other: Times) -> Bunch {
   }
 
   stayed = if met + 1 < stops.size { some(apart[met..].all(it => it <= 120)) } else { none }
-  Bunch { began: stops[began], met: stops[met], stayed }
+  var reunions = List<Stop>()
+  for i in met + 1..stops.size {
+    if apart[i - 1] > 120 and apart[i] <= 120 { reunions.push(stops[i]) }
+  }
+
+  Bunch { began: stops[began], met: stops[met], stayed, rejoined: reunions.first() }
 }

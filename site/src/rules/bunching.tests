@@ -147,3 +147,10 @@ test "a whole day's pairs on three routes are the model's, ties and all" {
     parted: expected.count(bunch => bunch.stayed == false),
   }
 }
+
+test "as the page opens, most of the pairs that parted were bunched again further on" {
+  service = Service(Journey { from: :south_bank, to: :hospital }, Route.all)
+  pairs = bunched_pairs(invent_month(1), service, Hours { from: 16, to: 19 })
+  expect fates(pairs).parted == 49
+  expect pairs.count(pair => pair.trace.rejoined_at() is not none) == 42
+}

@@ -165,7 +165,36 @@ pub fn Trace.parted_at(self) -> Stop? {
     }
   }
 
-  @spacings[@met + 1..].first_where(spacing => spacing.apart > bunched_within)?.stop
+  @spacings[try @parting()].stop
+}
+
+// Whether the pair was bunched at this spacing, having come apart since it met.
+spec fn Trace.is_back_together(self, at: Int) -> Bool {
+  0 <= at < @spacings.size
+    and @spacings[at].apart <= 120
+    and any i in @met..at { @spacings[i].apart > 120 }
+}
+
+// The first stop after the pair parted at which it was bunched again.
+pub fn Trace.rejoined_at(self) -> Stop? {
+  claim (result is none) == (every at in 0..@spacings.size { not @is_back_together(at) })
+  claim if result is some(stop) {
+    any at in 0..@spacings.size {
+      @spacings[at].stop == stop
+        and @is_back_together(at)
+        and every i in 0..at { not @is_back_together(i) }
+    }
+  }
+
+  // Coming together again never counts as having stayed.
+  claim result is none or @fate() == :parted
+
+  parted = try @parting()
+  @spacings[parted..].first_where(spacing => spacing.apart <= bunched_within)?.stop
+}
+
+fn Trace.parting(self) -> Int? {
+  @met + (try @spacings[@met..].find_where(spacing => spacing.apart > bunched_within))
 }
 
 // The road between two stops. With no `from`, it's whatever came before two buses' first shared

@@ -29,6 +29,18 @@ test "a pair that parts and meets again is traced to its first meeting" {
   expect found.met == 1 and found.fate() == :parted and found.parted_at() == :mill_road
 }
 
+test "a pair is back together at the first stop after it parted where it's bunched" {
+  found = traced([480, 60, 90, 200, 121, 120, 300, 30]) else panic("they bunch")
+  expect found.parted_at() == :union_square and found.rejoined_at() == :north_bank
+  expect found.fate() == :parted
+  expect traced([60, 200, 30])?.rejoined_at() == :mill_road
+}
+
+test "a pair that never parts, or parts for good, isn't back together" {
+  expect traced([480, 60, 30])?.rejoined_at() is none
+  expect traced([480, 60, 30, 200, 121])?.rejoined_at() is none
+}
+
 test "a pair that sets out together has no stretch to blame" {
   expect traced([90, 60])?.began_on() == Stretch { from: none, to: :northgate }
 }

@@ -90,7 +90,11 @@ fn losing(trace: Trace) -> Text {
 }
 
 fn ending(trace: Trace) -> Text {
-  if trace.parted_at() is some(stop) { return "They had come apart again by {stop.title}." }
+  if trace.parted_at() is some(stop) {
+    reunion = trace.rejoined_at().map(later => ", and were back together by {later.title}") else ""
+    return "They had come apart again by {stop.title}{reunion}."
+  }
+
   if trace.fate() == :unknown { return "That was the last stop that they shared." }
   "They stayed together all the way to {trace.spacings[trace.spacings.size - 1].stop.title}."
 }

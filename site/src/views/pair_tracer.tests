@@ -29,9 +29,9 @@ test "a pair's story and its dots are its two buses' own times" {
     "On Monday of week 1, a 4 and a 9 were {as_minutes(apart[1])} minutes apart at Market. "
       + "They began closing up there, and had met by North Bank at 4:03 pm. "
       + "They lost the most, {as_minutes(apart[1] - apart[2])} minutes, between Market and North Bank. "
-      + "They had come apart again by Hospital.",
+      + "They had come apart again by Hospital, and were back together by Harbor.",
   ]
-  expect apart[2..7].all(it => it <= 120.0) and apart[7] > 120.0
+  expect apart[2..7].all(it => it <= 120.0) and apart[7] > 120.0 and apart[8] <= 120.0
 
   // The axis is twelve minutes wide, and has nine stops down it.
   points = List.filled_by(9, i => "{(apart[i] / 720.0 * 100.0).round_to(2)},{F64(i) * 12.5}")
@@ -99,12 +99,12 @@ fn story_of(tab: BrowserTab, stretch: Str, apart: [Int]) -> Text {
   tab.texts(css(".pair-story"))[0]
 }
 
-test "a pair that began at Market is told as losing the most at the drawbridge" {
+test "a pair that began at Market lost the most at the drawbridge, parted and met again" {
   expect story_of(open_tab("/"), "Market → North Bank", [485, 459, 390, 17, 14, 145, 83, 4, 68])
     == "On Monday of week 1, a 4 and a 9 were 7.7 minutes apart at Market. "
       + "They began closing up there, and had met by South Bank at 5:25 pm. "
       + "They lost the most, 6.2 minutes, between North Bank and South Bank. "
-      + "They had come apart again by Central Station."
+      + "They had come apart again by Central Station, and were back together by University."
 }
 
 test "a story names the earlier of two equal losses, and none from before the pair began" {
@@ -116,6 +116,28 @@ test "a story names the earlier of two equal losses, and none from before the pa
   drifting = story_of(tab, "Alder Park → Mill Road", [172, 143, 118])
   expect drifting.starts_with("On Tuesday of week 1, a 4 and a 22")
   expect drifting.contains("They lost the most, 0.4 minutes, between Alder Park and Mill Road.")
+}
+
+test "just the pairs that came together again are told so, and none as having stayed" {
+  set_time_limit(2m)
+  tab = open_tab("/")
+  tab.click("Union Square → Market")
+  found = Question {}.bunches().filter(bunch => bunch.began == :market)
+  var told = List<Text>()
+  for _ in found {
+    story = tab.texts(css(".pair-story"))[0]
+    if not story.contains("stayed together") {
+      told.push(story.cut_text("back together by ").1 else "apart")
+    }
+
+    tab.click("Next pair")
+  }
+
+  expected = found
+    .filter(bunch => bunch.stayed == false)
+    .map(bunch => bunch.rejoined.map(stop => "{stop.title}.") else "apart")
+  expect told.sorted() == expected.sorted()
+  expect 0 < told.count(it => it == "apart") < told.size
 }
 
 test "two 9s aren't drawn at Northgate, where they never call" {
