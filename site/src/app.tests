@@ -109,11 +109,15 @@ fn expect_bunches(tab: BrowserTab, question: Question) {
   found = question.bunches()
   rows = tab.texts(css(".origins td"))
   for stop in Stop.all {
-    ending_here = rows.chunks(4).filter(row => row[0].ends_with(stop.title))
-    total =
-      [1, 2].map(column => ending_here.sum(row => row[column].to_int() else panic("it's a count")))
-    expect total
-      == [found.count(bunch => bunch.began == stop), found.count(bunch => bunch.met == stop)]
+    ending_here = rows.chunks(5).filter(row => row[0].ends_with(stop.title))
+    total = [1, 2, 3].map(
+      column => ending_here.sum(row => row[column].to_int() else panic("it's a count"))
+    )
+    expect total == [
+      found.count(bunch => bunch.began == stop),
+      found.count(bunch => bunch.lost_most == stop),
+      found.count(bunch => bunch.met == stop),
+    ]
   }
 }
 

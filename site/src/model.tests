@@ -95,9 +95,9 @@ pub fn as_percent(part: Int, whole: Int) -> Text {
   "{(F64(part) / F64(whole) * 100.0).to_fixed(0)}%"
 }
 
-// A bunched pair: the stops that end the stretches where it began closing and met, and whether it
-// stayed together, if it had any stops left. If it didn't, it may have been back together later.
-pub data Bunch { began: Stop, met: Stop, stayed: Bool?, rejoined: Stop? }
+// A bunched pair: the stops that end the stretches where it began closing, lost the most and met,
+// and whether it stayed together, if it had any stops left. If it didn't, it may have been back together later.
+pub data Bunch { began: Stop, lost_most: Stop, met: Stop, stayed: Bool?, rejoined: Stop? }
 
 pub fn Question.bunches(self) -> List<Bunch> {
   var bunches = List<Bunch>()
@@ -146,11 +146,18 @@ fn follow(one: Times, other: Times) -> Bunch {
     widest = max(widest, apart[start])
   }
 
+  // The stretch whose spacing fell the furthest sorts first, and then the earliest.
+  var changes = List<(Int, Int)>()
+  for end in 1..stops.size {
+    if began <= end <= met { changes.push((apart[end] - apart[end - 1], end)) }
+  }
+
+  lost_most = if met == 0 { 0 } else { changes.sorted()[0].1 }
   stayed = if met + 1 < stops.size { some(apart[met..].all(it => it <= 120)) } else { none }
   var reunions = List<Stop>()
   for i in met + 1..stops.size {
     if apart[i - 1] > 120 and apart[i] <= 120 { reunions.push(stops[i]) }
   }
 
-  Bunch { began: stops[began], met: stops[met], stayed, rejoined: reunions.first() }
+  Bunch { began: stops[began], lost_most: stops[lost_most], met: stops[met], stayed, rejoined: reunions.first() }
 }

@@ -223,37 +223,47 @@ pub fn Fates.share_stayed(self) -> F64? {
   ratio(@stayed, @stayed + @parted)
 }
 
-// How many pairs began closing up on a stretch, how many met on it, and what became of those.
-pub data Origin { stretch: Stretch, began: Int, met: Int, fates: Fates }
+// How many pairs began closing up on a stretch, how many lost the most on it, how many met on it,
+// and what became of those that met.
+pub data Origin { stretch: Stretch, began: Int, lost_most: Int, met: Int, fates: Fates }
 
 spec fn Pair.has_begun_on(self, stretch: Stretch) -> Bool {
   stretch.leads_to(@trace.spacings, @trace.began)
+}
+
+spec fn Pair.has_lost_most_on(self, stretch: Stretch) -> Bool {
+  stretch.leads_to(@trace.spacings, @trace.lost_most())
 }
 
 spec fn Pair.has_met_on(self, stretch: Stretch) -> Bool {
   stretch.leads_to(@trace.spacings, @trace.met)
 }
 
-// Whether the row's counts are those of the pairs that began on its stretch, and that met on it.
+// Whether the row's counts are those of the pairs that began, lost the most and met on its stretch.
 spec fn Origin.is_true_of(self, pairs: [Pair]) -> Bool {
   met = pairs.filter(pair => pair.has_met_on(@stretch))
   @began == pairs.count(pair => pair.has_begun_on(@stretch))
+    and @lost_most == pairs.count(pair => pair.has_lost_most_on(@stretch))
     and @met == met.size
     and @fates.stayed == met.count(pair => pair.trace.has_stayed())
     and @fates.parted == met.count(pair => pair.trace.has_parted())
 }
 
-// Every stretch on which a pair began closing up or met, in order down the line.
+// Every stretch on which a pair began closing up, lost the most or met, in order down the line.
 pub fn origins(pairs: [Pair]) -> List<Origin> {
   claim result.all_distinct(row => row.stretch)
-  claim every row in result { row.is_true_of(pairs) and row.began + row.met > 0 }
+  claim every row in result {
+    row.is_true_of(pairs) and row.began + row.lost_most + row.met > 0
+  }
 
-  // No pair is lost or counted twice, in either column.
+  // No pair is lost or counted twice, in any column.
   claim result.sum(row => row.began) == pairs.size
+  claim result.sum(row => row.lost_most) == pairs.size
   claim result.sum(row => row.met) == pairs.size
 
   stretches = stretches_of(pairs)
   proof each_is_counted_once(pairs, stretches, pair => pair.trace.began_on())
+  proof each_is_counted_once(pairs, stretches, pair => pair.trace.lost_most_on())
   proof each_is_counted_once(pairs, stretches, pair => pair.trace.met_on())
   stretches.map(stretch => origin(pairs, stretch))
 }
@@ -275,16 +285,21 @@ proof fn each_is_counted_once(pairs: [Pair], stretches: [Stretch], place: fn(Pai
 fn stretches_of(pairs: [Pair]) -> List<Stretch> {
   claim result.all_distinct(stretch => stretch)
   claim every pair in pairs {
-    result.has(pair.trace.began_on()) and result.has(pair.trace.met_on())
+    result.has(pair.trace.began_on())
+      and result.has(pair.trace.lost_most_on())
+      and result.has(pair.trace.met_on())
   }
 
   claim every stretch in result {
-    any pair in pairs { pair.has_begun_on(stretch) or pair.has_met_on(stretch) }
+    any pair in pairs {
+      pair.has_begun_on(stretch) or pair.has_lost_most_on(stretch) or pair.has_met_on(stretch)
+    }
   }
 
   var stretches = List<Stretch>()
   for pair in pairs {
     stretches.push_unique(pair.trace.began_on())
+    stretches.push_unique(pair.trace.lost_most_on())
     stretches.push_unique(pair.trace.met_on())
   }
 
@@ -297,7 +312,8 @@ fn origin(pairs: [Pair], stretch: Stretch) -> Origin {
 
   met = pairs.filter(pair => pair.trace.met_on() == stretch)
   began = pairs.count(pair => pair.trace.began_on() == stretch)
-  Origin { stretch, began, met: met.size, fates: fates(met) }
+  lost_most = pairs.count(pair => pair.trace.lost_most_on() == stretch)
+  Origin { stretch, began, lost_most, met: met.size, fates: fates(met) }
 }
 
 // The stretch on which the most pairs began closing up. Of those that tie, it's the first.

@@ -43,8 +43,20 @@ test "pairs are counted once, and traced to stretches above the chosen stops" {
   pairs = pairs_from(Journey { from: :library, to: :hospital })
   expect pairs.map(pair => pair.trips) == [(0, 1), (2, 3)]
   expect origins(pairs) == [
-    Origin { stretch: market_street, began: 1, met: 0, fates: Fates { stayed: 0, parted: 0 } },
-    Origin { stretch: bridge, began: 1, met: 2, fates: Fates { stayed: 1, parted: 1 } },
+    Origin {
+      stretch: market_street,
+      began: 1,
+      lost_most: 0,
+      met: 0,
+      fates: Fates { stayed: 0, parted: 0 },
+    },
+    Origin {
+      stretch: bridge,
+      began: 1,
+      lost_most: 2,
+      met: 2,
+      fates: Fates { stayed: 1, parted: 1 },
+    },
   ]
   expect fates(pairs).share_stayed() == 0.5
 }
@@ -142,6 +154,10 @@ test "a whole day's pairs on three routes are the model's, ties and all" {
   expect pairs.size == expected.size
   expect pairs.map(pair => (Int(pair.trace.began_on().to), Int(pair.trace.met_on().to))).sorted()
     == expected.map(bunch => (Int(bunch.began), Int(bunch.met))).sorted()
+  expect pairs
+      .map(pair => (Int(pair.trace.began_on().to), Int(pair.trace.lost_most_on().to)))
+      .sorted()
+    == expected.map(bunch => (Int(bunch.began), Int(bunch.lost_most))).sorted()
   expect fates(pairs) == Fates {
     stayed: expected.count(bunch => bunch.stayed == true),
     parted: expected.count(bunch => bunch.stayed == false),

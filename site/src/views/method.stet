@@ -27,6 +27,12 @@ pub view Method() {
         "they were always at least 30 seconds closer than at its start. With no such stretch, they "
         "began on the one where they met."
       </Note>
+      <Note title="Lost most">
+        "A pair’s loss on a stretch is its spacing at the start minus its spacing at the end. It lost "
+        "the most on the stretch with the largest loss, from where it began to where it met, both "
+        "included, and on the earliest in a tie. A pair that was already bunched at its first shared "
+        "stop goes under leaving or merging."
+      </Note>
       <Note title="The data">
         "It’s all invented. Buses meet traffic, a drawbridge and the crowds at Market, and about one in "
         "25 is canceled. A late bus has more people to load, and the bunches grow by themselves."

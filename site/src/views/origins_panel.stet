@@ -16,9 +16,10 @@ pub view OriginsPanel() {
         <div class="stack">
           <OriginsTable/>
           <p class="caption">
-            "Began: pairs that began closing up on the stretch. Met: pairs that first came within "
-            "two minutes on it. Stayed: how many of those kept that close at every later stop. "
-            "Click a stretch to follow the pairs that began there."
+            "Began: pairs that began closing up on the stretch. Lost most: pairs that closed up the "
+            "most on it, of the stretches from where they began to where they met. Met: pairs that "
+            "first came within two minutes on it. Stayed: how many of those kept that close at every "
+            "later stop. Click a stretch to follow the pairs that began there."
           </p>
         </div>
         <PairTracer/>
@@ -49,12 +50,13 @@ view Finding(worst: Origin) {
 }
 
 // `position` is the stretch's place among all of them, down the line.
-data Row { position: Int, began: Int, met: Int, stayed: F64? }
+data Row { position: Int, began: Int, lost_most: Int, met: Int, stayed: F64? }
 Row is fields.Fields
 
 const columns = [
   data_table.column("position", "Stretch", numeric: false),
   data_table.column("began", "Began"),
+  data_table.column("lost_most", "Lost most"),
   data_table.column("met", "Met"),
   data_table.column("stayed", "Stayed"),
 ]
@@ -62,7 +64,13 @@ const columns = [
 view OriginsTable() {
   live rows = List.filled_by(bunches.by_stretch.size, position => {
     origin = bunches.by_stretch[position]
-    Row { position, began: origin.began, met: origin.met, stayed: origin.fates.share_stayed() }
+    Row {
+      position,
+      began: origin.began,
+      lost_most: origin.lost_most,
+      met: origin.met,
+      stayed: origin.fates.share_stayed(),
+    }
   })
 
   live table = data_table.table(@rows, row => "{row.position}", columns, default_sort: "position")
@@ -73,6 +81,7 @@ view OriginsTable() {
       match field {
         "position" => <StretchButton origin={origin}/>
         "began" => <Count count={row.began} is_felt={true}/>
+        "lost_most" => <Count count={row.lost_most} is_felt={true}/>
         "met" => <Count count={row.met} is_felt={false}/>
         else => <Stayed origin={origin}/>
       }
@@ -92,7 +101,10 @@ view StretchButton(origin: Origin) {
 }
 
 view Count(count: Int, is_felt: Bool) {
-  live most = bunches.by_stretch.map(origin => max(origin.began, origin.met)).max() else 0
+  live most = bunches.by_stretch
+      .map(origin => max(origin.began, max(origin.lost_most, origin.met)))
+      .max()
+    else 0
 
   <span class="count" class.is-felt={is_felt}>
     <span>"{count}"</span>

@@ -1,4 +1,4 @@
-import test_tabs { css, in_row, open_tab }
+import test_tabs { BrowserTab, css, in_row, open_tab }
 import ../model { Question, as_percent }
 import ../rules/town { Stop }
 import ./map_layout { line_through }
@@ -31,6 +31,7 @@ test "each stretch has its own pairs, even above the chosen stops" {
     expect tab.texts(in_row(name, css("td"))) == [
       name,
       "{found.count(bunch => bunch.began == to)}",
+      "{found.count(bunch => bunch.lost_most == to)}",
       "{met.size}",
       "{met.count(bunch => bunch.stayed == true)} of {met.size}",
     ]
@@ -54,13 +55,18 @@ test "with no bunching, the panel says so" {
   expect tab.count(css(".line-map .focused")) == 0
 }
 
-test "no column of the table is cut off" {
+test "no column of the table is cut off, whichever it's sorted by" {
+  set_time_limit(2m)
   tab = open_tab("/?from=union_square&to=central&hours=6-22")
-  for width in [360, 1024, 1280, 1440] {
+  for width in [360, 561, 641, 901, 1024, 1280, 1440] {
     tab.resize(width, 800)
-    (table, room) =
-      (tab.bounding_box(css("table")), tab.bounding_box(css(".table-and-pair > :first-child")))
-    expect table.width <= room.width + 1.0
+    for column in ["Began", "Lost most", "Met", "Stayed", "Stretch"] {
+      tab.click(css("th button", text: column))
+      (table, room) =
+        (tab.bounding_box(css("table")), tab.bounding_box(css(".table-and-pair > :first-child")))
+      expect table.width <= room.width + 1.0
+      expect not tab.overflows_horizontally(css("html, .origins :has(> table)"))
+    }
   }
 }
 
@@ -70,7 +76,7 @@ test "as the page opens, each pair is listed where it first lost half a minute f
     == ["156 pairs", "55% began closing up between Market and North Bank", "69% stayed together"]
   expect tab.texts(css(".line-map .note"))[0] == "86 pairs began"
 
-  rows = tab.texts(css(".origins td")).chunks(4).map(row => "{row[0]}: {row[1]}")
+  rows = tab.texts(css(".origins td")).chunks(5).map(row => "{row[0]}: {row[1]}")
   expect rows.filter(row => not row.ends_with(": 0")) == [
     "Northgate → Alder Park: 5",
     "Westfield → Cannery: 2",
@@ -82,7 +88,7 @@ test "as the page opens, each pair is listed where it first lost half a minute f
     "North Bank → South Bank: 30",
   ]
   expect tab.texts(in_row("Library → Central Station", css("td")))
-    == ["Library → Central Station", "0", "20", "15 of 20"]
+    == ["Library → Central Station", "0", "7", "20", "15 of 20"]
 }
 
 test "the map doesn't blame Union Square for pairs that came to it together" {
@@ -95,7 +101,7 @@ test "whichever stretch is chosen, the map agrees with its row and with its pair
   set_time_limit(2m)
   tab = open_tab("/?from=union_square&to=central&hours=16-19")
   var notes_read = 0
-  for row in tab.texts(css(".origins td")).chunks(4) {
+  for row in tab.texts(css(".origins td")).chunks(5) {
     (name, began) = (row[0], row[1])
     if began == "0" { continue }
     tab.click(name)
@@ -114,4 +120,63 @@ test "whichever stretch is chosen, the map agrees with its row and with its pair
 
   // That's the merge, and each of the shared road's five stretches.
   expect notes_read == 6
+}
+
+// The rows in which some pair lost the most, from the top.
+fn lost_most(tab: BrowserTab) -> List<Text> {
+  rows = tab.texts(css(".origins td"))
+  rows.chunks(5).filter(row => row[2] != "0").map(row => "{row[0]}: {row[2]}")
+}
+
+test "as the page opens, each pair is also listed where it lost the most" {
+  tab = open_tab("/")
+  expect tab.texts(css(".origins th")) == ["Stretch", "Began", "Lost most", "Met", "Stayed"]
+  expect lost_most(tab) == [
+    "Merging at Union Square: 1",
+    "Union Square → Market: 2",
+    "Market → North Bank: 79",
+    "North Bank → South Bank: 62",
+    "Library → Central Station: 7",
+    "Central Station → University: 4",
+    "University → Hospital: 1",
+  ]
+}
+
+test "pairs that were already together lost the most in leaving or merging" {
+  tab = open_tab("/?from=union_square&to=market&hours=16-19")
+  expect tab.texts(css(".origins > .finding strong"))[0] == "158 pairs"
+  expect lost_most(tab) == [
+    "Leaving Northgate: 23",
+    "Northgate → Alder Park: 22",
+    "Alder Park → Mill Road: 17",
+    "Merging at Union Square: 67",
+    "Mill Road → Union Square: 12",
+    "Union Square → Market: 17",
+  ]
+}
+
+test "a stretch where a pair only lost the most has a row, which can't be chosen" {
+  tab = open_tab("/?hours=6-7")
+  name = "Library → Central Station"
+  expect tab.texts(in_row(name, css("td"))) == [name, "0", "1", "0", "–"]
+  expect tab.is_disabled(name)
+}
+
+test "the table sorts by Lost most, both ways" {
+  tab = open_tab("/")
+  rising = ["1", "1", "2", "4", "7", "62", "79"]
+  tab.click(css("th button", text: "Lost most"))
+  expect lost_most(tab).filter_map(row => row.cut_last(' ').1) == rising
+  tab.click(css("th button", text: "Lost most"))
+  expect lost_most(tab).filter_map(row => row.cut_last(' ').1) == rising.reversed()
+}
+
+test "the three counts' bars are drawn to one scale, even if Lost most has the longest" {
+  tab = open_tab("/?hours=15-16")
+  counts = tab.texts(css(".origins .count")).filter_map(text => text.to_float())
+  expect counts.max() == 19.0
+  full = tab.bounding_boxes(css(".origins .track"))[0].width
+  for i, bar in tab.bounding_boxes(css(".origins .track i")) {
+    expect (bar.width / full).is_near(counts[i] / 19.0, 0.01)
+  }
 }
