@@ -1,6 +1,6 @@
 // The bunched pairs that the reader's choices pick, and the one that they're following.
 import ./figures
-import ./rules/bunching { bunched_pairs, origins, pairs_begun_on, worst_of }
+import ./rules/bunching { bunched_pairs, costliest_of, origins, pairs_begun_on, worst_of }
 import ./rules/tracing { Stretch }
 import ./selection
 
@@ -14,6 +14,9 @@ pub live by_stretch = origins(@pairs)
 
 // The stretch on which the most pairs began closing up.
 pub live worst = worst_of(@by_stretch)
+
+// The stretch on which the most pairs lost the most.
+pub live costliest = costliest_of(@by_stretch)
 
 // The reader's choice holds for as long as some pair began there.
 pub live focus = @by_stretch.first_where(

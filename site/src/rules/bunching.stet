@@ -326,6 +326,16 @@ pub fn worst_of(rows: [Origin]) -> Origin? {
   rows.max_by(row => row.began)
 }
 
+// The stretch on which the most pairs lost the most. Of those that tie, it's the first.
+pub fn costliest_of(rows: [Origin]) -> Origin? {
+  claim (result is none) == rows.is_empty()
+  claim if result is some(costliest) {
+    rows.has(costliest) and every row in rows { row.lost_most <= costliest.lost_most }
+  }
+
+  rows.max_by(row => row.lost_most)
+}
+
 // The pairs that a reader steps through, which are the ones that the stretch's row counts.
 pub fn pairs_begun_on(stretch: Stretch, pairs: [Pair]) -> List<Pair> {
   claim identical(result, pairs.filter(pair => pair.has_begun_on(stretch)))

@@ -10,8 +10,8 @@ import ./pair_tracer { PairTracer }
 pub view OriginsPanel() {
   <section class="panel origins">
     <h2>"Where the bunches begin"</h2>
-    if bunches.worst is some(worst) {
-      <Finding worst={worst}/>
+    if bunches.worst is some(worst) and bunches.costliest is some(costliest) {
+      <Finding worst={worst} costliest={costliest}/>
       <div class="table-and-pair">
         <div class="stack">
           <OriginsTable/>
@@ -32,7 +32,7 @@ pub view OriginsPanel() {
   </section>
 }
 
-view Finding(worst: Origin) {
+view Finding(worst: Origin, costliest: Origin) {
   live all = fates(bunches.pairs)
 
   <p class="finding">
@@ -40,6 +40,10 @@ view Finding(worst: Origin) {
     " bunched at your stops in these hours, and "
     <strong class="felt">
       "{percent(ratio(worst.began, bunches.pairs.size))} began closing up {stretch_phrase(worst.stretch)}"
+    </strong>
+    ". Of all the pairs, "
+    <strong class="felt">
+      "{percent(ratio(costliest.lost_most, bunches.pairs.size))} lost the most {stretch_phrase(costliest.stretch)}"
     </strong>
     ". "
     if @all.share_stayed() is some(share) {

@@ -5,14 +5,16 @@ import ./map_layout { line_through }
 
 with test_tabs
 
-test "the finding counts the pairs, the worst stretch and those that stayed together" {
+test "the finding counts the pairs, the worst stretches and those that stayed together" {
   tab = open_tab("/")
   found = Question {}.bunches()
   began = found.count(bunch => bunch.began == :north_bank)
+  lost = found.count(bunch => bunch.lost_most == :north_bank)
   fates = found.filter_map(bunch => bunch.stayed)
   expect tab.texts(css(".origins > .finding strong")) == [
     "{found.size} pairs",
     "{as_percent(began, found.size)} began closing up between Market and North Bank",
+    "{as_percent(lost, found.size)} lost the most between Market and North Bank",
     "{as_percent(fates.count(stayed => stayed), fates.size)} stayed together",
   ]
   expect tab.texts(css(".line-map .note"))[0] == "{began} pairs began"
@@ -72,8 +74,12 @@ test "no column of the table is cut off, whichever it's sorted by" {
 
 test "as the page opens, each pair is listed where it first lost half a minute for good" {
   tab = open_tab("/")
-  expect tab.texts(css(".origins > .finding strong"))
-    == ["156 pairs", "55% began closing up between Market and North Bank", "69% stayed together"]
+  expect tab.texts(css(".origins > .finding strong")) == [
+    "156 pairs",
+    "55% began closing up between Market and North Bank",
+    "51% lost the most between Market and North Bank",
+    "69% stayed together",
+  ]
   expect tab.texts(css(".line-map .note"))[0] == "86 pairs began"
 
   rows = tab.texts(css(".origins td")).chunks(5).map(row => "{row[0]}: {row[1]}")
@@ -145,6 +151,7 @@ test "as the page opens, each pair is also listed where it lost the most" {
 test "pairs that were already together lost the most in leaving or merging" {
   tab = open_tab("/?from=union_square&to=market&hours=16-19")
   expect tab.texts(css(".origins > .finding strong"))[0] == "158 pairs"
+  expect tab.is_visible("42% lost the most before their routes merged at Union Square")
   expect lost_most(tab) == [
     "Leaving Northgate: 23",
     "Northgate → Alder Park: 22",
@@ -179,4 +186,26 @@ test "the three counts' bars are drawn to one scale, even if Lost most has the l
   for i, bar in tab.bounding_boxes(css(".origins .track i")) {
     expect (bar.width / full).is_near(counts[i] / 19.0, 0.01)
   }
+}
+
+test "the finding names the drawbridge too, while the map goes by where pairs began" {
+  tab = open_tab("/?hours=15-16")
+  expect tab.texts(css(".origins > .finding strong"))[..3] == [
+    "23 pairs",
+    "65% began closing up between Market and North Bank",
+    "83% lost the most between North Bank and South Bank",
+  ]
+  expect tab.texts(css(".stretch[aria-pressed=true]")) == ["Market → North Bank"]
+  expect tab.texts(css(".line-map .note"))[0] == "15 pairs began" and tab.is_visible("Pair 1 of 15")
+}
+
+test "in a tie under Lost most, the finding goes by the table's usual order" {
+  tab = open_tab("/?hours=10-11")
+  expect lost_most(tab) == ["Market → North Bank: 4", "North Bank → South Bank: 4"]
+  named = "50% lost the most between Market and North Bank"
+  expect tab.texts(css(".origins > .finding strong"))[2] == named
+
+  tab.click(css("th button", text: "Stretch"))
+  expect lost_most(tab)[0] == "North Bank → South Bank: 4"
+  expect tab.texts(css(".origins > .finding strong"))[2] == named
 }
