@@ -193,3 +193,14 @@ test "each faint line gives its own pair's spacing at the stops that name the ro
   // Two buses of the one route have been followed, two of the other, and one of each.
   expect rows_tried.size == 3
 }
+
+test "the chart keeps its place under stories of different lengths" {
+  set_time_limit(2m)
+  tab = open_tab("/")
+  tab.resize(each(360, 1024, 1280, 1440), 900)
+  height = tab.bounding_box(css(".pair-story")).height
+  for _ in 0..12 {
+    tab.click("Next pair")
+    expect tab.bounding_box(css(".pair-story")).height == height
+  }
+}
