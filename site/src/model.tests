@@ -96,7 +96,8 @@ pub fn as_percent(part: Int, whole: Int) -> Text {
 }
 
 // A bunched pair: the stops that end the stretches where it began closing, lost the most and met,
-// and whether it stayed together, if it had any stops left. If it didn't, it may have been back together later.
+// and whether it stayed together, if it had any stops left. If it didn't, it may have been back
+// together later.
 pub data Bunch { began: Stop, lost_most: Stop, met: Stop, stayed: Bool?, rejoined: Stop? }
 
 pub fn Question.bunches(self) -> List<Bunch> {
@@ -159,5 +160,11 @@ fn follow(one: Times, other: Times) -> Bunch {
     if apart[i - 1] > 120 and apart[i] <= 120 { reunions.push(stops[i]) }
   }
 
-  Bunch { began: stops[began], lost_most: stops[lost_most], met: stops[met], stayed, rejoined: reunions.first() }
+  Bunch {
+    began: stops[began],
+    lost_most: stops[lost_most],
+    met: stops[met],
+    stayed,
+    rejoined: reunions.first(),
+  }
 }

@@ -261,23 +261,35 @@ pub fn origins(pairs: [Pair]) -> List<Origin> {
   claim result.sum(row => row.lost_most) == pairs.size
   claim result.sum(row => row.met) == pairs.size
 
-  stretches = stretches_of(pairs)
-  proof each_is_counted_once(pairs, stretches, pair => pair.trace.began_on())
-  proof each_is_counted_once(pairs, stretches, pair => pair.trace.lost_most_on())
-  proof each_is_counted_once(pairs, stretches, pair => pair.trace.met_on())
-  stretches.map(stretch => origin(pairs, stretch))
+  rows = stretches_of(pairs).map(stretch => origin(pairs, stretch))
+  proof each_is_counted_once(pairs, rows, pair => pair.trace.began_on(), row => row.began)
+  proof each_is_counted_once(pairs, rows, pair => pair.trace.lost_most_on(), row => row.lost_most)
+  proof each_is_counted_once(pairs, rows, pair => pair.trace.met_on(), row => row.met)
+  rows
 }
 
-proof fn each_is_counted_once(pairs: [Pair], stretches: [Stretch], place: fn(Pair) -> Stretch) {
-  require stretches.all_distinct(stretch => stretch)
-  require every pair in pairs { stretches.has(place(pair)) }
-  claim stretches.sum(stretch => pairs.count(pair => place(pair) == stretch)) == pairs.size
+proof fn each_is_counted_once(
+  pairs: [Pair],
+  rows: [Origin],
+  place: fn(Pair) -> Stretch,
+  column: fn(Origin) -> Int,
+) {
+  require rows.all_distinct(row => row.stretch)
+  require every pair in pairs {
+    any row in rows { row.stretch == place(pair) }
+  }
+
+  require every row in rows {
+    column(row) == pairs.count(pair => place(pair) == row.stretch)
+  }
+
+  claim rows.sum(column) == pairs.size
 
   sum_by_rows_or_columns(
-    stretches,
+    rows,
     pairs,
-    (stretch, pair) => Int(place(pair) == stretch),
-    stretch => pairs.count(pair => place(pair) == stretch),
+    (row, pair) => Int(place(pair) == row.stretch),
+    column,
     pair => 1,
   )
 }
