@@ -38,7 +38,7 @@ The brief left these open:
 - Of two buses that come in the same second, the one that reaches the chosen destination sooner is in front. So three in a bunch make two pairs at that stop, even in a tie.
 - A pair *met* on the stretch before the first stop where it was bunched. It *stayed* if it was bunched at every later stop that both buses serve. Tracing looks beyond the chosen stops and hours, and goes to the first meeting even if the pair parted and met again before the chosen stops. Passing between two stops isn't meeting.
 - If a pair parted and was bunched again further on, its story names the first stop after the parting where it was back together. It still doesn't count as having stayed.
-- A pair that meets at its last shared stop is left out of the share that stayed. One that's bunched at its first shared stop is listed under leaving or merging, for Began, Lost most and Met alike, and its story names no loss. Any other pair's story names the stretch where it lost the most, and the loss in minutes to one decimal.
+- A pair that meets at its last shared stop is left out of the share that stayed. One that's bunched at its first shared stop is listed under leaving or merging, for Began, Lost most and Met alike, and its story names no loss. Any other pair's story names the stretch where it lost the most, and the loss in minutes to one decimal, so a loss of a second or two reads as 0.0.
 - A stretch has a row in the table if any of those three counts is above 0. The finding names the stretch where the most pairs began and the one where the most lost the most, each with its share of all the pairs. In a tie, it's the higher row in the table's usual order. Clicking a stretch, and the note on the map, go by where pairs began.
 - The day's chart draws all the stops that the routes share, and shades only the pairs that the chosen stops and hours pick.
 - Every route runs a whole trip by 6 am and another from 10 pm on, so every rider has a bus to wait for. A day on which all of those are canceled, in about one month in a thousand, is invented again.
@@ -71,14 +71,17 @@ These are proved of the functions in site/src/rules, for any input on which they
 - A day's count of buses at a stop is the number of those routes' buses that came there in the hours, on their way to the chosen destination. Those counted as bunched are just the ones that came within two minutes of the one in front, and the share is the one count over the other. A month's counts are its days' added up. Where two ranges of hours meet, no bus is counted twice or missed.
 - The pairs are just those that came one right behind the other within two minutes, at a stop on the journey, with their gap in the hours. None is listed twice.
 - A pair's spacings are its own two buses', at every stop that both reached. From those, the trace finds where it first met, where it began closing up, whether it stayed and where it parted, as defined above. So it's never said to have begun later than a stretch where it lost half a minute for good, or on a stretch where it got no closer. Before the blamed stretch, it had closed by less than half a minute a stretch on average.
+- A pair lost the most on a stretch from where it began to where it met. No stretch in that span took more from it, and no earlier one in it took as much. The loss that's given is that stretch's own, and is above 0. There's none just if the pair was bunched at its first shared stop.
+- A pair is back together at the first stop where it was bunched after parting, and at none if there's no such stop. It still counts as having parted.
 - A stretch between two stops is a road that both buses' routes take, if each bus called at just its route's stops. That the invented ones do is only tested.
-- Each pair is counted once under the stretch where it began, and once under the one where it met, so both columns add up to the number of pairs. No stretch has two rows. The counts of those that stayed and parted are the traces' own, and no stretch has more beginnings than the one that's called the worst.
+- Each pair is counted once under the stretch where it began, once under the one where it lost the most, and once under the one where it met, so all three columns add up to the number of pairs. No stretch has two rows, and no row has three zeros. The counts of those that stayed and parted are the traces' own. No stretch has more under Began, or under Lost most, than the one that's picked as that column's worst.
 
 **Checked as the page runs,** wherever the compiler hasn't proved them: that a time, a range of hours and a journey are valid, that no sum overflows, that the rider's story and the time to allow have a bus to go by, and that a pair which was found has a stop where it met. A failure there is a panic, and not a wrong figure.
 
 **Only tested:**
 
-- What the page passes to those functions and draws from them. That includes counting each day's gaps just once in the month, halving the average gap, choosing what counts as a long gap, the worst stretch's share of the pairs, and rounding a figure to print it.
+- What the page passes to those functions and draws from them. That includes counting each day's gaps just once in the month, halving the average gap, choosing what counts as a long gap, the worst stretches' shares of the pairs, and rounding a figure to print it.
+- Which explanation the headline and the chart of gaps give, the words of a pair's story, and that the table fits a phone 360 pixels wide.
 - The order of the table's rows and the grid's, and which stretch is the worst in a tie.
 - The timetable, the rest of the invented data, the links, the gestures and the buses on the map.
 
