@@ -16,8 +16,9 @@ It's written in Stet, whose pages are experimental, and it has been tried only i
 - **Routes.** Click one to leave it out. One that misses either stop says which.
 - **One day.** Pick a day, and point at its chart to be a rider who turns up then. Play moves the buses on the map.
 - **Bunches.** Click a stretch to step through the pairs that began closing up there.
+- **Remedies.** "What would help" shows what each would save. Switch some on, and the whole page shows the month with them, until "Back to as it ran".
 
-The address keeps the stops, hours, routes and month, so a link shows the same figures. It doesn't keep the day, the stretch, the pair or how sure the time to allow is, which start over.
+The address keeps the stops, hours, routes, month and remedies, so a link shows the same figures. It doesn't keep the day, the stretch, the pair or how sure the time to allow is, which start over.
 
 ## The rules it keeps
 
@@ -42,6 +43,29 @@ The brief left these open:
 - A stretch has a row in the table if any of those three counts is above 0. The finding names the stretch where the most pairs began and the one where the most lost the most, each with its share of all the pairs. In a tie, it's the higher row in the table's usual order. Clicking a stretch, and the note on the map, go by where pairs began.
 - The day's chart draws all the stops that the routes share, and shades only the pairs that the chosen stops and hours pick.
 - Every route runs a whole trip by 6 am and another from 10 pm on, so every rider has a bus to wait for. A day on which all of those are canceled, in about one month in a thousand, is invented again.
+
+## The remedies
+
+The same month can be run again with any of these. Each has a name for links, as in `&try=bridge-lane`, where unknown and repeated names are ignored.
+
+1. **Run every trip** (`trips`). None is canceled. A restored trip has middling luck: every random draw that it needs is one half.
+2. **Bridge down at the rush** (`bridge`). A lift that overlaps 7 to 9 am or 4 to 7 pm at all doesn't happen.
+3. **Bus lane to North Bank** (`lane`). Traffic from Market to North Bank is an ordinary street's: it adds up to 22 seconds at a quiet hour, in place of 200.
+4. **Board at all doors** (`doors`). Each rider takes half as long to board, everywhere.
+5. **Hold buses at Library** (`hold`). A bus that would otherwise leave Library is held until 6 minutes after the departure of the bus that arrived before it for the same last stop, but for 3 minutes at most.
+
+All else is the same month: the same lifts, crowding and cancellations, and each trip's own luck at the terminal, on each stretch and at each stop. Knock-on effects follow, so a bus after a shorter gap loads fewer people. A remedy never has a day invented afresh.
+
+These must always hold:
+
+- With no remedy on, every figure is the month's as it ran. With any on, rules 1 to 8 still hold.
+- No remedy changes the luck of a trip that ran, or any arrival upstream of where it acts.
+- Each row of "What would help" agrees with the rest of the page when just its remedies are on. "Your remedies together" is one run with them all, since savings don't add up.
+- A what-if is never shown as fact. The headline names the remedies and gives the wait as it ran, and a notice stays in view.
+
+The finding names the single remedy that cuts the wait most, the one that cuts the trip most, and any that makes the trip longer. It compares figures as they're printed, and a tie goes to the earlier remedy. If none cuts a figure, it says so.
+
+There are two limits. The savings are the invented town's, and no forecast for a real one. And waits still go by arrivals, so someone who turns up while a bus is held waits for the next.
 
 ## What's proved, and what's tested
 
