@@ -31,7 +31,7 @@ pub fn Question.buses(self, day: Day) -> List<(Int, Int)> {
 
 pub fn Question.riders(self) -> List<Rider> {
   var riders = List<Rider>()
-  for day in invent_month(@month) {
+  for day in invent_month(@month).days {
     buses = @buses(day)
     var next = 0
     for second in @first_hour * 3600..@end_hour * 3600 {
@@ -60,13 +60,13 @@ pub fn Question.gaps_on(self, day: Day) -> List<Int> {
   gaps
 }
 
-pub fn Question.gaps(self) -> List<Int> { invent_month(@month).flat_map(day => @gaps_on(day)) }
+pub fn Question.gaps(self) -> List<Int> { invent_month(@month).days.flat_map(day => @gaps_on(day)) }
 
 // The share of the buses that come to the first stop in the hours with another just ahead, as a
 // percentage.
 pub fn Question.bunched(self) -> Text {
   var came = 0, bunched = 0
-  for day in invent_month(@month) {
+  for day in invent_month(@month).days {
     times = @buses(day).map(bus => bus.0)
     for i, at in times {
       if at / 3600 < @first_hour or at / 3600 >= @end_hour { continue }
@@ -102,7 +102,7 @@ pub data Bunch { began: Stop, lost_most: Stop, met: Stop, stayed: Bool?, rejoine
 
 pub fn Question.bunches(self) -> List<Bunch> {
   var bunches = List<Bunch>()
-  for day in invent_month(@month) {
+  for day in invent_month(@month).days {
     runs = day.trips.filter(trip => @routes.has(trip.route)).filter_map(trip => trip.actual)
     for i in 0..runs.size {
       for j in 0..i {

@@ -133,7 +133,7 @@ test "the month's counts are the ones made at the stop" {
     (:south_bank, 17, 18, 144, 30),
     (:hospital, 17, 18, 145, 49),
   ] {
-    seen = all_sightings(invent_month(1), service, stop)
+    seen = all_sightings(invent_month(1).days, service, stop)
     expect count_buses(seen, Hours { from, to }) == BusCount { came, bunched }
   }
 }
@@ -141,7 +141,7 @@ test "the month's counts are the ones made at the stop" {
 test "a whole day's pairs on three routes are the model's, ties and all" {
   set_time_limit(2m)
   service = Service(Journey { from: :market, to: :central }, Route.all)
-  pairs = bunched_pairs(invent_month(1), service, whole_day)
+  pairs = bunched_pairs(invent_month(1).days, service, whole_day)
   question = Question {
     from: :market,
     to: :central,
@@ -166,7 +166,7 @@ test "a whole day's pairs on three routes are the model's, ties and all" {
 
 test "as the page opens, most of the pairs that parted were bunched again further on" {
   service = Service(Journey { from: :south_bank, to: :hospital }, Route.all)
-  pairs = bunched_pairs(invent_month(1), service, Hours { from: 16, to: 19 })
+  pairs = bunched_pairs(invent_month(1).days, service, Hours { from: 16, to: 19 })
   expect fates(pairs).parted == 49
   expect pairs.count(pair => pair.trace.rejoined_at() is not none) == 42
 }

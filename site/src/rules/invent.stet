@@ -51,64 +51,119 @@ fn bridge_lifts(edit rng: Rng) -> List<Lift> {
     .sorted_by(lift => lift.from.to_int_clamped())
 }
 
-// A bus on its way, and the second at which it left its latest stop or will leave its terminal.
-data Running { trip: Int, clock: F64, times: Times = Times() }
+// All that chance decided on one day. Each trip's random draws are kept by themselves, in the order
+// that it needed them, so they stay its own even if the buses later come in another order. A
+// canceled trip has none.
+data Luck { lifts: List<Lift>, crowding: F64, draws: List<List<F64>?> }
 
-type Street { rng: Rng, lifts: List<Lift>, crowding: F64 }
+// A bus on its way, and the second at which it left its latest stop or will leave its terminal.
+data Running {
+  trip: Int,
+  draws: List<F64>,
+  draws_used: Int = 0,
+  clock: F64 = 0.0,
+  times: Times = Times(),
+}
+
+// There's an `rng` only while a day is first invented. One that's run again can draw nothing new.
+type Street { rng: Rng?, lifts: List<Lift>, crowding: F64 }
+
+// The days as they ran, and the luck that each one had.
+pub type Month { pub readonly days: List<Day>, luck: List<Luck> }
 
 // The same number always gives the same month.
-pub fn invent_month(number: Int) -> List<Day> {
-  claim result.size == 20 and every day in result { day.has_early_and_late_buses() }
+pub fn invent_month(number: Int) -> Month {
+  claim result.days.size == 20 and every day in result.days { day.has_early_and_late_buses() }
 
-  List.filled_by(days_in_month, index => invent_day(random.stream(number, index)))
+  var month = Month { days: [], luck: [] }
+  for index in 0..days_in_month {
+    (day, luck) = invent_day(random.stream(number, index))
+    month.days.push(day)
+    month.luck.push(luck)
+  }
+
+  month
 }
 
 // Very rarely, all of a route's first or last few trips are canceled. Some riders would then have
 // no bus to wait for and would go uncounted, so such a day is drawn again.
-fn invent_day(start: Rng) -> Day {
-  claim result.has_early_and_late_buses()
+fn invent_day(start: Rng) -> (Day, Luck) {
+  claim result.0.has_early_and_late_buses()
 
   var rng = start
   loop {
-    day = draw_day(edit rng)
-    if day.covers_the_hours() { return day }
+    (day, luck) = draw_day(edit rng)
+    if day.covers_the_hours() { return (day, luck) }
   }
 }
 
-fn draw_day(edit rng: Rng) -> Day {
+fn draw_day(edit rng: Rng) -> (Day, Luck) {
   lifts = bridge_lifts(edit rng)
   crowding = 0.85 + 0.35 * rng.float()
   var street = Street { rng, lifts, crowding }
-  var trips = timetable()
-  var buses = street.dispatch(trips)
-
-  // A stop is listed after all that lead to it, so every bus that calls there is already on its
-  // way.
-  for stop in Stop.all { street.call_at(stop, edit buses, trips) }
-
-  for bus in take buses { trips[bus.trip].actual = bus.times }
-  rng = street.rng
-  Day { trips }
-}
-
-// The buses that aren't canceled. Most leave nearly on time, and a few are minutes late.
-fn Street.dispatch(edit self, trips: [Trip]) -> List<Running> {
+  trips = timetable()
   var buses = List<Running>()
   for index, trip in trips {
-    if @rng.chance(cancel_chance) { continue }
-    due = trip.scheduled.get(trip.route.first_stop) else panic("a trip has a first stop")
-    late = 45.0 * @rng.float() + 170.0 * @rng.float().powi(8) * rush(F64(due))
-    buses.push(Running { trip: index, clock: F64(due) + late })
+    if street.draws_a_cancellation() { continue }
+    buses.push(street.dispatch(index, trip, []))
   }
 
-  buses
+  day = street.run(edit buses, trips)
+  var draws: List<List<F64>?> = List.filled(day.trips.size, none)
+  for bus in take buses { draws[bus.trip] = bus.draws }
+  rng = street.rng else panic("a day that's being invented has an rng")
+  (day, Luck { lifts, crowding, draws })
+}
+
+fn Street.draws_a_cancellation(edit self) -> Bool {
+  edit @rng is some(rng) and rng.chance(cancel_chance)
+}
+
+// The same days, with the same luck.
+pub fn Month.run_again(self) -> List<Day> { @luck.map(luck => luck.run_again()) }
+
+fn Luck.run_again(self) -> Day {
+  var street = Street { rng: none, lifts: @lifts, crowding: @crowding }
+  trips = timetable()
+  var buses = List<Running>()
+  for index, trip in trips {
+    draws = @draws[index] else continue
+    buses.push(street.dispatch(index, trip, draws))
+  }
+
+  street.run(edit buses, trips)
+}
+
+// The bus's next piece of luck, from 0 to 1.
+fn Street.draw(edit self, edit bus: Running) -> F64 {
+  if edit @rng is some(rng) { bus.draws.push(rng.float()) }
+  bus.draws_used += 1
+  bus.draws[bus.draws_used - 1]
+}
+
+// Most buses leave nearly on time, and a few are minutes late.
+fn Street.dispatch(edit self, index: Int, trip: Trip, take draws: List<F64>) -> Running {
+  var bus = Running { trip: index, draws }
+  due = trip.scheduled.get(trip.route.first_stop) else panic("a trip has a first stop")
+  late = 45.0 * @draw(edit bus) + 170.0 * @draw(edit bus).powi(8) * rush(F64(due))
+  bus.clock = F64(due) + late
+  bus
+}
+
+fn Street.run(edit self, edit buses: List<Running>, take trips: List<Trip>) -> Day {
+  // A stop is listed after all that lead to it, so every bus that calls there is already on its
+  // way.
+  for stop in Stop.all { @call_at(stop, edit buses, trips) }
+
+  for edit bus in buses { trips[bus.trip].actual = replace(edit bus.times, Times()) }
+  Day { trips }
 }
 
 // Drives each bus that serves the stop up to it, and then loads them in the order that they came.
 fn Street.call_at(edit self, stop: Stop, edit buses: List<Running>, trips: [Trip]) {
   for edit bus in buses {
     if not trips[bus.trip].route.serves(stop) { continue }
-    if stop.step > 0 { bus.clock = @drive(bus.clock, stop) }
+    if stop.step > 0 { bus.clock = @drive(edit bus, stop) }
     bus.times[stop] = bus.clock.to_int() else panic("a bus's clock is finite")
   }
 
@@ -117,14 +172,16 @@ fn Street.call_at(edit self, stop: Stop, edit buses: List<Running>, trips: [Trip
   for edit bus in buses {
     if not bus.times.has(stop) { continue }
     trip = trips[bus.trip]
-    waited = bus.clock - (last_bus_to.get(trip.route.last_stop) else (bus.clock - 480.0))
-    last_bus_to[trip.route.last_stop] = bus.clock
-    bus.clock = max(bus.clock + @dwell(stop, bus.clock, waited), earliest_departure(trip, stop))
+    came = bus.clock
+    waited = came - (last_bus_to.get(trip.route.last_stop) else (came - 480.0))
+    last_bus_to[trip.route.last_stop] = came
+    bus.clock = max(came + @dwell(edit bus, stop, waited), earliest_departure(trip, stop))
   }
 }
 
-// When a bus that sets off at `leaves` reaches the stop.
-fn Street.drive(edit self, leaves: F64, stop: Stop) -> F64 {
+// When the bus reaches the stop.
+fn Street.drive(edit self, edit bus: Running, stop: Stop) -> F64 {
+  leaves = bus.clock
   var clock = leaves
   if stop == :south_bank {
     for lift in @lifts {
@@ -132,14 +189,14 @@ fn Street.drive(edit self, leaves: F64, stop: Stop) -> F64 {
     }
   }
 
-  traffic = worst_traffic_to(stop) * @rng.float().powi(2) * rush(leaves) * @crowding
-  clock + F64(driving_time_to(stop)) * (0.85 + 0.15 * @rng.float()) + traffic
+  traffic = worst_traffic_to(stop) * @draw(edit bus).powi(2) * rush(leaves) * @crowding
+  clock + F64(driving_time_to(stop)) * (0.85 + 0.15 * @draw(edit bus)) + traffic
 }
 
-// How long it takes to load everyone who has come in the last `waited` seconds.
-fn Street.dwell(edit self, stop: Stop, now: F64, waited: F64) -> F64 {
-  boarding = riders_a_minute(stop) * rush(now) * @crowding * waited / 60.0
-  door_seconds + boarding_seconds * boarding * (0.7 + 0.6 * @rng.float())
+// How long the bus takes to load everyone who has come in the last `waited` seconds.
+fn Street.dwell(edit self, edit bus: Running, stop: Stop, waited: F64) -> F64 {
+  boarding = riders_a_minute(stop) * rush(bus.clock) * @crowding * waited / 60.0
+  door_seconds + boarding_seconds * boarding * (0.7 + 0.6 * @draw(edit bus))
 }
 
 // A driver who is more than a minute early waits at the stop.

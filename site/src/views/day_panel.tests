@@ -19,7 +19,7 @@ test "every gap is drawn at its whole length, even at the edges of the hours" {
   tab = open_tab("/")
   index = each(0, 8)
   tab.click(day_name(index))
-  gaps = Question {}.gaps_on(invent_month(1)[index])
+  gaps = Question {}.gaps_on(invent_month(1).days[index])
   top_label = tab.texts(css(".teeth .y-label")).last() else panic("the axis has labels")
   top = 60.0 * (top_label.cut(' ').0.to_float() else panic("it's a number of minutes"))
 
@@ -39,7 +39,7 @@ test "every gap is drawn at its whole length, even at the edges of the hours" {
 test "the crosses are the day's canceled trips on the counted routes" {
   tab = open_tab("/")
   tab.click("All day")
-  lost = invent_month(1)[0].trips.count(trip => {
+  lost = invent_month(1).days[0].trips.count(trip => {
     trip.actual is none
       and trip.route != :twenty_two
       and 6 * 3600 <= trip.scheduled[:south_bank] <= 22 * 3600
@@ -53,8 +53,8 @@ test "someone who turns up in the last minute waits for a bus after the hours" {
   tab.click("Tuesday of week 2")
   came = 18 * 3600 + 59 * 60
   tab.type("Turn up at", "{came}")
-  (boards, alights) =
-    Question {}.buses(invent_month(1)[6]).first_where(bus => bus.0 > came) else panic("a bus comes")
+  (boards, alights) = Question {}.buses(invent_month(1).days[6]).first_where(bus => bus.0 > came)
+    else panic("a bus comes")
   expect tab.texts(css(".story strong")) == ["6:59 pm", "{as_minutes(F64(boards - came))} minutes"]
   expect tab.has_text(css(".story"), "gets to Hospital at 7:{(alights / 60 % 60).zero_pad(2)} pm")
 }
@@ -77,7 +77,7 @@ test "each day in the strip has its own average wait" {
 
 test "each bus's number stands at the end of its gap" {
   tab = open_tab("/")
-  for i in 0..Question {}.gaps_on(invent_month(1)[0]).size {
+  for i in 0..Question {}.gaps_on(invent_month(1).days[0]).size {
     style =
       tab.attribute(css(".teeth :nth-child({i + 1} of .bus)"), "style") else panic("it's placed")
     expect style.contains("left: {corners(tab, i, is_whole: true)[3].0}%")

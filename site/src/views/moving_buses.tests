@@ -31,7 +31,7 @@ test "the map has the counted buses that were on the road" {
   tab = open_tab("/")
   now = 17 * 3600 + 30 * 60
   tab.type("Turn up at", "{now}")
-  running = invent_month(1)[0].trips.filter(trip => {
+  running = invent_month(1).days[0].trips.filter(trip => {
     times = trip.actual else return false
     trip.route != :twenty_two and times[trip.route.first_stop] <= now < times[:harbor]
   })

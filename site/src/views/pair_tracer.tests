@@ -12,7 +12,7 @@ with test_tabs
 
 // The actual times of Monday's bus that reached North Bank in one of these minutes after 4 pm.
 fn bus_at_north_bank(route: Route, minutes: [Int]) -> Times {
-  invent_month(1)[0].trips
+  invent_month(1).days[0].trips
       .filter(trip => trip.route == route)
       .filter_map(trip => trip.actual)
       .first_where(times => minutes.has(times[:north_bank] / 60 - 16 * 60))
@@ -170,7 +170,7 @@ test "each faint line gives its own pair's spacing at the stops that name the ro
   set_time_limit(2m)
   routes = each([Route.four, Route.nine], [Route.four, Route.twenty_two])
   service = Service(Journey { from: :market, to: :central }, routes)
-  pairs = bunched_pairs(invent_month(1), service, Hours { from: 17, to: 18 })
+  pairs = bunched_pairs(invent_month(1).days, service, Hours { from: 17, to: 18 })
     .filter(pair => pair.trace.began_on().to == :south_bank)
   tab = open_tab("/?from=market&to=central&hours=17-18&routes={write_routes(routes)}")
   tab.click("North Bank → South Bank")

@@ -6,7 +6,7 @@ with test_tabs
 
 test "each bus's line crosses the boarding stop under its tooth" {
   tab = open_tab("/")
-  day = invent_month(1)[0]
+  day = invent_month(1).days[0]
   buses = Question {}.buses(day).map(bus => bus.0)
   start = buses.last_where(at => at <= 16 * 3600) else panic("a bus came before")
   end = buses.first_where(at => at >= 19 * 3600) else panic("a bus came after")
@@ -31,7 +31,7 @@ test "the followed pair is bold only on its own day" {
 test "canceled trips are dotted" {
   tab = open_tab("/")
   tab.click("All day")
-  lost = invent_month(1)[0].trips.count(trip => {
+  lost = invent_month(1).days[0].trips.count(trip => {
     trip.actual is none
       and trip.route != :twenty_two
       and trip.scheduled[:harbor] >= 6 * 3600
