@@ -1,6 +1,7 @@
 // Invents what happened on the street. Nothing here tells buses to bunch. A bus that's held up
 // finds more people at the next stop, and so loses more time, while the one behind it finds fewer.
 import random { Rng }
+import ./remedies { Remedy, held_until, overlaps_a_rush }
 import ./timetable { driving_time_to, scheduled_dwell, timetable }
 import ./town { Stop }
 import ./trips { Day, Times, Trip }
@@ -11,6 +12,9 @@ const cancel_chance = 0.04
 const door_seconds = 14.0
 const boarding_seconds = 3.6
 
+// Two decide when a bus gets to a stop, even its terminal, and one how long it takes to load.
+const draws_a_stop = 3
+
 // How many people a minute come to a stop at a quiet hour, for each of the line's two ends.
 table riders_a_minute(stop: Stop) -> F64 {
   :market                             => 3.4
@@ -20,10 +24,10 @@ table riders_a_minute(stop: Stop) -> F64 {
 }
 
 // The most seconds that traffic on the way to a stop adds at a quiet hour.
-table worst_traffic_to(stop: Stop) -> F64 {
-  :north_bank => 200.0
-  :central    => 70.0
-  else        => 22.0
+table worst_traffic_to(stop: Stop, has_lane: Bool) -> F64 {
+  :north_bank | false => 200.0
+  :central    | _     => 70.0
+  _           | _     => 22.0
 }
 
 // How much busier than a quiet hour the town is, with a rush in the morning and in the evening.
@@ -66,7 +70,7 @@ data Running {
 }
 
 // There's an `rng` only while a day is first invented. One that's run again can draw nothing new.
-type Street { rng: Rng?, lifts: List<Lift>, crowding: F64 }
+type Street { rng: Rng?, lifts: List<Lift>, crowding: F64, remedies: List<Remedy> = [] }
 
 // The days as they ran, and the luck that each one had.
 pub type Month { pub readonly days: List<Day>, luck: List<Luck> }
@@ -120,15 +124,21 @@ fn Street.draws_a_cancellation(edit self) -> Bool {
 }
 
 // The same days, with the same luck.
-pub fn Month.run_again(self) -> List<Day> { @luck.map(luck => luck.run_again()) }
+pub fn Month.run_again(self, remedies: [Remedy]) -> List<Day> {
+  @luck.map(luck => luck.run_again(remedies))
+}
 
-fn Luck.run_again(self) -> Day {
-  var street = Street { rng: none, lifts: @lifts, crowding: @crowding }
+fn Luck.run_again(self, remedies: [Remedy]) -> Day {
+  lifts = @lifts.filter(lift => not (remedies.has(:bridge) and overlaps_a_rush(lift.from, lift.to)))
+  var street = Street { rng: none, lifts, crowding: @crowding, remedies }
   trips = timetable()
   var buses = List<Running>()
   for index, trip in trips {
-    draws = @draws[index] else continue
-    buses.push(street.dispatch(index, trip, draws))
+    if @draws[index] is some(draws) {
+      buses.push(street.dispatch(index, trip, draws))
+    } else if remedies.has(:trips) {
+      buses.push(street.dispatch(index, trip, List.filled(draws_a_stop * trip.scheduled.size, 0.5)))
+    }
   }
 
   street.run(edit buses, trips)
@@ -168,7 +178,7 @@ fn Street.call_at(edit self, stop: Stop, edit buses: List<Running>, trips: [Trip
   }
 
   buses.sort_by(bus => bus.times.get(stop) else 0)
-  var last_bus_to = Map<Stop, F64>()
+  var last_bus_to = Map<Stop, F64>(), last_departure_to = Map<Stop, F64>()
   for edit bus in buses {
     if not bus.times.has(stop) { continue }
     trip = trips[bus.trip]
@@ -176,6 +186,13 @@ fn Street.call_at(edit self, stop: Stop, edit buses: List<Running>, trips: [Trip
     waited = came - (last_bus_to.get(trip.route.last_stop) else (came - 480.0))
     last_bus_to[trip.route.last_stop] = came
     bus.clock = max(came + @dwell(edit bus, stop, waited), earliest_departure(trip, stop))
+    if stop == :library and @remedies.has(:hold) {
+      if last_departure_to.get(trip.route.last_stop) is some(front_leaves) {
+        bus.clock = held_until(bus.clock, front_leaves)
+      }
+
+      last_departure_to[trip.route.last_stop] = bus.clock
+    }
   }
 }
 
@@ -189,14 +206,16 @@ fn Street.drive(edit self, edit bus: Running, stop: Stop) -> F64 {
     }
   }
 
-  traffic = worst_traffic_to(stop) * @draw(edit bus).powi(2) * rush(leaves) * @crowding
+  worst = worst_traffic_to(stop, @remedies.has(:lane))
+  traffic = worst * @draw(edit bus).powi(2) * rush(leaves) * @crowding
   clock + F64(driving_time_to(stop)) * (0.85 + 0.15 * @draw(edit bus)) + traffic
 }
 
 // How long the bus takes to load everyone who has come in the last `waited` seconds.
 fn Street.dwell(edit self, edit bus: Running, stop: Stop, waited: F64) -> F64 {
   boarding = riders_a_minute(stop) * rush(bus.clock) * @crowding * waited / 60.0
-  door_seconds + boarding_seconds * boarding * (0.7 + 0.6 * @draw(edit bus))
+  each_rider = if @remedies.has(:doors) { boarding_seconds / 2.0 } else { boarding_seconds }
+  door_seconds + each_rider * boarding * (0.7 + 0.6 * @draw(edit bus))
 }
 
 // A driver who is more than a minute early waits at the stop.

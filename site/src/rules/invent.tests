@@ -68,10 +68,74 @@ test "a month is the one that links to it have always shown" {
 
 test "a day that's run again from its luck is the same, to the second" (seed: u32) {
   (day, luck) = invent_day(random.new(seed))
-  expect luck.run_again() == day
+  expect luck.run_again([]) == day
 }
 
 test "the luck of a day that was invented again is that of the one that was kept" {
   month = invent_month(268)
-  expect month.run_again() == month.days
+  expect month.run_again([]) == month.days
+}
+
+// The last stop that a remedy can't make a bus reach at another time.
+table last_stop_before(remedy: Remedy) -> Stop {
+  :trips or :doors => :northgate
+  :lane            => :market
+  :bridge          => :north_bank
+  :hold            => :library
+}
+
+test "no remedy changes an arrival upstream of where it acts" (seed: u32, remedies: List<Remedy>) {
+  (day, luck) = invent_day(random.new(seed))
+  untouched = remedies.map(remedy => last_stop_before(remedy).step).min() else Stop.harbor.step
+  for i, trip in luck.run_again(remedies).trips {
+    as_ran = day.trips[i].actual else continue
+    for stop, at in as_ran {
+      if stop.step <= untouched { expect trip.time_at(stop, :street) == at }
+    }
+  }
+}
+
+test "each remedy that acts at one place changes arrivals at the very next stop" {
+  (remedy, next) = each(
+    (Remedy.lane, Stop.north_bank),
+    (Remedy.bridge, Stop.south_bank),
+    (Remedy.hold, Stop.central),
+  )
+  month = invent_month(1)
+  (as_ran, remedied) = (month.days[0].trips, month.run_again([remedy])[0].trips)
+  expect as_ran.map(trip => trip.time_at(next, :street))
+    != remedied.map(trip => trip.time_at(next, :street))
+}
+
+test "only running every trip changes which are canceled" (seed: u32, remedies: List<Remedy>) {
+  (day, luck) = invent_day(random.new(seed))
+  for i, trip in luck.run_again(remedies).trips {
+    expect (trip.actual is none) == (day.trips[i].actual is none and not remedies.has(:trips))
+    times = trip.actual else continue
+    expect times.keys() == trip.route.stops() and times.values().is_sorted()
+  }
+}
+
+test "month 1 has the same 225 canceled trips under the other remedies" {
+  days = invent_month(1).run_again(Remedy.all[1..])
+  expect days.sum(day => day.trips.count(trip => trip.actual is none)) == 225
+}
+
+test "a restored trip leaves its terminal with middling luck" {
+  month = invent_month(1)
+  for i, trip in month.run_again([:trips])[0].trips {
+    if month.days[0].trips[i].actual is not none { continue }
+
+    // That's half of 45 seconds, and under 1½ more at the height of the rush.
+    terminal = trip.route.first_stop
+    left = trip.time_at(terminal, :street) else panic("it was restored")
+    expect left - trip.scheduled[terminal] is 22 | 23
+  }
+}
+
+test "the remedies act on the day that was kept, in a month where one was invented again" {
+  month = invent_month(268)
+  runs = Remedy.all.map(remedy => month.run_again([remedy]))
+  expect runs.map(days => bunched_pairs(days, to_hospital(), whole_day).size)
+    == [306, 280, 267, 155, 209]
 }

@@ -1,0 +1,26 @@
+// What a riders' group might demand. A remedy's name is the one that links use.
+
+pub table Remedy | title: Str {
+  trips          | "Run every trip"
+  bridge         | "Bridge down at the rush"
+  lane           | "Bus lane to North Bank"
+  doors          | "Board at all doors"
+  hold           | "Hold buses at Library"
+}
+
+// The hours in which the bridge stays down.
+const rushes = [(7.0, 9.0), (16.0, 19.0)]
+
+// A held bus leaves this many seconds after the one in front, unless that would take too long.
+const held_spacing = 360.0
+const longest_hold = 180.0
+
+// Whether any of the time between two seconds is in a rush.
+pub fn overlaps_a_rush(from: F64, to: F64) -> Bool {
+  rushes.any(((start, end)) => from < end * 3600.0 and to > start * 3600.0)
+}
+
+// When a held bus leaves, if it's `ready` at one second and the bus in front leaves at another.
+pub fn held_until(ready: F64, front_leaves: F64) -> F64 {
+  max(ready, min(front_leaves + held_spacing, ready + longest_hold))
+}
