@@ -86,6 +86,25 @@ pub fn average_wait(gaps: [Gap], hours: Hours) -> F64? {
   ratio(gaps.sum(gap => total_wait(gap, hours)), 2 * all_riders(gaps, hours))
 }
 
+// A rider's trip is their wait, and then the ride of the very bus that they board.
+pub fn average_trip(gaps: [Gap], hours: Hours) -> F64? {
+  spec traveled = gaps.sum(
+    gap => turning_up(gap, hours).sum(rider => halves_until(gap.next.at_destination, rider))
+  )
+
+  claim is_quotient(result, traveled, 2 * head_count(gaps, hours))
+
+  ratio(gaps.sum(gap => total_trip(gap, hours)), 2 * all_riders(gaps, hours))
+}
+
+// All the time that a gap's riders take to reach the destination, in half seconds.
+fn total_trip(gap: Gap, hours: Hours) -> Int {
+  claim result == turning_up(gap, hours).sum(rider => halves_until(gap.next.at_destination, rider))
+
+  ride: Int = gap.next.at_destination - gap.next.at
+  total_wait(gap, hours) + 2 * ride * riders(gap, hours)
+}
+
 // A brush loses no rider and no waiting, so the headline, which is given the brushed gaps, agrees
 // with the bars for hours and days, which are given all of them.
 pub proof fn brush_keeps_the_wait(gaps: [Gap], hours: Hours) {

@@ -1,4 +1,4 @@
-import ./samples { gaps_at }
+import ./samples { bus, gaps_at, gaps_of }
 
 const eight_to_nine = Hours { from: 8, to: 9 }
 
@@ -23,6 +23,14 @@ test "riders at the end of the hours wait for a bus that comes after them" {
 
 test "riders who came before the hours don't count" {
   expect average_wait(gaps_at([-20, 10]), eight_to_nine) == 5.0 * 60.0
+}
+
+test "a rider's trip is their wait and the ride of the bus that they board" {
+  // In the hours, 10 minutes' riders wait 5 and ride for 30, and 5 minutes' wait 2½ and ride
+  // for 15.
+  gaps = gaps_of([bus(-20, -20, ride: 99), bus(10, 10, ride: 30), bus(15, 15, ride: 15)])
+  expect average_trip(gaps, eight_to_nine) == (10.0 * 35.0 + 5.0 * 17.5) * 60.0 / 15.0
+  expect average_trip([], eight_to_nine) is none
 }
 
 test "there's no average without riders" {
