@@ -12,6 +12,7 @@ import ./views/hour_brush
 import ./views/line_map
 import ./views/method { Method }
 import ./views/origins_panel { OriginsPanel }
+import ./views/remedies_panel { RemediesPanel }
 
 fn cancel_drags() {
   line_map.cancel_drag()
@@ -41,6 +42,7 @@ view Page() {
         </div>
         <BunchGrid/>
         <OriginsPanel/>
+        <RemediesPanel/>
       }
       <Method/>
     </main>

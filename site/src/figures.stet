@@ -4,7 +4,8 @@ import ./rules/hours { Second }
 import ./rules/invent { invent_month }
 import ./selection
 
-pub live days = invent_month(selection.month_number).days
+pub live month = invent_month(selection.month_number)
+pub live days = @month.days
 
 pub live gaps_by_day =
   @days.map(day => day_gaps(day, selection.service, selection.journey.from, :street))

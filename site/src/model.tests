@@ -1,6 +1,7 @@
 // A slow, plain model of the page's figures, which sends riders to the stop one at a time. It reads
 // the same invented month as the page, and shares none of the code that measures it.
 import ./rules/invent { invent_month }
+import ./rules/remedies { Remedy }
 import ./rules/town { Route, Stop }
 import ./rules/trips { Day, Times }
 
@@ -12,7 +13,13 @@ pub data Question {
   first_hour: Int = 16,
   end_hour: Int = 19,
   month: Int = 1,
+  remedies: List<Remedy> = [],
   is_by_timetable: Bool = false,
+}
+
+fn Question.days(self) -> List<Day> {
+  month = invent_month(@month)
+  if @remedies.is_empty() { month.days } else { month.run_again(@remedies) }
 }
 
 // One rider's wait, the gap that they stood in, and their time from stop to stop, in seconds.
@@ -31,7 +38,7 @@ pub fn Question.buses(self, day: Day) -> List<(Int, Int)> {
 
 pub fn Question.riders(self) -> List<Rider> {
   var riders = List<Rider>()
-  for day in invent_month(@month).days {
+  for day in @days() {
     buses = @buses(day)
     var next = 0
     for second in @first_hour * 3600..@end_hour * 3600 {
@@ -60,13 +67,13 @@ pub fn Question.gaps_on(self, day: Day) -> List<Int> {
   gaps
 }
 
-pub fn Question.gaps(self) -> List<Int> { invent_month(@month).days.flat_map(day => @gaps_on(day)) }
+pub fn Question.gaps(self) -> List<Int> { @days().flat_map(day => @gaps_on(day)) }
 
 // The share of the buses that come to the first stop in the hours with another just ahead, as a
 // percentage.
 pub fn Question.bunched(self) -> Text {
   var came = 0, bunched = 0
-  for day in invent_month(@month).days {
+  for day in @days() {
     times = @buses(day).map(bus => bus.0)
     for i, at in times {
       if at / 3600 < @first_hour or at / 3600 >= @end_hour { continue }
@@ -81,6 +88,11 @@ pub fn Question.bunched(self) -> Text {
 pub fn Question.average_wait(self) -> F64 {
   riders = @riders()
   riders.sum(rider => rider.wait) / F64(riders.size)
+}
+
+pub fn Question.average_trip(self) -> F64 {
+  riders = @riders()
+  riders.sum(rider => rider.trip) / F64(riders.size)
 }
 
 // The trip of the rider who is `percent` of the way from the quickest to the slowest.
@@ -102,7 +114,7 @@ pub data Bunch { began: Stop, lost_most: Stop, met: Stop, stayed: Bool?, rejoine
 
 pub fn Question.bunches(self) -> List<Bunch> {
   var bunches = List<Bunch>()
-  for day in invent_month(@month).days {
+  for day in @days() {
     runs = day.trips.filter(trip => @routes.has(trip.route)).filter_map(trip => trip.actual)
     for i in 0..runs.size {
       for j in 0..i {

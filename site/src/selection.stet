@@ -1,5 +1,7 @@
-// What the reader has chosen. It's kept in the address, so that a link shows the same figures.
+// What the reader has chosen. All but the certainty is kept in the address, so that a link shows
+// the same figures.
 import router
+import ./rules/allowance { Percent }
 import ./rules/hours { Hours }
 import ./rules/journey { Journey, Service }
 import ./rules/link
@@ -14,6 +16,15 @@ pub var month_number = link.read_month(router.query("month")) else 1
 // A route stays wanted while it misses the journey's stops, and comes back when it serves them.
 pub var wanted_routes: List<Route> = link.read_routes(router.query("routes")) else Route.all.list()
 
+// How sure the reader wants to be of arriving on time.
+pub table Certainty | label: Str | percent: Percent {
+  fair          | "4 in 5"   | 80
+  good          | "9 in 10"  | 90
+  high          | "19 in 20" | 95
+}
+
+pub var certainty = Certainty.good
+
 pub live service = Service(@journey, @wanted_routes)
 
 pub fn set_journey(chosen: Journey?) {
@@ -21,6 +32,8 @@ pub fn set_journey(chosen: Journey?) {
 }
 
 pub fn set_hours(chosen: Hours) { @hours = chosen }
+
+pub fn set_certainty(chosen: Certainty) { @certainty = chosen }
 
 pub fn toggle_route(route: Route) {
   if @wanted_routes.has(route) {

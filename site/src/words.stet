@@ -5,6 +5,14 @@ import ./rules/tracing { Stretch }
 
 pub fn minutes(seconds: F64?) -> Text { seconds.map(it => (it / 60.0).to_fixed(1)) else "–" }
 
+// The tenths of a minute that a reader sees. Two figures that print alike can't be called
+// different.
+pub fn as_printed(seconds: F64) -> Int {
+  minutes(seconds).replace(".", "").to_int() else panic("minutes are printed to one decimal")
+}
+
+pub fn from_tenths(tenths: Int) -> Text { (F64(tenths) / 10.0).to_fixed(1) }
+
 pub fn percent(share: F64?) -> Text { share.map(it => "{(it * 100.0).to_fixed(0)}%") else "–" }
 
 fn on_dial(hour: Int) -> Int { (hour + 11) % 12 + 1 }
@@ -48,6 +56,7 @@ pub fn routes_name(routes: [Route]) -> Text {
 }
 
 expect minutes(375.0 + 3.0) == "6.3" and minutes(none) == "–"
+expect as_printed(375.0 + 3.0) == 63 and as_printed(2.0) == 0 and from_tenths(210) == "21.0"
 expect percent(0.126) == "13%"
 expect hours_name(Hours { from: 11, to: 12 }) == "11 am to 12 pm"
 expect routes_name([:nine]) == "route 9" and routes_name(Route.all) == "routes 4, 9 and 22"

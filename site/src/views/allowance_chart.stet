@@ -3,17 +3,9 @@ import ../figures
 import ../rules/allowance { Percent, minutes_to_allow, share_late }
 import ../rules/gaps { Gap }
 import ../rules/hours { Hours, each_hour, whole_day }
-import ../selection
+import ../selection { Certainty }
 import ../words { hours_name, percent }
 import ./plot { MinutesAxis, Plot, Scale, hour_ticks }
-
-table Certainty | label: Str | percent: Percent {
-  fair          | "4 in 5"   | 80
-  good          | "9 in 10"  | 90
-  high          | "19 in 20" | 95
-}
-
-var certainty = Certainty.good
 
 // Each is in whole minutes, rounded up so that it's always enough.
 data Allowance { hours: Hours, typical: Int, needed: Int, by_timetable: Int }
@@ -22,8 +14,8 @@ fn allowance_in(hours: Hours) -> Allowance {
   Allowance {
     hours,
     typical: minutes_for(50, figures.street_gaps, hours),
-    needed: minutes_for(@certainty.percent, figures.street_gaps, hours),
-    by_timetable: minutes_for(@certainty.percent, figures.timetable_gaps, hours),
+    needed: minutes_for(selection.certainty.percent, figures.street_gaps, hours),
+    by_timetable: minutes_for(selection.certainty.percent, figures.timetable_gaps, hours),
   }
 }
 
@@ -37,7 +29,11 @@ pub view AllowanceChart() {
       <h2>"Time to allow"</h2>
       <div class="segmented" role="group" aria-label="Trips on time">
         for choice in Certainty.all {
-          <button class="small" aria-pressed={choice == @certainty} on.click={@certainty = choice}>
+          <button
+            class="small"
+            aria-pressed={choice == selection.certainty}
+            on.click={selection.set_certainty(choice)}
+          >
             {choice.label}
           </button>
         }
@@ -45,9 +41,9 @@ pub view AllowanceChart() {
     </header>
     <Advice/>
     <ul class="legend">
-      <li><i class="key felt"></i>"Enough for {@certainty.label}"</li>
+      <li><i class="key felt"></i>"Enough for {selection.certainty.label}"</li>
       <li><i class="key typical"></i>"Enough for half"</li>
-      <li><i class="key timetable"></i>"{@certainty.label} by the timetable"</li>
+      <li><i class="key timetable"></i>"{selection.certainty.label} by the timetable"</li>
     </ul>
     <ByHour/>
     <p class="caption">"The wait and the ride together, by the hour that you reach the stop"</p>
@@ -60,7 +56,7 @@ view Advice() {
 
   <p class="finding">
     "Allow " <strong class="felt">"{allowance.needed} minutes"</strong>
-    " to reach {selection.journey.to.title} on time on {@certainty.label} trips. "
+    " to reach {selection.journey.to.title} on time on {selection.certainty.label} trips. "
     "The timetable suggests {allowance.by_timetable}, which would make you late on "
     <strong>{percent(late)}</strong> " of them."
   </p>

@@ -2,7 +2,7 @@
 import ../figures
 import ../rules/waits { average_gap, average_wait, share_waiting_over }
 import ../selection
-import ../words { hours_name, minutes, percent, routes_name }
+import ../words { as_printed, hours_name, minutes, percent, routes_name }
 
 pub view Headline() {
   live gap = average_gap(figures.chosen_gaps)
@@ -26,18 +26,17 @@ pub view Headline() {
       <Wait label="Riders’ average wait" seconds={@felt} longest={@longest} is_felt={true}/>
     </dl>
     <p class="because">
-      <Explanation felt={as_printed(@felt)} if_even={as_printed(@if_even)}/>
+      <Explanation felt={tenths(@felt)} if_even={tenths(@if_even)}/>
       <LongWaits/>
     </p>
   </section>
 }
 
-// The minutes that a reader sees. Two waits that print alike can't be explained as different.
-fn as_printed(seconds: F64?) -> F64 {
-  minutes(seconds).to_float() else panic("a route that's chosen has riders in every hour")
+fn tenths(seconds: F64?) -> Int {
+  as_printed(seconds else panic("a route that's chosen has riders in every hour"))
 }
 
-view Explanation(felt: F64, if_even: F64) {
+view Explanation(felt: Int, if_even: Int) {
   if felt > if_even {
     "When buses come unevenly, the long gaps catch more people, and keep each of them longer. "
   } else if felt < if_even {

@@ -1,0 +1,82 @@
+// What each remedy would save on the reader's trip.
+import fields
+import extra/data_table
+import ../rules/savings { Outcome }
+import ../selection
+import ../what_if
+import ../words { as_printed, from_tenths }
+
+pub view RemediesPanel() {
+  <section class="panel remedies">
+    <h2>"What would help"</h2>
+    <div class="stack">
+      <SavingsTable/>
+      <p class="caption">
+        "Wait: the riders’ average, in minutes. Trip: their average wait and ride together. Allow: the "
+        "minutes that are enough for {selection.certainty.label} trips. Pairs: the bunched pairs. "
+        "▼ is better than as it ran, and ▲ is worse."
+      </p>
+    </div>
+  </section>
+}
+
+// The averages are in tenths of a minute, so that a change is the one between the printed figures.
+data Row { name: Text, wait: Int, trip: Int, allow: Int, pairs: Int }
+Row is fields.Fields
+
+fn row_for(name: Str, outcome: Outcome) -> Row {
+  Row {
+    name,
+    wait: as_printed(outcome.wait),
+    trip: as_printed(outcome.trip),
+    allow: outcome.allow,
+    pairs: outcome.pairs,
+  }
+}
+
+const columns = [
+  data_table.column("name", "Remedy", sortable: false),
+  data_table.column("wait", "Wait", sortable: false),
+  data_table.column("trip", "Trip", sortable: false),
+  data_table.column("allow", "Allow", sortable: false),
+  data_table.column("pairs", "Pairs", sortable: false),
+]
+
+view SavingsTable() {
+  live as_ran = row_for("As it ran", what_if.as_ran)
+  live rows = [@as_ran] + what_if.alone.map(((remedy, outcome)) => row_for(remedy.title, outcome))
+  live table = data_table.table(@rows, row => row.name, columns)
+
+  <data_table.Table table={@table} label="What each remedy would save" cards={false}>
+    view cell(row, field) {
+      match field {
+        "name" => <span class="name">{row.name}</span>
+        "wait" => <Figure figure={row.wait} as_ran={@as_ran.wait} is_in_tenths={true}/>
+        "trip" => <Figure figure={row.trip} as_ran={@as_ran.trip} is_in_tenths={true}/>
+        "allow" => <Figure figure={row.allow} as_ran={@as_ran.allow}/>
+        else => <Figure figure={row.pairs} as_ran={@as_ran.pairs}/>
+      }
+    }
+  </data_table.Table>
+}
+
+view Figure(figure: Int, as_ran: Int, is_in_tenths: Bool = false) {
+  fn written(number: Int) -> Text {
+    if is_in_tenths { from_tenths(number) } else { number.with_commas() }
+  }
+
+  (arrow, verdict) = if figure < as_ran { ("▼", "better") } else { ("▲", "worse") }
+  change = written((figure - as_ran).abs())
+
+  <span class="figure">{written(figure)}</span>
+  if figure != as_ran {
+    <small
+      class="change"
+      class.is-worse={figure > as_ran}
+      role="img"
+      aria-label="{verdict} by {change}"
+    >
+      "{arrow}{change}"
+    </small>
+  }
+}

@@ -1,0 +1,90 @@
+import test_tabs { BrowserTab, css, in_row, open_tab }
+import ../model { Question, as_minutes, enough_for }
+import ../rules/remedies { Remedy }
+import ../rules/town { Route }
+
+with test_tabs
+
+// Each row's name, and then its wait, trip, time to allow and pairs.
+pub fn table_rows(tab: BrowserTab) -> List<Text> {
+  figures = tab.texts(css(".remedies .figure")).chunks(4).map(row => row.join(" "))
+  names = tab.texts(css(".remedies .name"))
+  List.filled_by(names.size, i => "{names[i]}: {figures[i]}")
+}
+
+fn column(tab: BrowserTab, nth: Int) -> Text {
+  tab.texts(css(".remedies td:nth-child({nth + 1}) .figure")).join(" ")
+}
+
+const opening_rows: List<Text> = [
+  "As it ran: 6.2 20.2 29 156",
+  "Run every trip: 5.8 19.4 27 156",
+  "Bridge down at the rush: 5.5 19.6 28 125",
+  "Bus lane to North Bank: 5.9 19.8 28 138",
+  "Board at all doors: 5.9 17.7 25 106",
+  "Hold buses at Library: 6.2 21.0 30 118",
+]
+
+test "the table has the month as it ran and with each remedy, at the chosen certainty" {
+  tab = open_tab("/")
+  expect tab.texts(css("main h2"))[5..]
+    == ["Where the bunches begin", "What would help", "How it’s measured"]
+  expect table_rows(tab) == opening_rows
+  tab.click("19 in 20")
+  expect column(tab, 3) == "34 30 32 32 28 35"
+  expect tab.has_text(css(".remedies .caption"), "enough for 19 in 20 trips")
+}
+
+test "an arrow shows a figure that's better or worse, by the change between the printed ones" {
+  tab = open_tab("/")
+  expect tab.texts(in_row("As it ran", css(".change"))).is_empty()
+  expect tab.texts(in_row("Run every trip", css(".change"))) == ["▼0.4", "▼0.8", "▼2"]
+  expect tab.texts(in_row("Hold buses at Library", css(".change"))) == ["▲0.8", "▲1", "▼38"]
+  expect tab.attribute(css(".change", text: "▲0.8"), "aria-label") == "worse by 0.8"
+  expect tab.attribute(css(".change", text: "▼38"), "aria-label") == "better by 38"
+}
+
+test "remedies that act further down the line change nothing" {
+  rows = table_rows(open_tab("/?from=union_square&to=market"))
+  for i in [0, 2, 3, 5] { expect rows[i].ends_with(": 2.6 4.8 8 158") }
+}
+
+test "the panel is there when no pair bunched" {
+  tab = open_tab("/?from=westfield&to=cannery&hours=21-22&routes=9")
+  expect table_rows(tab)[..2] == ["As it ran: 8.4 10.9 18 0", "Run every trip: 7.7 10.2 17 0"]
+}
+
+test "the table goes by the chosen month, even one with a day that was invented again" {
+  tab = open_tab("/?hours=6-22&month=268")
+  expect column(tab, 1) == "5.2 4.8 5.1 5.1 4.9 5.2"
+  expect column(tab, 4) == "318 306 280 267 155 209"
+}
+
+test "each row is what riders would find, sent to the stop one at a time" {
+  set_time_limit(2m)
+  rows = table_rows(open_tab("/?from=market&to=central&hours=8-9&routes=4-22&month=2"))
+  for i, remedy in Remedy.all {
+    question = Question {
+      from: :market,
+      to: :central,
+      routes: [:four, :twenty_two],
+      first_hour: 8,
+      end_hour: 9,
+      month: 2,
+      remedies: [remedy],
+    }
+
+    (wait, trip) = (as_minutes(question.average_wait()), as_minutes(question.average_trip()))
+    expect rows[i + 1]
+      == "{remedy.title}: {wait} {trip} {enough_for(question, 90)} {question.bunches().size}"
+  }
+}
+
+test "the table fits a phone, even with four figures of pairs" {
+  tab = open_tab("/?from=union_square&to=central&hours=6-22")
+  tab.resize(360, 740)
+  expect not tab.overflows_horizontally(css("html"))
+  (panel, table) =
+    (tab.bounding_box(css(".remedies .caption")), tab.bounding_box(css(".remedies table")))
+  expect table.width <= panel.width
+}
