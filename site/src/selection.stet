@@ -18,9 +18,9 @@ pub var wanted_routes: List<Route> = link.read_routes(router.query("routes")) el
 
 // How sure the reader wants to be of arriving on time.
 pub table Certainty | label: Str | percent: Percent {
-  fair          | "4 in 5"   | 80
-  good          | "9 in 10"  | 90
-  high          | "19 in 20" | 95
+  fair              | "4 in 5"   | 80
+  good              | "9 in 10"  | 90
+  high              | "19 in 20" | 95
 }
 
 pub var certainty = Certainty.good

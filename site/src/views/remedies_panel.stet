@@ -1,7 +1,7 @@
 // What each remedy would save on the reader's trip.
 import fields
 import extra/data_table
-import ../rules/savings { Outcome }
+import ../rules/savings { Outcome, Trial, biggest_cut, setbacks }
 import ../selection
 import ../what_if
 import ../words { as_printed, from_tenths }
@@ -9,6 +9,7 @@ import ../words { as_printed, from_tenths }
 pub view RemediesPanel() {
   <section class="panel remedies">
     <h2>"What would help"</h2>
+    <Finding/>
     <div class="stack">
       <SavingsTable/>
       <p class="caption">
@@ -18,6 +19,39 @@ pub view RemediesPanel() {
       </p>
     </div>
   </section>
+}
+
+fn trials(figure: fn(Outcome) -> F64) -> List<Trial> {
+  what_if.alone.map(((remedy, outcome)) => Trial { remedy, tenths: as_printed(figure(outcome)) })
+}
+
+view Finding() {
+  (wait, waits) = (as_printed(what_if.as_ran.wait), trials(outcome => outcome.wait))
+  (trip, trips) = (as_printed(what_if.as_ran.trip), trials(outcome => outcome.trip))
+  longer = setbacks(trip, trips)
+
+  <p class="finding">
+    <BiggestCut figure="wait" as_ran={wait} trials={waits}/>
+    <BiggestCut figure="trip" as_ran={trip} trials={trips}/>
+    for trial in longer key trial.remedy {
+      <strong class="felt">"“{trial.remedy.title}” makes the trip longer"</strong>
+      ", {before_and_after(trip, trial)}. "
+    }
+    if longer.is_empty() { "No single remedy makes the trip longer." }
+  </p>
+}
+
+view BiggestCut(figure: Str, as_ran: Int, trials: List<Trial>) {
+  if biggest_cut(as_ran, trials) is some(best) {
+    <strong>"“{best.remedy.title}” cuts the {figure} most"</strong>
+    ", {before_and_after(as_ran, best)}. "
+  } else {
+    "No single remedy cuts the {figure}. "
+  }
+}
+
+fn before_and_after(as_ran: Int, trial: Trial) -> Text {
+  "from {from_tenths(as_ran)} to {from_tenths(trial.tenths)} minutes"
 }
 
 // The averages are in tenths of a minute, so that a change is the one between the printed figures.

@@ -1,7 +1,6 @@
 import test_tabs { BrowserTab, css, in_row, open_tab }
 import ../model { Question, as_minutes, enough_for }
 import ../rules/remedies { Remedy }
-import ../rules/town { Route }
 
 with test_tabs
 
@@ -24,6 +23,41 @@ const opening_rows: List<Text> = [
   "Board at all doors: 5.9 17.7 25 106",
   "Hold buses at Library: 6.2 21.0 30 118",
 ]
+
+const opening_finding = "“Bridge down at the rush” cuts the wait most, from 6.2 to 5.5 minutes. "
+  + "“Board at all doors” cuts the trip most, from 20.2 to 17.7 minutes. "
+  + "“Hold buses at Library” makes the trip longer, from 20.2 to 21.0 minutes."
+
+fn finding(tab: BrowserTab) -> Text { tab.texts(css(".remedies .finding")).join("") }
+
+test "the finding names the biggest cuts, and the remedy that makes the trip longer" {
+  expect finding(open_tab("/")) == opening_finding
+}
+
+test "the finding compares figures as they're printed, and a tie goes to the earlier remedy" {
+  tab = open_tab("/?from=central&to=hospital")
+  expect tab.texts(in_row("Board at all doors", css(".figure")))[0] == "6.0"
+  expect tab.texts(in_row("Hold buses at Library", css(".figure")))[1] == "14.3"
+  expect finding(tab)
+    == "“Run every trip” cuts the wait most, from 6.7 to 6.0 minutes. "
+      + "“Board at all doors” cuts the trip most, from 14.8 to 12.6 minutes. "
+      + "No single remedy makes the trip longer."
+}
+
+test "the finding says so if no remedy cuts a figure" {
+  expect finding(open_tab("/?from=westfield&to=cannery&hours=10-11"))
+    == "No single remedy cuts the wait. "
+      + "“Board at all doors” cuts the trip most, from 10.7 to 10.5 minutes. "
+      + "No single remedy makes the trip longer."
+}
+
+test "the finding names every remedy that makes the trip longer" {
+  tab = open_tab("/?from=south_bank&to=central&hours=14-15&routes=4")
+  expect finding(tab).ends_with(
+    "“Bus lane to North Bank” makes the trip longer, from 13.6 to 13.8 minutes. "
+      + "“Hold buses at Library” makes the trip longer, from 13.6 to 14.3 minutes."
+  )
+}
 
 test "the table has the month as it ran and with each remedy, at the chosen certainty" {
   tab = open_tab("/")
