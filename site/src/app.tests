@@ -122,7 +122,7 @@ fn expect_bunches(tab: BrowserTab, question: Question) {
 }
 
 // The proofs stop at the rules, so this checks that each panel gives them the reader's own choices.
-test "every panel follows the stops, hours, routes and month that are chosen" {
+test "every panel follows the stops, hours, routes, month and remedies that are chosen" {
   set_time_limit(2m)
   (link, question, scheduled_gap) = each(
     (
@@ -172,6 +172,19 @@ test "every panel follows the stops, hours, routes and month that are chosen" {
         month: 268,
       },
       16,
+    ),
+    (
+      "from=market&to=central&hours=17-18&month=5&try=trips-doors-hold",
+      Question {
+        from: :market,
+        to: :central,
+        routes: Route.all.list(),
+        first_hour: 17,
+        end_hour: 18,
+        month: 5,
+        remedies: [:trips, :doors, :hold],
+      },
+      4,
     ),
   )
 

@@ -5,7 +5,9 @@ import ./rules/invent { invent_month }
 import ./selection
 
 pub live month = invent_month(selection.month_number)
-pub live days = @month.days
+
+// The days that the page shows, with whatever remedies are on.
+pub live days = if selection.remedies.is_empty() { @month.days } else { @month.run_again(selection.remedies) }
 
 pub live gaps_by_day =
   @days.map(day => day_gaps(day, selection.service, selection.journey.from, :street))

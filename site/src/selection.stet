@@ -5,6 +5,7 @@ import ./rules/allowance { Percent }
 import ./rules/hours { Hours }
 import ./rules/journey { Journey, Service }
 import ./rules/link
+import ./rules/remedies { Remedy }
 import ./rules/town { Route }
 
 pub var journey = link.read_journey(router.query("from"), router.query("to"))
@@ -15,6 +16,9 @@ pub var month_number = link.read_month(router.query("month")) else 1
 
 // A route stays wanted while it misses the journey's stops, and comes back when it serves them.
 pub var wanted_routes: List<Route> = link.read_routes(router.query("routes")) else Route.all.list()
+
+// The remedies that are switched on, in their usual order.
+pub var remedies = link.read_remedies(router.query("try"))
 
 // How sure the reader wants to be of arriving on time.
 pub table Certainty | label: Str | percent: Percent {
@@ -45,15 +49,18 @@ pub fn toggle_route(route: Route) {
 
 pub fn want_every_route() { @wanted_routes = Route.all.list() }
 
+pub fn switch_remedy(switched: Remedy, is_on: Bool) {
+  @remedies = Remedy.all.filter(remedy => if remedy == switched { is_on } else { @remedies.has(remedy) })
+}
+
 pub fn next_month() { @month_number = @month_number +% 1 }
 
 task keep_in_address {
-  restart on @journey, @hours, @wanted_routes, @month_number
+  restart on @journey, @hours, @wanted_routes, @month_number, @remedies
 
   // Browsers limit how often the address may change, and a drag changes the choices very often.
   await sleep(300ms)
   (range, routes) = (link.write_hours(@hours), link.write_routes(@wanted_routes))
-  router.replace(
-    "?from={@journey.from.name}&to={@journey.to.name}&hours={range}&routes={routes}&month={@month_number}"
-  )
+  as_ran: Href = "?from={@journey.from.name}&to={@journey.to.name}&hours={range}&routes={routes}&month={@month_number}"
+  router.replace(if @remedies.is_empty() { as_ran } else { "{as_ran}&try={link.write_remedies(@remedies)}" })
 }

@@ -15,3 +15,6 @@ fn outcome_of(days: [Day]) -> Outcome {
 
 pub live as_ran = outcome_of(figures.month.days)
 pub live alone = @runs.map(((remedy, days)) => (remedy, outcome_of(days)))
+
+// Savings don't add up, so this is the one run with them all that the rest of the page shows.
+pub live together = if selection.remedies.size >= 2 { some(outcome_of(figures.days)) } else { none }

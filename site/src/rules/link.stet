@@ -1,6 +1,7 @@
 // Reads the reader's choices from a link, which may have been cut short or edited by hand.
 import ./hours { Hours, first_hour, last_hour }
 import ./journey { Journey }
+import ./remedies { Remedy }
 import ./town { Route, Stop }
 
 pub fn read_journey(from: Str?, to: Str?) -> Journey? {
@@ -25,6 +26,14 @@ pub fn read_routes(text: Str?) -> List<Route>? {
   numbers = (try text).split('-').list()
   routes = Route.all.filter(route => numbers.any(number => number == "{route.number}"))
   if routes.is_empty() { none } else { routes }
+}
+
+pub fn write_remedies(remedies: [Remedy]) -> Text { remedies.map(remedy => remedy.name).join("-") }
+
+// They come back in their usual order, without any name that's unknown or repeated.
+pub fn read_remedies(text: Str?) -> List<Remedy> {
+  names = (text else "").split('-').list()
+  Remedy.all.filter(remedy => names.has(remedy.name))
 }
 
 pub fn read_month(text: Str?) -> u32? { u32.of(try (try text).to_int()) }

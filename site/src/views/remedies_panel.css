@@ -1,3 +1,11 @@
+/* The switches never come below the table, whose last row comes and goes as they're used. */
+.switches-and-table { display: flex; flex-wrap: wrap; gap: 20px 32px; align-items: start; }
+.switches { display: grid; flex: 1 1 280px; gap: 14px; }
+.switches-and-table > .stack { flex: 2 1 420px; min-width: 0; }
+
+.switch label { font-weight: 600; }
+.switch small { display: block; color: var(--muted-foreground); font-size: 0.84rem; }
+
 .name { font-size: 0.9rem; white-space: normal; }
 .figure { display: block; font-weight: 600; }
 .change { display: block; color: light-dark(#0b7050, #3fc79f); font-size: 0.75rem; line-height: 1.2; white-space: nowrap; }

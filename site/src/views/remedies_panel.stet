@@ -1,6 +1,7 @@
 // What each remedy would save on the reader's trip.
 import fields
 import extra/data_table
+import ../rules/remedies { Remedy }
 import ../rules/savings { Outcome, Trial, biggest_cut, setbacks }
 import ../selection
 import ../what_if
@@ -10,15 +11,47 @@ pub view RemediesPanel() {
   <section class="panel remedies">
     <h2>"What would help"</h2>
     <Finding/>
-    <div class="stack">
-      <SavingsTable/>
-      <p class="caption">
-        "Wait: the riders’ average, in minutes. Trip: their average wait and ride together. Allow: the "
-        "minutes that are enough for {selection.certainty.label} trips. Pairs: the bunched pairs. "
-        "▼ is better than as it ran, and ▲ is worse."
-      </p>
+    <div class="switches-and-table">
+      <div class="switches" role="group" aria-label="Remedies to try">
+        for remedy in Remedy.all { <Switch remedy={remedy}/> }
+        <p class="caption">
+          "Switch some on to see the whole page as it would have been with them."
+        </p>
+      </div>
+      <div class="stack">
+        <SavingsTable/>
+        <p class="caption">
+          "Wait: the riders’ average, in minutes. Trip: their average wait and ride together. Allow: the "
+          "minutes that are enough for {selection.certainty.label} trips. Pairs: the bunched pairs. "
+          "▼ is better than as it ran, and ▲ is worse."
+        </p>
+      </div>
     </div>
   </section>
+}
+
+table description(remedy: Remedy) -> Str {
+  :trips  => "No trip is canceled."
+  :bridge => "No lifts for boats from 7 to 9 am, or from 4 to 7 pm."
+  :lane   => "Buses pass the traffic jam after Market."
+  :doors  => "Riders take half as long to get on, at every stop."
+  :hold   => "A bus that’s close behind another waits up to 3 minutes, to leave 6 after it."
+}
+
+view Switch(remedy: Remedy) {
+  <div class="switch">
+    <label>
+      <input
+        type="checkbox"
+        role="switch"
+        aria-describedby="about-{remedy.name}"
+        checked={selection.remedies.has(remedy)}
+        on.change={selection.switch_remedy(remedy, checked)}
+      />
+      {remedy.title}
+    </label>
+    <small id="about-{remedy.name}">{description(remedy)}</small>
+  </div>
 }
 
 fn trials(figure: fn(Outcome) -> F64) -> List<Trial> {
@@ -78,7 +111,13 @@ const columns = [
 
 view SavingsTable() {
   live as_ran = row_for("As it ran", what_if.as_ran)
-  live rows = [@as_ran] + what_if.alone.map(((remedy, outcome)) => row_for(remedy.title, outcome))
+  live rows = {
+    var all: List<Row> = [@as_ran]
+    for (remedy, outcome) in what_if.alone { all.push(row_for(remedy.title, outcome)) }
+    if what_if.together is some(outcome) { all.push(row_for("Your remedies together", outcome)) }
+    all
+  }
+
   live table = data_table.table(@rows, row => row.name, columns)
 
   <data_table.Table table={@table} label="What each remedy would save" cards={false}>

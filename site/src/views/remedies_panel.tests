@@ -1,11 +1,17 @@
-import test_tabs { BrowserTab, css, in_row, open_tab }
+import test_tabs { BrowserTab, css, in_row, open_tab, role, wait }
 import ../model { Question, as_minutes, enough_for }
+import ../rules/gaps { cancellations }
+import ../rules/invent { invent_month }
+import ../rules/journey { Journey, Service }
 import ../rules/remedies { Remedy }
+import ../rules/town { Route }
+import ../rules/trips { Day }
+import ../words { clock_time, day_name }
 
 with test_tabs
 
 // Each row's name, and then its wait, trip, time to allow and pairs.
-pub fn table_rows(tab: BrowserTab) -> List<Text> {
+fn table_rows(tab: BrowserTab) -> List<Text> {
   figures = tab.texts(css(".remedies .figure")).chunks(4).map(row => row.join(" "))
   names = tab.texts(css(".remedies .name"))
   List.filled_by(names.size, i => "{names[i]}: {figures[i]}")
@@ -119,6 +125,117 @@ test "the table fits a phone, even with four figures of pairs" {
   tab.resize(360, 740)
   expect not tab.overflows_horizontally(css("html"))
   (panel, table) =
-    (tab.bounding_box(css(".remedies .caption")), tab.bounding_box(css(".remedies table")))
+    (tab.bounding_box(css(".remedies .stack")), tab.bounding_box(css(".remedies table")))
   expect table.width <= panel.width
+}
+
+fn switch(tab: BrowserTab, remedy: Remedy) { tab.click(role(:switch, remedy.title)) }
+
+fn switched_on(tab: BrowserTab) -> List<Remedy> {
+  Remedy.all.filter(remedy => tab.is_checked(role(:switch, remedy.title)))
+}
+
+const opening_address = "/?from=south_bank&to=hospital&hours=16-19&routes=4-9-22&month=1"
+
+test "two remedies get a row together, and the rest of the page shows the month with both" {
+  tab = open_tab(each("/", "/?try=lane-tram-bridge-lane"))
+  if switched_on(tab).is_empty() {
+    switch(tab, :lane)
+    expect table_rows(tab) == opening_rows
+    switch(tab, :bridge)
+  }
+
+  wait(1s)
+  expect tab.address() == "{opening_address}&try=bridge-lane"
+  expect switched_on(tab) == [:bridge, :lane]
+  expect table_rows(tab) == opening_rows + ["Your remedies together: 5.2 19.0 26 96"]
+  expect finding(tab) == opening_finding
+  expect tab.texts(css(".headline em")) == ["5.2 minutes"]
+  expect tab.has_text(css(".gap-chart .finding"), "of the 462 gaps")
+  expect tab.texts(css(".bunch-grid .finding strong")) == ["7%", "20%"]
+  expect tab.texts(css(".origins > .finding strong"))[0] == "96 pairs"
+  expect tab.texts(in_row("Market → North Bank", css(".count")))[0] == "56"
+}
+
+test "a switch works by keyboard, and the address has no `try` once it's off again" {
+  tab = open_tab("/?try=")
+  expect switched_on(tab).is_empty()
+  tab.focus(role(:switch, "Run every trip"))
+  tab.press("tab")
+  tab.press("space")
+  wait(1s)
+  expect tab.address() == "{opening_address}&try=bridge"
+  tab.press("space")
+  wait(1s)
+  expect tab.address() == opening_address and tab.texts(css(".headline em")) == ["6.2 minutes"]
+}
+
+test "each row agrees with the rest of the page when just its remedy is on" {
+  set_time_limit(2m)
+  tab = open_tab("/?from=north_bank&to=harbor&hours=7-10&month=3")
+  tab.click("4 in 5")
+  for remedy in Remedy.all {
+    switch(tab, remedy)
+    [wait, _, allow, pairs] =
+      tab.texts(in_row(remedy.title, css(".figure"))) else panic("a row has four figures")
+    expect tab.texts(css(".headline em")) == ["{wait} minutes"]
+    expect tab.texts(css(".allowance .finding .felt")) == ["{allow} minutes"]
+    expect tab.texts(css(".origins > .finding strong"))[0] == "{pairs} pairs"
+    switch(tab, remedy)
+  }
+}
+
+test "all five together are one run" {
+  tab = open_tab("/?try=trips-bridge-lane-doors-hold")
+  expect table_rows(tab) == opening_rows + ["Your remedies together: 4.4 16.1 21 23"]
+}
+
+test "with all five on, no day shows a canceled trip" {
+  set_time_limit(2m)
+  tab = open_tab("/?hours=6-22")
+  expect tab.count(css(".canceled")) > 0 and tab.count(css(".is-canceled")) > 0
+  for remedy in Remedy.all { switch(tab, remedy) }
+  for index in 0..20 {
+    tab.click(day_name(index))
+    expect tab.count(css(".canceled, .is-canceled")) == 0
+  }
+}
+
+test "remedies outlast a change of stops, hours, routes and month" {
+  tab = open_tab("/?try=doors-hold")
+  tab.type("From", "Market")
+  tab.type("Start hour", "17")
+  tab.click(css("button.route-9"))
+  tab.click("Invent another month")
+  wait(1s)
+  expect tab.address() == "/?from=market&to=hospital&hours=17-19&routes=4-22&month=2&try=doors-hold"
+  expect switched_on(tab) == [:doors, :hold]
+}
+
+test "the chosen day stays, and its story and the map's buses are the remedied ones" {
+  // The reader turns up just before a bus that was canceled was due.
+  as_ran = invent_month(1).days[6]
+  due = cancellations(as_ran, Service(Journey { from: :south_bank, to: :hospital }, Route.all))
+  now = (due.first_where(second => second > 7 * 3600) else panic("one was canceled")) / 60 * 60 - 60
+
+  tab = open_tab("/?hours=6-22")
+  tab.click("Tuesday of week 2")
+  tab.type("Turn up at", "{now}")
+  switch(tab, :trips)
+  switch(tab, :doors)
+  expect tab.texts(css(".day-panel h2")) == ["Tuesday of week 2, bus by bus"]
+
+  day = invent_month(1).run_again([:trips, :doors])[6]
+  (boards, _) = Question {}.buses(day).first_where(bus => bus.0 > now) else panic("a bus comes")
+  expect tab.texts(css(".story strong"))
+    == [clock_time(now), "{as_minutes(F64(boards - now))} minutes"]
+  running = on_the_road(day, now)
+  expect running != on_the_road(as_ran, now)
+  expect tab.texts(css(".moving-buses .bus")) == running
+}
+
+fn on_the_road(day: Day, now: Int) -> List<Text> {
+  day.trips
+    .filter(trip => trip.route != :twenty_two and trip.whereabouts(now) is not none)
+    .map(trip => "{trip.route.number}")
 }
