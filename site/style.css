@@ -101,6 +101,13 @@ strong.felt { color: var(--felt-text); }
 
 .no-service { justify-items: center; padding-block: 72px; text-align: center; }
 
+/* The notice covers neither the end of the page nor a control that Tab scrolls to. */
+@media (min-width: 901px) { .what-if-notice ~ main > :last-child { margin-bottom: 56px; } }
+:root:has(.what-if-notice) { scroll-padding-bottom: 96px; }
+
+/* A remedy changes the height of the panels above, so the scroll holds on to its switch. */
+main:has(.switches:focus-within) > :not(.remedies) { overflow-anchor: none; }
+
 /* On a narrow screen the answer comes first, and then the controls and the charts. */
 @media (max-width: 900px) {
   .dashboard { display: flex; flex-direction: column; gap: 12px; padding: 12px 10px 24px; }

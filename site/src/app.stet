@@ -13,6 +13,7 @@ import ./views/line_map
 import ./views/method { Method }
 import ./views/origins_panel { OriginsPanel }
 import ./views/remedies_panel { RemediesPanel }
+import ./views/what_if_notice { WhatIfNotice }
 
 fn cancel_drags() {
   line_map.cancel_drag()
@@ -29,6 +30,7 @@ view Page() {
         <Icon name={icons.dices}/>"Invent another month"
       </button>
     </header>
+    if selection.is_what_if { <WhatIfNotice/> }
     <div class="sidebar" on.scroll={line_map.follow_scroll()}><Controls/></div>
     <main>
       if selection.service.routes.is_empty() {

@@ -7,12 +7,13 @@ import ./selection
 pub live month = invent_month(selection.month_number)
 
 // The days that the page shows, with whatever remedies are on.
-pub live days = if selection.remedies.is_empty() { @month.days } else { @month.run_again(selection.remedies) }
+pub live days = if selection.is_what_if { @month.run_again(selection.remedies) } else { @month.days }
 
 pub live gaps_by_day =
   @days.map(day => day_gaps(day, selection.service, selection.journey.from, :street))
 
 pub live street_gaps = @gaps_by_day.flatten()
+pub live gaps_as_ran = all_gaps(@month.days, selection.service, selection.journey.from, :street)
 pub live timetable_gaps = all_gaps(@days, selection.service, selection.journey.from, :timetable)
 
 pub live chosen_gaps = brushed(@street_gaps, selection.hours)

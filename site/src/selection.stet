@@ -29,6 +29,7 @@ pub table Certainty | label: Str | percent: Percent {
 
 pub var certainty = Certainty.good
 
+pub live is_what_if = not @remedies.is_empty()
 pub live service = Service(@journey, @wanted_routes)
 
 pub fn set_journey(chosen: Journey?) {
@@ -53,6 +54,8 @@ pub fn switch_remedy(switched: Remedy, is_on: Bool) {
   @remedies = Remedy.all.filter(remedy => if remedy == switched { is_on } else { @remedies.has(remedy) })
 }
 
+pub fn drop_remedies() { @remedies = [] }
+
 pub fn next_month() { @month_number = @month_number +% 1 }
 
 task keep_in_address {
@@ -62,5 +65,5 @@ task keep_in_address {
   await sleep(300ms)
   (range, routes) = (link.write_hours(@hours), link.write_routes(@wanted_routes))
   as_ran: Href = "?from={@journey.from.name}&to={@journey.to.name}&hours={range}&routes={routes}&month={@month_number}"
-  router.replace(if @remedies.is_empty() { as_ran } else { "{as_ran}&try={link.write_remedies(@remedies)}" })
+  router.replace(if @is_what_if { "{as_ran}&try={link.write_remedies(@remedies)}" } else { as_ran })
 }

@@ -1,5 +1,6 @@
 // How figures are written. One that can't be worked out is shown as a dash.
 import ./rules/hours { Hours }
+import ./rules/remedies { Remedy }
 import ./rules/town { Route }
 import ./rules/tracing { Stretch }
 
@@ -54,6 +55,8 @@ pub fn routes_name(routes: [Route]) -> Text {
   if numbers.size == 1 { return "route {last}" }
   "routes {numbers[..numbers.size - 1].join(", ")} and {last}"
 }
+
+pub fn remedies_name(remedies: [Remedy]) -> Text { remedies.map(remedy => remedy.title).join(" + ") }
 
 expect minutes(375.0 + 3.0) == "6.3" and minutes(none) == "–"
 expect as_printed(375.0 + 3.0) == 63 and as_printed(2.0) == 0 and from_tenths(210) == "21.0"

@@ -11,6 +11,8 @@ p, h2, dl, dd { margin: 0; }
 
 .trip { color: var(--sign-lamp); font-size: 0.9rem; font-weight: 600; }
 
+.what-if { justify-self: start; padding: 4px 12px; border-radius: 8px; background: var(--sign-lamp); color: #16233a; font-weight: 700; }
+
 h2 { color: inherit; font-family: var(--font-heading); font-size: clamp(1.45rem, 2.7vw, 2.3rem); line-height: 1.18; }
 h2 span { display: block; }
 h2 em { color: #ff8a63; font-style: normal; white-space: nowrap; }

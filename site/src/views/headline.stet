@@ -2,7 +2,7 @@
 import ../figures
 import ../rules/waits { average_gap, average_wait, share_waiting_over }
 import ../selection
-import ../words { as_printed, hours_name, minutes, percent, routes_name }
+import ../words { as_printed, hours_name, minutes, percent, remedies_name, routes_name }
 
 pub view Headline() {
   live gap = average_gap(figures.chosen_gaps)
@@ -16,9 +16,21 @@ pub view Headline() {
       "{selection.journey.from.title} to {selection.journey.to.title} · "
       "{routes_name(selection.service.routes)} · weekdays, {hours_name(selection.hours)}"
     </p>
+    if selection.is_what_if {
+      <p class="what-if">"What if: {remedies_name(selection.remedies)}"</p>
+    }
     <h2>
       "A bus every {minutes(@gap)} minutes sounds like a wait of {minutes(@if_even)}. "
-      <span>"Riders wait " <em>"{minutes(@felt)} minutes"</em> "."</span>
+      if selection.is_what_if {
+        as_ran = average_wait(figures.gaps_as_ran, selection.hours)
+        <span>
+          "Riders would wait "
+          <em>"{minutes(@felt)} minutes"</em>
+          ", against {minutes(as_ran)} as it ran."
+        </span>
+      } else {
+        <span>"Riders wait " <em>"{minutes(@felt)} minutes"</em> "."</span>
+      }
     </h2>
     <dl class="waits">
       <Wait label="Wait by the timetable" seconds={@promised} longest={@longest}/>

@@ -1,4 +1,5 @@
 import test_tabs { css, open_blank_tab, open_tab }
+import ../model { Question, as_minutes }
 
 with test_tabs
 
@@ -45,4 +46,21 @@ test "in every hour, the explanation agrees with the figures that are printed ab
   }
 
   expect seen.size == 3
+}
+
+test "a what-if names its remedies, and gives the wait as it ran" {
+  tab = open_tab("/?try=lane-bridge")
+  expect tab.texts(css(".headline .what-if"))
+    == ["What if: Bridge down at the rush + Bus lane to North Bank"]
+  expect tab.texts(css(".headline h2 span"))
+    == ["Riders would wait 5.2 minutes, against 6.2 as it ran."]
+
+  tab.type("From", "Market")
+  tab.type("Start hour", "18")
+  as_ran = Question { from: :market, first_hour: 18 }.average_wait()
+  expect tab.has_text(css(".headline h2"), "against {as_minutes(as_ran)} as it ran.")
+
+  tab.click("Back to as it ran")
+  expect tab.count(css(".headline .what-if")) == 0
+  expect tab.texts(css(".headline h2 span")) == ["Riders wait {as_minutes(as_ran)} minutes."]
 }

@@ -1,6 +1,6 @@
 /* The switches never come below the table, whose last row comes and goes as they're used. */
 .switches-and-table { display: flex; flex-wrap: wrap; gap: 20px 32px; align-items: start; }
-.switches { display: grid; flex: 1 1 280px; gap: 14px; }
+.switches { display: grid; flex: 1 1 280px; gap: 14px; padding-top: 6px; }
 .switches-and-table > .stack { flex: 2 1 420px; min-width: 0; }
 
 .switch label { font-weight: 600; }
@@ -16,4 +16,4 @@
 .remedies :global(:is(td, th)) { padding-inline: 5px; }
 
 /* A row is as tall with a change under its figure as without, so that a brush doesn't shake the table. */
-.remedies :global(td) { height: 3.3rem; padding-block: 4px; }
+.remedies :global(td) { height: 3.4rem; padding-block: 8px 2px; vertical-align: top; }
