@@ -14,6 +14,7 @@ import ./views/method { Method }
 import ./views/origins_panel { OriginsPanel }
 import ./views/remedies_panel { RemediesPanel }
 import ./views/what_if_notice { WhatIfNotice }
+import ./what_if
 
 fn cancel_drags() {
   line_map.cancel_drag()
@@ -22,7 +23,7 @@ fn cancel_drags() {
 }
 
 view Page() {
-  <div class="dashboard" on.keydown.escape={cancel_drags()}>
+  <div class="dashboard" on.keydown.escape={cancel_drags()} on.pointerup={what_if.follow_brushes()} on.pointercancel={what_if.follow_brushes()}>
     <header class="masthead">
       <h1><Icon name={icons.bus_front}/>"The Wait Riders Feel"</h1>
       <p>"Twenty invented weekdays on an invented town’s buses"</p>
@@ -31,7 +32,7 @@ view Page() {
       </button>
     </header>
     if selection.is_what_if { <WhatIfNotice/> }
-    <div class="sidebar" on.scroll={line_map.follow_scroll()}><Controls/></div>
+    <div class="sidebar" on.scroll={line_map.follow_scroll()} on.pointerdown={what_if.hold_brushes()}><Controls/></div>
     <main>
       if selection.service.routes.is_empty() {
         <NoService/>

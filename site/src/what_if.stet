@@ -1,5 +1,7 @@
 // What the month comes to for the reader's trip, as it ran and with remedies.
 import ./figures
+import ./rules/hours { Hours }
+import ./rules/journey { Service }
 import ./rules/remedies { Remedy }
 import ./rules/savings { Outcome, outcome }
 import ./rules/trips { Day }
@@ -8,8 +10,31 @@ import ./selection
 // These runs depend on the month alone, so no brush has to wait for one.
 live runs = Remedy.all.map(remedy => (remedy, figures.month.run_again([remedy])))
 
+data Brushes { service: Service, hours: Hours }
+
+live chosen = Brushes { service: selection.service, hours: selection.hours }
+
+// Measuring six or seven months at every step of a drag would make it stutter. So while a pointer
+// is down on the controls, the outcomes keep these brushes, and catch up when it rests or lifts.
+var held: Brushes? = none
+
+live brushes = if @held is some(held) and not held.service.routes.is_empty() { held } else { @chosen }
+
+pub live is_behind = @brushes != @chosen
+
+pub fn hold_brushes() { @held = @chosen }
+pub fn follow_brushes() { @held = none }
+
+task catch_up {
+  run while @held is not none
+  restart on @chosen
+
+  await sleep(250ms)
+  hold_brushes()
+}
+
 fn outcome_of(days: [Day]) -> Outcome {
-  outcome(days, selection.service, selection.hours, selection.certainty.percent)
+  outcome(days, @brushes.service, @brushes.hours, selection.certainty.percent)
     else panic("a route that's chosen has riders in every hour")
 }
 

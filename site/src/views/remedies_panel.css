@@ -17,3 +17,5 @@
 
 /* A row is as tall with a change under its figure as without, so that a brush doesn't shake the table. */
 .remedies :global(td) { height: 3.4rem; padding-block: 8px 2px; vertical-align: top; }
+
+.remedies[aria-busy="true"] :is(.finding, .stack) { opacity: 0.4; }

@@ -8,7 +8,7 @@ import ../what_if
 import ../words { as_printed, from_tenths }
 
 pub view RemediesPanel() {
-  <section class="panel remedies">
+  <section class="panel remedies" aria-busy={what_if.is_behind}>
     <h2>"What would help"</h2>
     <Finding/>
     <div class="switches-and-table">

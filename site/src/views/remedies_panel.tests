@@ -4,9 +4,10 @@ import ../rules/gaps { cancellations }
 import ../rules/invent { invent_month }
 import ../rules/journey { Journey, Service }
 import ../rules/remedies { Remedy }
-import ../rules/town { Route }
+import ../rules/town { Route, Stop }
 import ../rules/trips { Day }
 import ../words { clock_time, day_name }
+import ./map_layout { place }
 
 with test_tabs
 
@@ -238,4 +239,65 @@ fn on_the_road(day: Day, now: Int) -> List<Text> {
   day.trips
     .filter(trip => trip.route != :twenty_two and trip.whereabouts(now) is not none)
     .map(trip => "{trip.route.number}")
+}
+
+fn point_at(tab: BrowserTab, stop: Stop) {
+  tab.point_at(css(".line-map"), place(stop).x, place(stop).y)
+}
+
+fn is_behind(tab: BrowserTab) -> Bool { tab.attribute(css(".remedies"), "aria-busy") == "true" }
+
+test "the panel doesn't hold up a drag, and catches up when the pointer rests or lifts" {
+  tab = open_tab("/")
+  point_at(tab, :central)
+  tab.pointer_down()
+  point_at(tab, :hospital)
+  expect tab.texts(css(".headline em")) == ["6.7 minutes"]
+  expect is_behind(tab) and table_rows(tab) == opening_rows
+
+  wait(300ms)
+  expect not is_behind(tab) and table_rows(tab)[0].starts_with("As it ran: 6.7 14.8")
+
+  point_at(tab, :market)
+  expect is_behind(tab)
+  tab.pointer_up()
+  expect not is_behind(tab)
+  expect table_rows(tab) == table_rows(open_tab("/?from=market&to=central"))
+}
+
+test "a drag may rest where no bus goes, and then go on" {
+  tab = open_tab("/")
+  point_at(tab, :cannery)
+  tab.pointer_down()
+  point_at(tab, :airport)
+  wait(300ms)
+  expect tab.is_visible("No bus goes from Cannery to Airport")
+  point_at(tab, :harbor)
+  expect not is_behind(tab)
+  expect table_rows(tab) == table_rows(open_tab("/?from=cannery&to=harbor"))
+}
+
+test "the panel doesn't hold up a drag across the hours, and is right after one that's given up" {
+  tab = open_tab("/")
+  tab.finger_down(css(".hour-bars"), 10.0, 30.0)
+  tab.finger_move(css(".hour-bars"), 100.0, 30.0)
+  expect is_behind(tab)
+  tab.press("escape")
+  tab.finger_up()
+  expect not is_behind(tab) and table_rows(tab) == opening_rows
+}
+
+test "the panel doesn't hold up a drag of the slider" {
+  tab = open_tab("/")
+  tab.resize(1280, 900)
+
+  // The thumb for 4 pm is ten sixteenths of the way along.
+  (brush, thumb) = (tab.bounding_box(css(".hour-brush")), tab.bounding_box("Start hour"))
+  y = thumb.y + thumb.height / 2.0 - brush.y
+  tab.point_at(css(".hour-brush"), brush.width * 0.62, y)
+  tab.pointer_down()
+  tab.point_at(css(".hour-brush"), 9.0, y)
+  expect tab.value("Start hour") == "6" and is_behind(tab)
+  tab.pointer_up()
+  expect not is_behind(tab)
 }
