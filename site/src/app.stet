@@ -23,7 +23,12 @@ fn cancel_drags() {
 }
 
 view Page() {
-  <div class="dashboard" on.keydown.escape={cancel_drags()} on.pointerup={what_if.follow_brushes()} on.pointercancel={what_if.follow_brushes()}>
+  <div
+    class="dashboard"
+    on.keydown.escape={cancel_drags()}
+    on.pointerup={what_if.follow_brushes()}
+    on.pointercancel={what_if.follow_brushes()}
+  >
     <header class="masthead">
       <h1><Icon name={icons.bus_front}/>"The Wait Riders Feel"</h1>
       <p>"Twenty invented weekdays on an invented town’s buses"</p>
@@ -32,7 +37,13 @@ view Page() {
       </button>
     </header>
     if selection.is_what_if { <WhatIfNotice/> }
-    <div class="sidebar" on.scroll={line_map.follow_scroll()} on.pointerdown={what_if.hold_brushes()}><Controls/></div>
+    <div
+      class="sidebar"
+      on.scroll={line_map.follow_scroll()}
+      on.pointerdown={what_if.hold_brushes()}
+    >
+      <Controls/>
+    </div>
     <main>
       if selection.service.routes.is_empty() {
         <NoService/>

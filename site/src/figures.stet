@@ -7,7 +7,11 @@ import ./selection
 pub live month = invent_month(selection.month_number)
 
 // The days that the page shows, with whatever remedies are on.
-pub live days = if selection.is_what_if { @month.run_again(selection.remedies) } else { @month.days }
+pub live days = if selection.is_what_if {
+  @month.run_again(selection.remedies)
+} else {
+  @month.days
+}
 
 pub live gaps_by_day =
   @days.map(day => day_gaps(day, selection.service, selection.journey.from, :street))

@@ -51,7 +51,8 @@ pub fn toggle_route(route: Route) {
 pub fn want_every_route() { @wanted_routes = Route.all.list() }
 
 pub fn switch_remedy(switched: Remedy, is_on: Bool) {
-  @remedies = Remedy.all.filter(remedy => if remedy == switched { is_on } else { @remedies.has(remedy) })
+  @remedies =
+    Remedy.all.filter(remedy => if remedy == switched { is_on } else { @remedies.has(remedy) })
 }
 
 pub fn drop_remedies() { @remedies = [] }

@@ -18,7 +18,11 @@ live chosen = Brushes { service: selection.service, hours: selection.hours }
 // is down on the controls, the outcomes keep these brushes, and catch up when it rests or lifts.
 var held: Brushes? = none
 
-live brushes = if @held is some(held) and not held.service.routes.is_empty() { held } else { @chosen }
+live brushes = if @held is some(held) and not held.service.routes.is_empty() {
+  held
+} else {
+  @chosen
+}
 
 pub live is_behind = @brushes != @chosen
 

@@ -56,7 +56,9 @@ pub fn routes_name(routes: [Route]) -> Text {
   "routes {numbers[..numbers.size - 1].join(", ")} and {last}"
 }
 
-pub fn remedies_name(remedies: [Remedy]) -> Text { remedies.map(remedy => remedy.title).join(" + ") }
+pub fn remedies_name(remedies: [Remedy]) -> Text {
+  remedies.map(remedy => remedy.title).join(" + ")
+}
 
 expect minutes(375.0 + 3.0) == "6.3" and minutes(none) == "–"
 expect as_printed(375.0 + 3.0) == 63 and as_printed(2.0) == 0 and from_tenths(210) == "21.0"

@@ -74,6 +74,7 @@ type Street { rng: Rng?, lifts: List<Lift>, crowding: F64, remedies: List<Remedy
 
 // The days as they ran, and the luck that each one had.
 pub type Month { pub readonly days: List<Day>, luck: List<Luck> }
+  claim @luck.size == @days.size
 
 // The same number always gives the same month.
 pub fn invent_month(number: Int) -> Month {
@@ -125,10 +126,24 @@ fn Street.draws_a_cancellation(edit self) -> Bool {
 
 // The same days, with the same luck.
 pub fn Month.run_again(self, remedies: [Remedy]) -> List<Day> {
+  claim result.size == @days.size and every day in result { day.has_every_rider_in_a_gap() }
+
   @luck.map(luck => luck.run_again(remedies))
 }
 
+// If a route's first few trips were canceled, holding could keep its next from a stop until after
+// 6 am. The riders who were there by then would go uncounted, so that day runs without it.
 fn Luck.run_again(self, remedies: [Remedy]) -> Day {
+  claim result.has_every_rider_in_a_gap()
+
+  day = @run_with(remedies)
+  if day.leaves_nobody_out() { return day }
+  unheld = @run_with(remedies.filter(remedy => remedy != :hold))
+  if not unheld.leaves_nobody_out() { panic("only holding delays a bus for that long") }
+  unheld
+}
+
+fn Luck.run_with(self, remedies: [Remedy]) -> Day {
   lifts = @lifts.filter(lift => not (remedies.has(:bridge) and overlaps_a_rush(lift.from, lift.to)))
   var street = Street { rng: none, lifts, crowding: @crowding, remedies }
   trips = timetable()

@@ -139,3 +139,25 @@ test "the remedies act on the day that was kept, in a month where one was invent
   expect runs.map(days => bunched_pairs(days, to_hospital(), whole_day).size)
     == [306, 280, 267, 155, 209]
 }
+
+fn riders_at_hospital(day: Day) -> Int {
+  service = Service(Journey { from: :hospital, to: :harbor }, [:nine])
+  all_riders(day_gaps(day, service, :hospital, :street), whole_day)
+}
+
+test "a day isn't invented afresh when holding makes its first 9 finish after 6 am" {
+  (number, index) = each((48_600, 18), (138_914_403, 6))
+  (_, luck) = invent_day(random.stream(number, index))
+  day = luck.run_again([:hold])
+  expect day == luck.run_with([:hold]) and not day.covers_the_hours()
+  expect riders_at_hospital(day) == 16 * 3600
+}
+
+test "no bus is held on a day when that would leave riders uncounted" {
+  // Holding brings this day's first 9 to Hospital at 5:59:54, so it takes only a few more riders.
+  (_, close_call) = invent_day(random.stream(138_914_403, 6))
+  luck = Luck { ..close_call, crowding: close_call.crowding + 0.05 }
+  expect riders_at_hospital(luck.run_with([:bridge, :hold])) < 16 * 3600
+  expect luck.run_again([:bridge, :hold]) == luck.run_with([:bridge])
+  expect riders_at_hospital(luck.run_again([:bridge, :hold])) == 16 * 3600
+}

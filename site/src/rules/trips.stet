@@ -62,6 +62,43 @@ fn Trip.is_within(self, from: Int, to: Int) -> Bool {
   })
 }
 
+// Whether the bus ran a whole trip, and had come by 6 am to each stop where a rider could board it.
+spec fn Trip.ran_ahead_of_riders(self) -> Bool {
+  every stop: Stop {
+    if is_listed(@route, stop) {
+      @actual?.get(stop) is some(at) and (at <= 6 * 3600 or stop == @route.last_stop)
+    }
+  }
+}
+
+// This asks a little less than `has_early_and_late_buses`, since a remedy can keep a route's early
+// bus from its last stop until after 6 am, and nobody waits there.
+pub spec fn Day.has_every_rider_in_a_gap(self) -> Bool {
+  every route: Route {
+    (any trip in @trips { trip.route == route and trip.ran_ahead_of_riders() })
+      and (any trip in @trips {
+        trip.route == route and trip.ran_between(22 * 3600, 48 * 3600)
+      })
+  }
+}
+
+pub fn Day.leaves_nobody_out(self) -> Bool {
+  claim result == @has_every_rider_in_a_gap()
+
+  Route.all.all(route => {
+    @trips.any(trip => trip.route == route and trip.is_ahead_of_riders())
+      and @has_run(route, whole_day.end(), latest_second)
+  })
+}
+
+fn Trip.is_ahead_of_riders(self) -> Bool {
+  claim result == @ran_ahead_of_riders()
+
+  @route.stops().all(stop => {
+    @time_at(stop, :street) is some(at) and (at <= whole_day.start() or stop == @route.last_stop)
+  })
+}
+
 // A bus is this fraction of the way from one stop to the next.
 pub data Whereabouts { from: Stop, to: Stop, fraction: F64 }
 

@@ -112,9 +112,11 @@ pub proof fn brush_keeps_the_wait(gaps: [Gap], hours: Hours) {
   claim identical(average_wait(brushed(gaps, hours), hours), average_wait(gaps, hours))
 }
 
-// On a day like those that are invented, everyone who turns up in the hours is counted, and once.
+// On a day like those that are invented or run again, everyone who turns up in the hours is
+// counted, and once.
 pub proof fn counts_every_rider(day: Day, service: Service, hours: Hours) {
-  require day.has_early_and_late_buses(), service.routes.size > 0
+  require day.has_early_and_late_buses() or day.has_every_rider_in_a_gap()
+  require service.routes.size > 0
 
   spec gaps = day_gaps(day, service, service.journey.from, :street)
   claim head_count(gaps, hours) == (hours.to - hours.from) * 3600
