@@ -32,6 +32,8 @@ pub fn write_remedies(remedies: [Remedy]) -> Text { remedies.map(remedy => remed
 
 // They come back in their usual order, without any name that's unknown or repeated.
 pub fn read_remedies(text: Str?) -> List<Remedy> {
+  claim every i in 1..result.size { Int(result[i - 1]) < Int(result[i]) }
+
   names = (text else "").split('-').list()
   Remedy.all.filter(remedy => names.has(remedy.name))
 }

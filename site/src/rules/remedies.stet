@@ -22,5 +22,13 @@ pub fn overlaps_a_rush(from: F64, to: F64) -> Bool {
 
 // When a held bus leaves, if it's `ready` at one second and the bus in front leaves at another.
 pub fn held_until(ready: F64, front_leaves: F64) -> F64 {
+  // No bus is sent off early, kept for over three minutes, or kept once it's six behind.
+  spec are_times = ready.is_finite() and front_leaves.is_finite()
+  claim if are_times { ready <= result <= ready + 180.0 }
+  claim if are_times and result > ready { result <= front_leaves + 360.0 }
+
+  // It leaves closer than six minutes behind only if its three are up.
+  claim if are_times and result < front_leaves + 360.0 { result == ready + 180.0 }
+
   max(ready, min(front_leaves + held_spacing, ready + longest_hold))
 }
