@@ -42,7 +42,7 @@ The brief left these open:
 - A pair that meets at its last shared stop is left out of the share that stayed. One that's bunched at its first shared stop is listed under leaving or merging, for Began, Lost most and Met alike, and its story names no loss. Any other pair's story names the stretch where it lost the most, and the loss in minutes to one decimal, so a loss of a second or two reads as 0.0.
 - A stretch has a row in the table if any of those three counts is above 0. The finding names the stretch where the most pairs began and the one where the most lost the most, each with its share of all the pairs. In a tie, it's the higher row in the table's usual order. Clicking a stretch, and the note on the map, go by where pairs began.
 - The day's chart draws all the stops that the routes share, and shades only the pairs that the chosen stops and hours pick.
-- Every route runs a whole trip by 6 am and another from 10 pm on, so every rider has a bus to wait for. A day on which all of those are canceled, in about one month in a thousand, is invented again.
+- As it ran, every route has a whole trip by 6 am and another from 10 pm on, so every rider has a bus to wait for. A day on which all of those are canceled, in about one month in a thousand, is invented again.
 
 ## The remedies
 
@@ -65,6 +65,14 @@ These must always hold:
 
 The finding names the single remedy that cuts the wait most, the one that cuts the trip most, and any that makes the trip longer. It compares figures as they're printed, and a tie goes to the earlier remedy. If none cuts a figure, it says so.
 
+The ticket left these open:
+
+- A lift that ends just as a rush begins, or begins just as one ends, doesn't overlap it.
+- A held bus goes by when the one in front really left, with any hold of its own. The day's first bus for each last stop isn't held.
+- Rule 4 outranks holding. If holding kept a route's first bus from a stop until after 6 am, the riders who were there by then would go uncounted, so that one day runs without it. No month is known in which that happens.
+- An arrow in the table gives the change between the two figures as they're printed.
+- While a brush is being dragged, the table and its finding fade, and catch up when the pointer lifts or has rested for a quarter of a second.
+
 There are two limits. The savings are the invented town's, and no forecast for a real one. And waits still go by arrivals, so someone who turns up while a bus is held waits for the next.
 
 ## What's proved, and what's tested
@@ -85,8 +93,8 @@ These are proved of the functions in site/src/rules, for any input on which they
 
 **Waits**
 
-- A gap's riders are those who turn up within both it and the hours, one in the middle of each second. The average wait, and the share who wait longer than a limit, are what you'd get by taking those riders one at a time. Brushing the gaps first doesn't change the average wait.
-- On an invented day with any route chosen, the gaps on the street have exactly one rider for each second of the hours. That rests on each route having an early bus and a late one, which is checked as each day is invented.
+- A gap's riders are those who turn up within both it and the hours, one in the middle of each second. The average wait, the average trip, and the share who wait longer than a limit, are what you'd get by taking those riders one at a time. Brushing the gaps first doesn't change the average wait.
+- On an invented day, with or without remedies and with any route chosen, the gaps on the street have exactly one rider for each second of the hours. That rests on each route having an early bus and a late one, which is checked as each day is invented or run again.
 - The time to allow is the fewest whole minutes that are enough for the chosen share of riders, again taken one at a time, as they are for the share who'd be late. Wanting to be surer never means allowing less.
 - Someone who turns up in a gap is given the bus that ends it.
 
@@ -100,6 +108,12 @@ These are proved of the functions in site/src/rules, for any input on which they
 - A stretch between two stops is a road that both buses' routes take, if each bus called at just its route's stops. That the invented ones do is only tested.
 - Each pair is counted once under the stretch where it began, once under the one where it lost the most, and once under the one where it met, so all three columns add up to the number of pairs. No stretch has two rows, and no row has three zeros. The counts of those that stayed and parted are the traces' own. No stretch has more under Began, or under Lost most, than the one that's picked as that column's worst.
 
+**Remedies**
+
+- Given when a bus is ready and when the one in front leaves, holding never sends it off early, keeps it over three minutes or keeps it once it's six behind. It leaves closer than that only if its three are up. Which bus is in front is only tested.
+- Given the printed figures, the biggest cut is the lowest, and the earliest in a tie. It's always lower than as it ran, and there's none just if no figure is. The remedies that make a figure worse are just those with a higher one.
+- The remedies that are read from a link are in their usual order, and none is there twice.
+
 **Checked as the page runs,** wherever the compiler hasn't proved them: that a time, a range of hours and a journey are valid, that no sum overflows, that the rider's story and the time to allow have a bus to go by, and that a pair which was found has a stop where it met. A failure there is a panic, and not a wrong figure.
 
 **Only tested:**
@@ -107,12 +121,14 @@ These are proved of the functions in site/src/rules, for any input on which they
 - What the page passes to those functions and draws from them. That includes counting each day's gaps just once in the month, halving the average gap, choosing what counts as a long gap, the worst stretches' shares of the pairs, and rounding a figure to print it.
 - Which explanation the headline and the chart of gaps give, the words of a pair's story, and that the table fits a phone 360 pixels wide.
 - The order of the table's rows and the grid's, and which stretch is the worst in a tie.
+- The rest of running a month again. On generated days and remedies, no arrival changes upstream of where they act, the same trips are canceled unless all are run, and a day with no remedy comes out the same to the second. What each remedy does further down is checked against the ticket's figures, and three months' arrivals against what they were before there were remedies.
+- That each row of "What would help" agrees with the rest of the page, the finding's words, the what-if's headline and notice, and that the panel fits a phone.
 - The timetable, the rest of the invented data, the links, the gestures and the buses on the map.
 
-The page tests read back the figures and the charts, and compare them with site/src/model.tests, a slow model that sends riders to the stop one at a time. They do that for several choices of stops, hours, routes and month.
+The page tests read back the figures and the charts, and compare them with site/src/model.tests, a slow model that sends riders to the stop one at a time. They do that for several choices of stops, hours, routes, month and remedies. The model takes its days from the page's own code, so it checks the measuring and not the inventing.
 
 ## The code
 
-site/src/rules has the rules, with no vars or views. The state is in selection.stet, figures.stet, one_day.stet and bunches.stet, and site/src/views has a file for each chart.
+site/src/rules has the rules, with no vars or views. The state is in selection.stet, figures.stet, one_day.stet, bunches.stet and what_if.stet, and site/src/views has a file for each chart.
 
-The page uses Stet's look, icons, tooltips, range slider and data table. Stet has no part for charts, so those are drawn here. It leaves extra/gestures and extra/zoomable, which pan and zoom, since these drags select. It leaves widgets/tabs too, since the strip of days is a small chart whose bars are buttons.
+The page uses Stet's look, icons, tooltips, range slider and data table. Stet has no part for charts, so those are drawn here. It leaves extra/gestures and extra/zoomable, which pan and zoom, since these drags select. It leaves widgets/tabs too, since the strip of days is a small chart whose bars are buttons, and widgets/toasts, since the what-if's notice must stay until the remedies are off and a toast can be dismissed.

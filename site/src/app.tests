@@ -238,3 +238,18 @@ test "Tab reaches everything that has a tooltip" {
 
   expect reached > 0 and reached == tab.count(css("[data-tip]:not(.bin)"))
 }
+
+test "how it's measured gives the remedies' rules and their two limits" {
+  tab = open_tab("/")
+  for words in [
+    "one half",
+    "7 to 9 am or 4 to 7 pm",
+    "22 seconds",
+    "half as long",
+    "3 minutes at most",
+    "the invented town’s",
+    "waits for the next",
+  ] {
+    expect tab.has_text(css(".method"), words)
+  }
+}

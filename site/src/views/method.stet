@@ -37,6 +37,27 @@ pub view Method() {
         "It’s all invented. Buses meet traffic, a drawbridge and the crowds at Market, and about one in "
         "25 is canceled. A late bus has more people to load, and the bunches grow by themselves."
       </Note>
+      <Note title="Remedies">
+        "A remedy runs the same month again: the same lifts, crowding and cancellations, and each "
+        "trip’s own luck at the terminal, on each stretch and at each stop. No day is invented afresh. "
+        "Knock-on effects follow, so a bus after a shorter gap loads fewer people. Savings don’t add "
+        "up, so several remedies are run together."
+      </Note>
+      <Note title="Trips, bridge and lane">
+        "With every trip run, none is canceled, and a restored one has middling luck: each of its "
+        "random draws is one half. With the bridge down, a lift that overlaps 7 to 9 am or 4 to 7 pm "
+        "at all doesn’t happen. With a bus lane, traffic from Market to North Bank is an ordinary "
+        "street’s, which adds up to 22 seconds at a quiet hour in place of 200."
+      </Note>
+      <Note title="Doors and holding">
+        "At all doors, each rider takes half as long to board, everywhere. With holding, a bus that "
+        "would otherwise leave Library waits until 6 minutes after the departure of the bus that "
+        "arrived before it for the same last stop, but for 3 minutes at most."
+      </Note>
+      <Note title="Two limits">
+        "The savings are the invented town’s, and no forecast for a real one. And waits still go by "
+        "arrivals, so someone who turns up while a bus is held waits for the next."
+      </Note>
     </dl>
   </section>
 }
