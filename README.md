@@ -65,7 +65,7 @@ These must always hold:
 
 The finding names the single remedy that cuts the wait most, the one that cuts the trip most, and any that makes the trip longer. It compares figures as they're printed, and a tie goes to the earlier remedy. If none cuts a figure, it says so.
 
-The ticket left these open:
+These were left open:
 
 - A lift that ends just as a rush begins, or begins just as one ends, doesn't overlap it.
 - A held bus goes by when the one in front really left, with any hold of its own. The day's first bus for each last stop isn't held.
@@ -121,7 +121,7 @@ These are proved of the functions in site/src/rules, for any input on which they
 - What the page passes to those functions and draws from them. That includes counting each day's gaps just once in the month, halving the average gap, choosing what counts as a long gap, the worst stretches' shares of the pairs, and rounding a figure to print it.
 - Which explanation the headline and the chart of gaps give, the words of a pair's story, and that the table fits a phone 360 pixels wide.
 - The order of the table's rows and the grid's, and which stretch is the worst in a tie.
-- The rest of running a month again. On generated days and remedies, no arrival changes upstream of where they act, the same trips are canceled unless all are run, and a day with no remedy comes out the same to the second. What each remedy does further down is checked against the ticket's figures, and three months' arrivals against what they were before there were remedies.
+- The rest of running a month again. On generated days and remedies, no arrival changes upstream of where they act, the same trips are canceled unless all are run, and a day with no remedy comes out the same to the second. What each remedy does further down is checked against figures that the owner gave, and three months' arrivals against what they were before there were remedies.
 - That each row of "What would help" agrees with the rest of the page, the finding's words, the what-if's headline and notice, and that the panel fits a phone.
 - The timetable, the rest of the invented data, the links, the gestures and the buses on the map.
 

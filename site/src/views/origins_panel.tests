@@ -64,8 +64,10 @@ test "no column of the table is cut off, whichever it's sorted by" {
     tab.resize(width, 800)
     for column in ["Began", "Lost most", "Met", "Stayed", "Stretch"] {
       tab.click(css("th button", text: column))
-      (table, room) =
-        (tab.bounding_box(css("table")), tab.bounding_box(css(".table-and-pair > :first-child")))
+      (table, room) = (
+        tab.bounding_box(css(".origins table")),
+        tab.bounding_box(css(".table-and-pair > :first-child")),
+      )
       expect table.width <= room.width + 1.0
       expect not tab.overflows_horizontally(css("html, .origins :has(> table)"))
     }

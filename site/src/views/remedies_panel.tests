@@ -121,13 +121,15 @@ test "each row is what riders would find, sent to the stop one at a time" {
   }
 }
 
-test "the table fits a phone, even with four figures of pairs" {
-  tab = open_tab("/?from=union_square&to=central&hours=6-22")
-  tab.resize(360, 740)
-  expect not tab.overflows_horizontally(css("html"))
-  (panel, table) =
-    (tab.bounding_box(css(".remedies .stack")), tab.bounding_box(css(".remedies table")))
-  expect table.width <= panel.width
+test "the panel fits a phone and any wider window, even with four figures of pairs" {
+  set_time_limit(2m)
+  tab = open_tab("/?from=union_square&to=central&hours=6-22&try=trips-bridge-lane-doors-hold")
+  for width in [360, 561, 901, 1200, 1440] {
+    tab.resize(width, 740)
+    expect not tab.overflows_horizontally(css("html, .remedies, .remedies :has(> table)"))
+    expect tab.bounding_box(css(".remedies table")).width
+      <= tab.bounding_box(css(".remedies .stack")).width
+  }
 }
 
 fn switch(tab: BrowserTab, remedy: Remedy) { tab.click(role(:switch, remedy.title)) }
