@@ -17,6 +17,7 @@ It's written in Stet, whose pages are experimental, and it has been tried only i
 - **One day.** Pick a day, and point at its chart to be a rider who turns up then. Play moves the buses on the map.
 - **Bunches.** Click a stretch to step through the pairs that began closing up there.
 - **Remedies.** "What would help" shows what each would save. Switch some on, and the whole page shows the month with them, until "Back to as it ran".
+- **A summary.** "Copy summary", in the headline's panel, copies the main figures and a link, to paste into a letter.
 
 The address keeps the stops, hours, routes, month and remedies, so a link shows the same figures. It doesn't keep the day, the stretch, the pair or how sure the time to allow is, which start over.
 
@@ -61,7 +62,7 @@ These must always hold:
 - With no remedy on, every figure is the month's as it ran. With any on, rules 1 to 8 still hold.
 - No remedy changes the luck of a trip that ran, or any arrival upstream of where it acts.
 - Each row of "What would help" agrees with the rest of the page when just its remedies are on. "Your remedies together" is one run with them all, since savings don't add up.
-- A what-if is never shown as fact. The headline names the remedies and gives the wait as it ran, and a notice stays in view.
+- A what-if is never shown as fact. The headline names the remedies and gives the wait as it ran, and a notice stays in view. A summary that's copied names them and gives that wait too.
 
 The finding names the single remedy that cuts the wait most, the one that cuts the trip most, and any that makes the trip longer. It compares figures as they're printed, and a tie goes to the earlier remedy. If none cuts a figure, it says so.
 
@@ -74,6 +75,21 @@ These were left open:
 - While a brush is being dragged, the table and its finding fade, and catch up when the pointer lifts or has rested for a quarter of a second.
 
 There are two limits. The savings are the invented town's, and no forecast for a real one. And waits still go by arrivals, so someone who turns up while a bus is held waits for the next.
+
+## The summary
+
+"Copy summary" copies five lines of plain text, with ordinary spaces and no line break at the end: the trip, the average gap and the riders' wait, the time to allow at the chosen certainty, the bunched pairs and the stretch where the most began, and the page's whole address. "Copied." then shows beside the button, and a screen reader announces it. If the browser refuses, the page says so and shows the text to select. Either message, and that text, go once the summary would be different. Where no route makes the trip, there's no button.
+
+These must always hold:
+
+- Each figure in a summary is the one that the page prints at the moment of the press.
+- Its link is the address for the choices at that moment, even if one changed an instant before.
+
+These were left open:
+
+- With a remedy on, the usual words would pass a what-if off as fact, in a letter that has no notice. So the first line ends by naming the remedies as the headline does, the next three say "would", and the second gives the wait as it ran.
+- A message that has gone doesn't come back when the choices do.
+- The address doesn't keep the certainty, so the link opens at 9 in 10 whichever the third line gives.
 
 ## What's proved, and what's tested
 
