@@ -2,6 +2,7 @@
 import ./rules/gaps { all_gaps, brushed, day_gaps, longest }
 import ./rules/hours { Second }
 import ./rules/invent { invent_month }
+import ./rules/waits { average_gap, average_wait }
 import ./selection
 
 pub live month = invent_month(selection.month_number)
@@ -17,11 +18,16 @@ pub live gaps_by_day =
   @days.map(day => day_gaps(day, selection.service, selection.journey.from, :street))
 
 pub live street_gaps = @gaps_by_day.flatten()
-pub live gaps_as_ran = all_gaps(@month.days, selection.service, selection.journey.from, :street)
+live gaps_as_ran = all_gaps(@month.days, selection.service, selection.journey.from, :street)
 pub live timetable_gaps = all_gaps(@days, selection.service, selection.journey.from, :timetable)
 
 pub live chosen_gaps = brushed(@street_gaps, selection.hours)
 pub live promised_gaps = brushed(@timetable_gaps, selection.hours)
+
+// The headline's averages, in seconds.
+pub live gap = average_gap(@chosen_gaps)
+pub live wait = average_wait(@chosen_gaps, selection.hours)
+pub live wait_as_ran = average_wait(@gaps_as_ran, selection.hours)
 
 // By the timetable, nobody waits longer than this many seconds.
 pub live longest_promised: Second = longest(@promised_gaps)

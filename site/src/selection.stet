@@ -59,12 +59,17 @@ pub fn drop_remedies() { @remedies = [] }
 
 pub fn next_month() { @month_number = @month_number +% 1 }
 
+// The query for the choices as they are now. The browser's address follows it a moment later.
+pub fn query() -> Href {
+  (range, routes) = (link.write_hours(@hours), link.write_routes(@wanted_routes))
+  as_ran: Href = "?from={@journey.from.name}&to={@journey.to.name}&hours={range}&routes={routes}&month={@month_number}"
+  if @is_what_if { "{as_ran}&try={link.write_remedies(@remedies)}" } else { as_ran }
+}
+
 task keep_in_address {
   restart on @journey, @hours, @wanted_routes, @month_number, @remedies
 
   // Browsers limit how often the address may change, and a drag changes the choices very often.
   await sleep(300ms)
-  (range, routes) = (link.write_hours(@hours), link.write_routes(@wanted_routes))
-  as_ran: Href = "?from={@journey.from.name}&to={@journey.to.name}&hours={range}&routes={routes}&month={@month_number}"
-  router.replace(if @is_what_if { "{as_ran}&try={link.write_remedies(@remedies)}" } else { as_ran })
+  router.replace(query())
 }

@@ -1,14 +1,13 @@
 // The page's answer in a sentence, and the three waits that it compares.
 import ../figures
-import ../rules/waits { average_gap, average_wait, share_waiting_over }
+import ../rules/waits { average_wait, share_waiting_over }
 import ../selection
 import ../words { as_printed, hours_name, minutes, percent, remedies_name, routes_name }
 
 pub view Headline() {
-  live gap = average_gap(figures.chosen_gaps)
-  live felt = average_wait(figures.chosen_gaps, selection.hours)
+  live felt = figures.wait
   live promised = average_wait(figures.promised_gaps, selection.hours)
-  live if_even = @gap.map(seconds => seconds / 2.0)
+  live if_even = figures.gap.map(seconds => seconds / 2.0)
   live longest = max(@felt else 1.0, @if_even else 1.0)
 
   <section class="headline">
@@ -20,13 +19,12 @@ pub view Headline() {
       <p class="what-if">"What if: {remedies_name(selection.remedies)}"</p>
     }
     <h2>
-      "A bus every {minutes(@gap)} minutes sounds like a wait of {minutes(@if_even)}. "
+      "A bus every {minutes(figures.gap)} minutes sounds like a wait of {minutes(@if_even)}. "
       if selection.is_what_if {
-        as_ran = average_wait(figures.gaps_as_ran, selection.hours)
         <span>
           "Riders would wait "
           <em>"{minutes(@felt)} minutes"</em>
-          ", against {minutes(as_ran)} as it ran."
+          ", against {minutes(figures.wait_as_ran)} as it ran."
         </span>
       } else {
         <span>"Riders wait " <em>"{minutes(@felt)} minutes"</em> "."</span>
