@@ -3,6 +3,7 @@ import ../figures
 import ../rules/waits { average_wait, share_waiting_over }
 import ../selection
 import ../words { as_printed, hours_name, minutes, percent, remedies_name, routes_name }
+import ./copy_summary { CopySummary }
 
 pub view Headline() {
   live felt = figures.wait
@@ -39,6 +40,7 @@ pub view Headline() {
       <Explanation felt={tenths(@felt)} if_even={tenths(@if_even)}/>
       <LongWaits/>
     </p>
+    <CopySummary/>
   </section>
 }
 

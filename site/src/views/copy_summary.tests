@@ -1,0 +1,170 @@
+import test_tabs { BrowserTab, css, open_tab, role, wait }
+
+with test_tabs
+
+const opening_lines: List<Text> = [
+  "South Bank to Hospital, routes 4 and 9, weekdays from 4 pm to 7 pm, in an invented town.",
+  "A bus comes every 8.4 minutes on average, and riders wait 6.2 minutes.",
+  "Allow 29 minutes to be on time on 9 in 10 trips.",
+  "156 pairs of buses bunched, and 55% began closing up between Market and North Bank.",
+]
+
+// Where a test's tab finds the page.
+const origin = "https://page.test"
+const opening_address = "/?from=south_bank&to=hospital&hours=16-19&routes=4-9-22&month=1"
+
+// Splitting keeps a blank line, or a line break at the end, as a line of its own.
+fn five_lines(text: Str?) -> List<Text> {
+  lines: List<Text> =
+    (text else panic("there's no summary")).split('\n').list().map(line => "{line}")
+  expect lines.size == 5
+  lines
+}
+
+fn copy_lines(tab: BrowserTab) -> List<Text> {
+  tab.click("Copy summary")
+  expect message(tab) == "Copied."
+  five_lines(tab.copied())
+}
+
+fn message(tab: BrowserTab) -> Text { tab.texts(css(".headline [role=status]")).join("") }
+
+test "the opening page's summary is copied, and follows the certainty" {
+  tab = open_tab("/")
+  expect message(tab) == ""
+  lines = copy_lines(tab)
+  expect lines[..4] == opening_lines and lines[4] == "{origin}{opening_address}"
+
+  tab.click("19 in 20")
+  expect message(tab) == ""
+  expect copy_lines(tab)[2] == "Allow 34 minutes to be on time on 19 in 20 trips."
+}
+
+test "a press just after a change has the new figures and link, before the address does" {
+  tab = open_tab("/")
+  wait(1s)
+  tab.click("Invent another month")
+  lines = copy_lines(tab)
+  expect tab.address() == opening_address
+  expect lines[1..4] == [
+    "A bus comes every 8.5 minutes on average, and riders wait 6.4 minutes.",
+    "Allow 31 minutes to be on time on 9 in 10 trips.",
+    "180 pairs of buses bunched, and 56% began closing up between Market and North Bank.",
+  ]
+
+  expect lines[4].ends_with("&month=2")
+
+  // The address catching up doesn't change the summary.
+  wait(1s)
+  expect lines[4] == "{origin}{tab.address()}" and message(tab) == "Copied."
+}
+
+test "the summary is worded for no pairs, merging routes, thousands of pairs and one" {
+  (query, expected) = each(
+    (
+      "from=westfield&to=cannery&hours=21-22",
+      [
+        "Westfield to Cannery, route 9, weekdays from 9 pm to 10 pm, in an invented town.",
+        "A bus comes every 16.7 minutes on average, and riders wait 8.4 minutes.",
+        "Allow 18 minutes to be on time on 9 in 10 trips.",
+        "No buses bunched at these stops in these hours.",
+      ],
+    ),
+    (
+      "from=union_square&to=market&hours=16-19",
+      [
+        "Union Square to Market, routes 4, 9 and 22, weekdays from 4 pm to 7 pm, in an invented town.",
+        "A bus comes every 4.2 minutes on average, and riders wait 2.6 minutes.",
+        "Allow 8 minutes to be on time on 9 in 10 trips.",
+        "158 pairs of buses bunched, and 42% began closing up before their routes merged at Union Square.",
+      ],
+    ),
+    (
+      "from=union_square&to=central&hours=6-22",
+      [
+        "Union Square to Central Station, routes 4, 9 and 22, weekdays from 6 am to 10 pm, in an invented town.",
+        "A bus comes every 4.2 minutes on average, and riders wait 2.4 minutes.",
+        "Allow 25 minutes to be on time on 9 in 10 trips.",
+        "1,902 pairs of buses bunched, and 50% began closing up between Market and North Bank.",
+      ],
+    ),
+    (
+      "from=market&to=central&hours=8-9&routes=9",
+      [
+        "Market to Central Station, route 9, weekdays from 8 am to 9 am, in an invented town.",
+        "A bus comes every 16.9 minutes on average, and riders wait 9.4 minutes.",
+        "Allow 34 minutes to be on time on 9 in 10 trips.",
+        "1 pair of buses bunched, and it began closing up between Westfield and Cannery.",
+      ],
+    ),
+  )
+
+  expect copy_lines(open_tab("/?{query}"))[..4].join("\n") == expected.join("\n")
+}
+
+test "the link keeps the page's folder, and opens to the same summary" {
+  tab = open_tab("/buses/index.html?hours=7-9&month=3&unknown=1#top")
+  tab.click(css("button.route-4"))
+  lines = copy_lines(tab)
+  address = "/buses/index.html?from=south_bank&to=hospital&hours=7-9&routes=9-22&month=3"
+  expect lines[4] == "{origin}{address}"
+  wait(1s)
+  expect tab.address() == address
+  expect copy_lines(open_tab(address)) == lines
+}
+
+type Change = start | destination | hours | route | month | remedy | certainty
+
+fn make(tab: BrowserTab, change: Change) {
+  match change {
+    :start => tab.type("From", "Market")
+    :destination => tab.type("To", "Library")
+    :hours => tab.type("Start hour", "17")
+    :route => tab.click(css("button.route-4"))
+    :month => tab.click("Invent another month")
+    :remedy => tab.click(role(:switch, "Board at all doors"))
+    :certainty => tab.click("4 in 5")
+  }
+}
+
+test "the message goes with each change to the summary" {
+  set_time_limit(2m)
+  tab = open_tab("/")
+  var before = copy_lines(tab)
+  for change in Change.all {
+    make(tab, change)
+    expect message(tab) == ""
+    after = copy_lines(tab)
+    expect after != before
+    before = after
+  }
+}
+
+test "the message stays while the summary does, and doesn't come back once it has gone" {
+  tab = open_tab("/")
+  tab.click("Copy summary")
+  tab.click("9 in 10")
+  tab.click("North Bank → South Bank")
+  wait(1m)
+  expect message(tab) == "Copied."
+  expect copy_lines(tab)[..4] == opening_lines
+
+  tab.click("19 in 20")
+  tab.click("9 in 10")
+  expect message(tab) == ""
+}
+
+test "the button works by keyboard, and keeps the focus" {
+  tab = open_tab("/")
+  tab.focus("Copy summary")
+  tab.press(each("enter", "space"))
+  expect five_lines(tab.copied())[..4] == opening_lines
+  expect message(tab) == "Copied." and tab.is_focused("Copy summary")
+}
+
+test "there's no button where no route makes the trip" {
+  tab = open_tab(each("/?from=northgate&to=cannery", "/?routes=none"))
+  expect tab.is_visible(css(".no-service")) and not tab.is_visible("Copy summary")
+  tab.visit("/")
+  expect tab.is_visible("Copy summary")
+}
