@@ -1,11 +1,13 @@
 // The page's main figures as five lines of plain text, to paste into a letter.
+//
+// A letter has no notice, and may quote one line alone. So under a what-if, each line says so.
 import browser
 import ./bunches
 import ./figures
 import ./rules/allowance { minutes_to_allow }
 import ./rules/waits { ratio }
 import ./selection
-import ./words { hours_name, minutes, percent, routes_name, stretch_phrase }
+import ./words { hours_name, minutes, percent, remedies_name, routes_name, stretch_phrase }
 
 pub fn text() -> Text {
   [trip_line(), wait_line(), allowance_line(), bunches_line(), whole_address()].join("\n")
@@ -14,26 +16,35 @@ pub fn text() -> Text {
 fn trip_line() -> Text {
   stops = "{selection.journey.from.title} to {selection.journey.to.title}"
   routes = routes_name(selection.service.routes)
-  "{stops}, {routes}, weekdays from {hours_name(selection.hours)}, in an invented town."
+  trip = "{stops}, {routes}, weekdays from {hours_name(selection.hours)}, in an invented town."
+  if selection.is_what_if { "{trip} What if: {remedies_name(selection.remedies)}." } else { trip }
 }
 
 fn wait_line() -> Text {
   (gap, wait) = (minutes(figures.gap), minutes(figures.wait))
+  if selection.is_what_if {
+    return "A bus would come every {gap} minutes on average, and riders would wait {wait} minutes, "
+      + "against {minutes(figures.wait_as_ran)} as it ran."
+  }
+
   "A bus comes every {gap} minutes on average, and riders wait {wait} minutes."
 }
 
 fn allowance_line() -> Text {
   needed = minutes_to_allow(figures.street_gaps, selection.hours, selection.certainty.percent)
     else panic("a route that's chosen has riders in every hour")
-  "Allow {needed} minutes to be on time on {selection.certainty.label} trips."
+  allow = if selection.is_what_if { "Riders would allow" } else { "Allow" }
+  "{allow} {needed} minutes to be on time on {selection.certainty.label} trips."
 }
 
 fn bunches_line() -> Text {
-  worst = bunches.worst else return "No buses bunched at these stops in these hours."
+  (bunched, began) =
+    if selection.is_what_if { ("would bunch", "would begin") } else { ("bunched", "began") }
+  worst = bunches.worst else return "No buses {bunched} at these stops in these hours."
   count = bunches.pairs.size
   pairs = count.with_noun("pair", "pairs")
   share = if count == 1 { "it" } else { percent(ratio(worst.began, count)) }
-  "{pairs} of buses bunched, and {share} began closing up {stretch_phrase(worst.stretch)}."
+  "{pairs} of buses {bunched}, and {share} {began} closing up {stretch_phrase(worst.stretch)}."
 }
 
 // The query in the browser's own address may still be that of earlier choices.

@@ -1,4 +1,6 @@
 import test_tabs { BrowserTab, css, open_tab, role, wait }
+import ../model { Question, as_minutes }
+import ./line_map { point_at }
 
 with test_tabs
 
@@ -113,6 +115,74 @@ test "the link keeps the page's folder, and opens to the same summary" {
   expect copy_lines(open_tab(address)) == lines
 }
 
+test "a what-if's summary names its remedies, and gives the wait as it ran" {
+  gaps = Question { remedies: [:bridge, :lane] }.gaps()
+  gap = as_minutes(F64(gaps.sum()) / F64(gaps.size))
+  tab = open_tab("/")
+  tab.click(role(:switch, "Bus lane to North Bank"))
+  tab.click(role(:switch, "Bridge down at the rush"))
+  expect copy_lines(tab) == [
+    "{opening_lines[0]} What if: Bridge down at the rush + Bus lane to North Bank.",
+    "A bus would come every {gap} minutes on average, and riders would wait 5.2 minutes, against 6.2 as it ran.",
+    "Riders would allow 26 minutes to be on time on 9 in 10 trips.",
+    "96 pairs of buses would bunch, and 58% would begin closing up between Market and North Bank.",
+    "{origin}{opening_address}&try=bridge-lane",
+  ]
+
+  tab.click("Back to as it ran")
+  lines = copy_lines(tab)
+  expect lines[..4] == opening_lines and lines[4] == "{origin}{opening_address}"
+}
+
+test "a what-if with no pairs, or one, isn't put as fact either" {
+  (query, expected) = each(
+    (
+      "from=westfield&to=cannery&hours=21-22&try=trips",
+      "No buses would bunch at these stops in these hours.",
+    ),
+    (
+      "from=market&to=central&hours=8-9&routes=9&try=hold",
+      "1 pair of buses would bunch, and it would begin closing up between Westfield and Cannery.",
+    ),
+  )
+
+  expect copy_lines(open_tab("/?{query}"))[3] == expected
+}
+
+fn between(text: Str, before: Str, after: Str) -> Text {
+  rest = text.cut_text(before).1 else panic("no “{before}” in “{text}”")
+  rest.cut_text(after).0
+}
+
+// Reads each figure from the panel that prints it. There have to be several pairs.
+fn expect_the_pages_figures(tab: BrowserTab, lines: [Text]) {
+  headline = tab.texts(css(".headline h2"))[0]
+  expect between(lines[1], "every ", " ") == between(headline, "every ", " ")
+  expect between(lines[1], " wait ", "\n")
+    == between(headline.cut_text("Riders").1 else "", " wait ", "\n")
+
+  advice = tab.texts(css(".allowance .finding"))[0]
+  expect between(lines[2], "llow ", " ") == between(advice, "Allow ", " ")
+  expect between(lines[2], "on time on ", " trips") == between(advice, "on time on ", " trips")
+
+  finding = tab.texts(css(".origins .finding"))[0]
+  expect lines[3].cut(' ').0 == finding.cut(' ').0
+  expect between(lines[3], ", and ", " ") == between(finding, ", and ", " ")
+  expect between(lines[3], "closing up ", ".") == between(finding, "closing up ", ".")
+}
+
+test "each figure is the page's, even while the table of remedies is behind a drag" {
+  tab = open_tab(each("/", "/?month=268&try=doors-hold"))
+  point_at(tab, :central)
+  tab.pointer_down()
+  point_at(tab, :hospital)
+  tab.press_in("Copy summary", "enter")
+  expect tab.attribute(css(".remedies"), "aria-busy") == "true"
+  lines = five_lines(tab.copied())
+  expect lines[0].starts_with("Central Station to Hospital,")
+  expect_the_pages_figures(tab, lines)
+}
+
 type Change = start | destination | hours | route | month | remedy | certainty
 
 fn make(tab: BrowserTab, change: Change) {
@@ -127,7 +197,7 @@ fn make(tab: BrowserTab, change: Change) {
   }
 }
 
-test "the message goes with each change to the summary" {
+test "each change takes the message away, and the next summary has the page's figures and address" {
   set_time_limit(2m)
   tab = open_tab("/")
   var before = copy_lines(tab)
@@ -136,6 +206,9 @@ test "the message goes with each change to the summary" {
     expect message(tab) == ""
     after = copy_lines(tab)
     expect after != before
+    expect_the_pages_figures(tab, after)
+    wait(1s)
+    expect after[4] == "{origin}{tab.address()}"
     before = after
   }
 }

@@ -2,7 +2,7 @@ import test_tabs { BrowserTab, css, open_tab, wait }
 
 with test_tabs
 
-fn point_at(tab: BrowserTab, stop: Stop) {
+pub fn point_at(tab: BrowserTab, stop: Stop) {
   tab.point_at(css(".line-map"), place(stop).x, place(stop).y)
 }
 
