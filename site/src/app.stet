@@ -1,5 +1,6 @@
 import icons { Icon }
 import widgets/tooltips { Tooltips }
+import ./copier { BrowserCopier, Copier }
 import ./rules/town { Route }
 import ./selection
 import ./views/allowance_chart { AllowanceChart }
@@ -15,6 +16,8 @@ import ./views/origins_panel { OriginsPanel }
 import ./views/remedies_panel { RemediesPanel }
 import ./views/what_if_notice { WhatIfNotice }
 import ./what_if
+
+with Copier = BrowserCopier {}
 
 fn cancel_drags() {
   line_map.cancel_drag()

@@ -1,17 +1,21 @@
 // The button that copies the summary, and what came of pressing it.
 import icons { Icon }
+import ../copier { Copier }
 import ../selection
 import ../summary
 
+type Press = copied | refused(text: Text)
+
 pub view CopySummary() {
-  var is_copied = false
+  var press: Press? = none
 
   action copy_summary() {
     restart if running
 
     // The message is cleared first, so that a second press is announced too.
-    @is_copied = false
-    @is_copied = await Clipboard.write(summary.text())
+    @press = none
+    text = summary.text()
+    @press = if await Copier.write(text) is :copied { :copied } else { :refused(text) }
   }
 
   // The summary spells out both of these, and depends on nothing else that changes.
@@ -19,7 +23,7 @@ pub view CopySummary() {
     restart on selection.query(), selection.certainty
 
     copy_summary.stop()
-    @is_copied = false
+    @press = none
   }
 
   <div class="copy-summary">
@@ -27,7 +31,14 @@ pub view CopySummary() {
       <Icon name={icons.clipboard_copy}/>"Copy summary"
     </button>
     <p role="status">
-      if @is_copied { "Copied." }
+      match @press {
+        some(:copied) => "Copied."
+        some(:refused(_)) => "Couldn't copy. Select the text below."
+        none => ""
+      }
     </p>
+    if @press is some(:refused(text)) {
+      <textarea aria-label="Summary" readonly rows="8" value={text}></textarea>
+    }
   </div>
 }

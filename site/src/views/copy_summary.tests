@@ -1,4 +1,5 @@
 import test_tabs { BrowserTab, css, open_tab, role, wait }
+import ../copier { Copier }
 import ../model { Question, as_minutes }
 import ./line_map { point_at }
 
@@ -240,4 +241,39 @@ test "there's no button where no route makes the trip" {
   expect tab.is_visible(css(".no-service")) and not tab.is_visible("Copy summary")
   tab.visit("/")
   expect tab.is_visible("Copy summary")
+}
+
+// It refuses all but a summary at 19 in 20.
+type FussyCopier {}
+
+FussyCopier is Copier {
+  fn write(self, text: Str) -> Copier.write {
+    if text.contains("19 in 20") { :copied } else { :refused }
+  }
+}
+
+const refusal = "Couldn't copy. Select the text below."
+
+test "a refused summary is shown, until it would be different" with Copier = FussyCopier {} {
+  tab = open_tab("/")
+  tab.resize(360, 740)
+  tab.click("Copy summary")
+  expect message(tab) == refusal
+  expect five_lines(tab.value("Summary")) == opening_lines + ["{origin}{opening_address}"]
+  expect not tab.overflows_horizontally(css("html"))
+  expect not tab.overflows_horizontally("Summary")
+  tab.press("tab")
+  expect tab.is_focused("Summary")
+
+  tab.type("Start hour", "17")
+  expect message(tab) == "" and not tab.is_visible("Summary")
+}
+
+test "a press after a refusal may succeed" with Copier = FussyCopier {} {
+  tab = open_tab("/")
+  tab.click("Copy summary")
+  expect message(tab) == refusal and tab.is_visible("Summary")
+  tab.click("19 in 20")
+  tab.click("Copy summary")
+  expect message(tab) == "Copied." and not tab.is_visible("Summary")
 }
