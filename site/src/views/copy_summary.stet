@@ -7,6 +7,9 @@ import ../summary
 type Press = copied | refused(text: Text)
 
 pub view CopySummary() {
+  // The summary spells out both of these, and depends on nothing else that changes.
+  live choices = (selection.query(), selection.certainty)
+  var pressed_for = @choices
   var press: Press? = none
 
   action copy_summary() {
@@ -14,13 +17,14 @@ pub view CopySummary() {
 
     // The message is cleared first, so that a second press is announced too.
     @press = none
+    @pressed_for = @choices
     text = summary.text()
     @press = if await Copier.write(text) is :copied { :copied } else { :refused(text) }
   }
 
-  // The summary spells out both of these, and depends on nothing else that changes.
+  // A task may not hear of a change until after the next press, which it has to leave alone.
   task forget_press {
-    restart on selection.query(), selection.certainty
+    run while @choices != @pressed_for
 
     copy_summary.stop()
     @press = none
