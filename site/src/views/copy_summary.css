@@ -2,7 +2,7 @@
 
 p { margin: 0; color: var(--sign-lamp); font-size: 0.9rem; font-weight: 600; line-height: 1.25; }
 
-textarea { grid-column: 1 / -1; max-height: none; }
+textarea { grid-column: 1 / -1; max-height: none; background: var(--card); }
 
 /* The headline's panel is dark in both light and dark mode. */
 :is(button, textarea):focus-visible { outline-color: var(--sign-lamp); }

@@ -31,7 +31,7 @@ pub view CopySummary() {
   }
 
   <div class="copy-summary">
-    <button class="small" on.click={copy_summary()}>
+    <button class="small light" on.click={copy_summary()}>
       <Icon name={icons.clipboard_copy}/>"Copy summary"
     </button>
     <p role="status">
