@@ -88,7 +88,7 @@ These must always hold:
 These were left open:
 
 - With a remedy on, the usual words would pass a what-if off as fact, in a letter that has no notice. So the first line ends by naming the remedies as the headline does, the next three say "would", and the second gives the wait as it ran.
-- A message that has gone doesn't come back when the choices do.
+- The summary changes with its link too, so another month takes the message away even if the figures are alike. A message that has gone doesn't come back when the choices do.
 - The address doesn't keep the certainty, so the link opens at 9 in 10 whichever the third line gives.
 
 ## What's proved, and what's tested
@@ -139,12 +139,13 @@ These are proved of the functions in site/src/rules, for any input on which they
 - The order of the table's rows and the grid's, and which stretch is the worst in a tie.
 - The rest of running a month again. On generated days and remedies, no arrival changes upstream of where they act, the same trips are canceled unless all are run, and a day with no remedy comes out the same to the second. What each remedy does further down is checked against figures that the owner gave, and three months' arrivals against what they were before there were remedies.
 - That each row of "What would help" agrees with the rest of the page, the finding's words, the what-if's headline and notice, and that the panel fits a phone.
+- The summary: its words, that its figures and link are the page's, and when its message goes. The tests fake a refusal. A real one, a browser that's slow to answer, and a press in the very same instant as a change were tried by hand. The message is a status region, and hasn't been tried with a screen reader.
 - The timetable, the rest of the invented data, the links, the gestures and the buses on the map.
 
 The page tests read back the figures and the charts, and compare them with site/src/model.tests, a slow model that sends riders to the stop one at a time. They do that for several choices of stops, hours, routes, month and remedies. The model takes its days from the page's own code, so it checks the measuring and not the inventing.
 
 ## The code
 
-site/src/rules has the rules, with no vars or views. The state is in selection.stet, figures.stet, one_day.stet, bunches.stet and what_if.stet, and site/src/views has a file for each chart.
+site/src/rules has the rules, with no vars or views. The state is in selection.stet, figures.stet, one_day.stet, bunches.stet and what_if.stet, and site/src/views has a file for each chart. summary.stet words the summary, and copier.stet hands it to the clipboard.
 
-The page uses Stet's look, icons, tooltips, range slider and data table. Stet has no part for charts, so those are drawn here. It leaves extra/gestures and extra/zoomable, which pan and zoom, since these drags select. It leaves widgets/tabs too, since the strip of days is a small chart whose bars are buttons, and widgets/toasts, since the what-if's notice must stay until the remedies are off and a toast can be dismissed.
+The page uses Stet's look, icons, tooltips, range slider and data table. Stet has no part for charts, so those are drawn here. It leaves extra/gestures and extra/zoomable, which pan and zoom, since these drags select. It leaves widgets/tabs too, since the strip of days is a small chart whose bars are buttons, and widgets/toasts, since the what-if's notice must stay until the remedies are off and a toast can be dismissed, and since "Copied." belongs beside its button.
