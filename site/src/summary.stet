@@ -38,8 +38,12 @@ fn allowance_line() -> Text {
 }
 
 fn bunches_line() -> Text {
-  (bunched, began) =
-    if selection.is_what_if { ("would bunch", "would begin") } else { ("bunched", "began") }
+  (bunched, began) = if selection.is_what_if {
+    ("would bunch", "would begin")
+  } else {
+    ("bunched", "began")
+  }
+
   worst = bunches.worst else return "No buses {bunched} at these stops in these hours."
   count = bunches.pairs.size
   pairs = count.with_noun("pair", "pairs")
