@@ -93,42 +93,46 @@ These were left open:
 
 ## What's proved, and what's tested
 
-These are proved of the functions in site/src/rules, for any input on which they return. An average or a share is proved to be one exact count divided by another in floating point, or none if there's nothing to divide by.
+These are proved of the functions in site/src/rules, for any input on which they return. What the page hands to those functions, and what it prints and draws from their answers, is only tested. Each average or share is proved to be one exact count divided by another in floating point, and there's none if there's nothing to divide by.
 
 **Routes**
 
-- Each route serves just the stops that are listed for it by name in town.stet, one step at a time from its first to its last. The code doesn't read that list.
-- The routes that are combined are just the wanted ones that serve both stops. The journey's stops are just those that the routes call at between its ends.
+- Each route serves just the stops on its list, in order from its first to its last. The list, in town.stet, is written apart from the code that it checks.
+- The routes that are combined are just the wanted ones that serve both stops. The stops on a trip are just those that these routes call at, from one end of it to the other.
 
 **Gaps**
 
-- A day's gaps are just the buses of those routes that really came one right behind the other, so a canceled trip never ends one. They follow on from the first bus to the last, with one for each bus but the first. Of two buses in the same second, the quicker is first.
-- A brush gives just the gaps that someone was waiting in during the hours, and those of no length that lie in them. Each is whole, and is given as often as it came, so none of a day's is there twice.
-- The average gap is the gaps' total length over their number.
-- In the chart of gaps, each gap and its riders are in the one column whose range holds its length. The shares in each column, and those over a given length, are of all the gaps and all the riders.
+- A day's gaps run between the buses of those routes that really came one right behind the other, so a canceled trip never ends one. Every bus but the day's first ends exactly one. Of two buses in the same second, the one that reaches the destination sooner is first.
+- Choosing hours picks just the gaps that someone was waiting in during them, and those between two buses that came in the same second within them. Each is kept whole, and none of a day's is picked twice.
+- The average gap is those gaps' total length over their number. That isn't the same as the hours' length over the number of buses that came in them.
+- In the chart of gaps, each gap and its riders are in the one column that fits its length. Each share is out of all the chosen gaps or all their riders, both in the columns and for the gaps over a given length.
 
 **Waits**
 
-- A gap's riders are those who turn up within both it and the hours, one in the middle of each second. The average wait, the average trip, and the share who wait longer than a limit, are what you'd get by taking those riders one at a time. Brushing the gaps first doesn't change the average wait.
-- On an invented day, with or without remedies and with any route chosen, the gaps on the street have exactly one rider for each second of the hours. That rests on each route having an early bus and a late one, which is checked as each day is invented or run again.
-- The time to allow is the fewest whole minutes that are enough for the chosen share of riders, again taken one at a time, as they are for the share who'd be late. Wanting to be surer never means allowing less.
-- Someone who turns up in a gap is given the bus that ends it.
+- One rider turns up in the middle of each second of the chosen hours, and boards the bus that ends the gap they're in. The average wait, the average trip, and the share who wait longer than a limit, are what you'd get by taking those riders one at a time. The average wait is the same whether it's worked out from all the gaps or from just those that the hours pick.
+- On an invented day, with or without remedies and with any route chosen, no rider is left out or counted twice. That rests on each route having an early bus and a late one, which is checked as each day is invented or run again.
+- The time to allow is the fewest whole minutes that are enough for the chosen share of those riders. The share who'd be late is counted from the same riders. Wanting to be surer never means allowing less.
+- Someone who turns up in a gap is told to take the bus that ends it.
 
 **Bunches**
 
 - A day's count of buses at a stop is the number of those routes' buses that came there in the hours, on their way to the chosen destination. Those counted as bunched are just the ones that came within two minutes of the one in front, and the share is the one count over the other. A month's counts are its days' added up. Where two ranges of hours meet, no bus is counted twice or missed.
-- The pairs are just those that came one right behind the other within two minutes, at a stop on the journey, with their gap in the hours. None is listed twice.
-- A pair's spacings are its own two buses', at every stop that both reached. From those, the trace finds where it first met, where it began closing up, whether it stayed and where it parted, as defined above. So it's never said to have begun later than a stretch where it lost half a minute for good, or on a stretch where it got no closer. Before the blamed stretch, it had closed by less than half a minute a stretch on average.
-- A pair lost the most on a stretch from where it began to where it met. No stretch in that span took more from it, and no earlier one in it took as much. The loss that's given is that stretch's own, and is above 0. There's none just if the pair was bunched at its first shared stop.
-- A pair is back together at the first stop where it was bunched after parting, and at none if there's no such stop. It still counts as having parted.
-- A stretch between two stops is a road that both buses' routes take, if each bus called at just its route's stops. That the invented ones do is only tested.
-- Each pair is counted once under the stretch where it began, once under the one where it lost the most, and once under the one where it met, so all three columns add up to the number of pairs. No stretch has two rows, and no row has three zeros. The counts of those that stayed and parted are the traces' own. No stretch has more under Began, or under Lost most, than the one that's picked as that column's worst.
+- The pairs are just those that came one right behind the other within two minutes, at a stop on the trip, with their gap in the hours. None is listed twice.
+- A pair is traced from its own two buses' times, at every stop that both reached. Where it first met, where it began closing up, whether it stayed and where it parted are all as defined above.
+- A pair is never said to have begun on a stretch where it got no closer, or later than one where it lost half a minute for good. Before it began, it had closed by less than half a minute a stretch on average.
+- Where a pair lost the most is as rule 8 defines it. The loss that's given is that stretch's own, and is above 0. Only a pair that was bunched at its first shared stop has no loss.
+- A pair that parted is back together at the first later stop where it was bunched, if there is one. It still counts as having parted.
+- A stretch between two stops is a road that both buses' routes take, provided that each bus called at just its route's stops. That the invented ones do is only tested.
+- Each pair is counted once under Began, once under Lost most and once under Met, each time on the right stretch, so all three columns add up to the number of pairs. No stretch has two rows, and no row has three zeros. The counts of those that stayed and parted agree with how each pair was traced.
+- The stretch that's picked as the worst under Began, or under Lost most, has the highest count in that column.
 
 **Remedies**
 
-- Given when a bus is ready and when the one in front leaves, holding never sends it off early, keeps it over three minutes or keeps it once it's six behind. It leaves closer than that only if its three are up. Which bus is in front is only tested.
-- Given the printed figures, the biggest cut is the lowest, and the earliest in a tie. It's always lower than as it ran, and there's none just if no figure is. The remedies that make a figure worse are just those with a higher one.
-- The remedies that are read from a link are in their usual order, and none is there twice.
+Only these three small steps are proved. The savings themselves are only tested, since they come from running the month again.
+
+- Holding never sends a bus off early, keeps it over three minutes, or keeps it once it's six minutes behind the one in front. It leaves closer than that only if its three minutes are up. Which bus is in front is only tested.
+- Given the printed figures, the remedy that cuts one most has the lowest, and is the earliest in a tie. One is named if, and only if, some remedy's figure is lower than as it ran. Those said to make a figure worse are just those with a higher one.
+- The remedies that are read from a link are in their usual order, and none is there twice. That they're the ones the link names is only tested.
 
 **Checked as the page runs,** wherever the compiler hasn't proved them: that a time, a range of hours and a journey are valid, that no sum overflows, that the rider's story and the time to allow have a bus to go by, and that a pair which was found has a stop where it met. A failure there is a panic, and not a wrong figure.
 
