@@ -303,3 +303,38 @@ test "the panel doesn't hold up a drag of the slider" {
   tab.pointer_up()
   expect not is_behind(tab)
 }
+
+const caveat = "These figures can't judge holding from Library, since they let nobody board a bus while it's held."
+
+fn arrows(tab: BrowserTab, row: Str) -> List<Text> { tab.texts(in_row(row, css(".change"))) }
+
+test "from Library, the finding and the table decline to judge holding" {
+  tab = open_tab("/?from=library&to=hospital&hours=16-19")
+  expect finding(tab)
+    == "“Bridge down at the rush” cuts the wait most, from 6.3 to 5.7 minutes. "
+      + "“Board at all doors” cuts the trip most, from 18.1 to 15.8 minutes. "
+      + "No single remedy makes the trip longer. {caveat}"
+  expect table_rows(tab)[5] == "Hold buses at Library: 6.3 18.9 28 118"
+  expect arrows(tab, "Hold buses at Library") == ["▼36"]
+  expect not tab.has_text(css(".headline"), caveat)
+}
+
+test "with holding on, the headline and the summary decline too, until the trip starts elsewhere" {
+  tab = open_tab("/?from=library&to=hospital&hours=16-19&try=bridge-hold")
+  expect table_rows(tab)[6] == "Your remedies together: 5.7 18.0 26 82"
+  expect arrows(tab, "Your remedies together") == ["▼72"]
+  expect tab.has_text(css(".headline"), caveat)
+  tab.click("Copy summary")
+  lines = (tab.copied() else "").lines()
+  expect lines.size == 5
+  expect lines[1]
+    == "A bus would come every 8.4 minutes on average, and riders would wait 5.7 minutes, "
+      + "against 6.3 as it ran. {caveat}"
+
+  tab.type("From", "South Bank")
+  tab.click("Copy summary")
+  expect not tab.has_text(css("body"), caveat) and not (tab.copied() else caveat).contains(caveat)
+  expect arrows(tab, "Hold buses at Library") == ["▲0.8", "▲1", "▼38"]
+  expect arrows(tab, "Your remedies together").size == 4
+  expect finding(tab) == opening_finding
+}
