@@ -338,3 +338,65 @@ test "with holding on, the headline and the summary decline too, until the trip 
   expect arrows(tab, "Your remedies together").size == 4
   expect finding(tab) == opening_finding
 }
+
+// Whether holding keeps the route's buses standing at the stop, going just by a day's arrivals:
+// they come to it as they did, and yet are later at the next.
+fn are_kept_at(route: Route, stop: Stop, as_ran: Day, held: Day) -> Bool {
+  to_next = Question { from: stop, to: route.stops()[stop.step + 1], routes: [route] }
+  (before, after) = (to_next.buses(as_ran), to_next.buses(held))
+  before.map(bus => bus.0) == after.map(bus => bus.0) and before != after
+}
+
+// A row has an arrow for each figure that differs, apart from the times if it can't be judged.
+fn expect_arrows(tab: BrowserTab, row: Str, is_judged: Bool) {
+  as_ran = tab.texts(in_row("As it ran", css(".figure")))
+  for i, figure in tab.texts(in_row(row, css(".figure"))) {
+    expect tab.count(in_row(row, css("td:nth-child({i + 2}) .change")))
+      == Int(figure != as_ran[i] and (is_judged or i == 3))
+  }
+}
+
+test "holding is judged from every stop but one where riders would see their bus stand" {
+  set_time_limit(2m)
+  (route, remedies) = each((Route.four, "doors-hold"), (Route.twenty_two, "bridge-doors"))
+  (as_ran, held) = (invent_month(1).days[0], invent_month(1).run_again([:hold])[0])
+  tab = open_tab(
+    "/?to={route.last_stop.name}&from={route.first_stop.name}&hours=17-18&try={remedies}"
+  )
+  var declined = 0
+  for stop in route.stops().filter(stop => stop != route.last_stop) {
+    tab.type("From", stop.title)
+    tab.click("Copy summary")
+    is_kept = are_kept_at(route, stop, as_ran, held)
+    is_kept_now = is_kept and switched_on(tab).has(:hold)
+    declined += Int(is_kept)
+
+    expect finding(tab).ends_with(caveat) == is_kept
+    if is_kept { expect not finding(tab).contains(Remedy.hold.title) }
+    for remedy in Remedy.all {
+      expect_arrows(tab, remedy.title, not is_kept or remedy != :hold)
+    }
+
+    expect_arrows(tab, "Your remedies together", not is_kept_now)
+    expect tab.has_text(css(".headline"), caveat) == is_kept_now
+    expect (tab.copied() else "").lines()[1].ends_with(caveat) == is_kept_now
+  }
+
+  expect declined == 1
+}
+
+test "while the panel is behind a drag, it judges holding by the trip whose figures it shows" {
+  tab = open_tab("/?try=hold")
+  point_at(tab, :library)
+  tab.pointer_down()
+  point_at(tab, :hospital)
+  expect is_behind(tab) and tab.has_text(css(".headline"), caveat)
+  expect finding(tab) == opening_finding
+  expect_arrows(tab, Remedy.hold.title, true)
+
+  wait(300ms)
+  point_at(tab, :market)
+  expect is_behind(tab) and not tab.has_text(css(".headline"), caveat)
+  expect finding(tab).ends_with(caveat)
+  expect_arrows(tab, Remedy.hold.title, false)
+}
