@@ -66,13 +66,15 @@ These must always hold:
 
 The finding names the single remedy that cuts the wait most, the one that cuts the trip most, and any that makes the trip longer. It compares figures as they're printed, and a tie goes to the earlier remedy. If none cuts a figure, it says so.
 
+**From Library, the page declines to judge holding,** since its waits let nobody board a bus that's standing there. The finding compares just the other four remedies, and ends with a sentence that says why. A row that includes holding keeps its figures, and has no arrow under Wait, Trip or Allow. With holding on, the sentence is also in the headline's panel, and ends the summary's second line.
+
 These were left open:
 
 - A lift that ends just as a rush begins, or begins just as one ends, doesn't overlap it.
 - A held bus goes by when the one in front really left, with any hold of its own. The day's first bus for each last stop isn't held.
 - Rule 4 outranks holding. If holding kept a route's first bus from a stop until after 6 am, the riders who were there by then would go uncounted, so that one day runs without it. No month is known in which that happens.
 - An arrow in the table gives the change between the two figures as they're printed.
-- While a brush is being dragged, the table and its finding fade, and catch up when the pointer lifts or has rested for a quarter of a second.
+- While a brush is being dragged, the table and its finding fade, and catch up when the pointer lifts or has rested for a quarter of a second. Until then, whether they judge holding goes by the trip whose figures they show.
 
 There are two limits. The savings are the invented town's, and no forecast for a real one. And waits still go by arrivals, so someone who turns up while a bus is held waits for the next.
 
@@ -142,7 +144,7 @@ Only these three small steps are proved. The savings themselves are only tested,
 - Which explanation the headline and the chart of gaps give, the words of a pair's story, and that the table fits a phone 360 pixels wide.
 - The order of the table's rows and the grid's, and which stretch is the worst in a tie.
 - The rest of running a month again. On generated days and remedies, no arrival changes upstream of where they act, the same trips are canceled unless all are run, and a day with no remedy comes out the same to the second. What each remedy does further down is checked against figures that the owner gave, and three months' arrivals against what they were before there were remedies.
-- That each row of "What would help" agrees with the rest of the page, the finding's words, the what-if's headline and notice, and that the panel fits a phone.
+- That each row of "What would help" agrees with the rest of the page, the finding's words, where holding isn't judged, the what-if's headline and notice, and that the panel fits a phone.
 - The summary: its words, that its figures and link are the page's, and when its message goes. The tests fake a refusal. A real one, a browser that's slow to answer, and a press in the very same instant as a change were tried by hand. The message is a status region, and hasn't been tried with a screen reader.
 - The timetable, the rest of the invented data, the links, the gestures and the buses on the map.
 

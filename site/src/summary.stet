@@ -5,9 +5,12 @@ import browser
 import ./bunches
 import ./figures
 import ./rules/allowance { minutes_to_allow }
+import ./rules/remedies { can_judge }
 import ./rules/waits { ratio }
 import ./selection
-import ./words { hours_name, minutes, percent, remedies_name, routes_name, stretch_phrase }
+import ./words {
+  holding_caveat, hours_name, minutes, percent, remedies_name, routes_name, stretch_phrase,
+}
 
 pub fn text() -> Text {
   [trip_line(), wait_line(), allowance_line(), bunches_line(), whole_address()].join("\n")
@@ -23,8 +26,10 @@ fn trip_line() -> Text {
 fn wait_line() -> Text {
   (gap, wait) = (minutes(figures.gap), minutes(figures.wait))
   if selection.is_what_if {
-    return "A bus would come every {gap} minutes on average, and riders would wait {wait} minutes, "
+    line = "A bus would come every {gap} minutes on average, and riders would wait {wait} minutes, "
       + "against {minutes(figures.wait_as_ran)} as it ran."
+    is_judged = can_judge(selection.remedies, selection.journey.from)
+    return if is_judged { line } else { "{line} {holding_caveat}" }
   }
 
   "A bus comes every {gap} minutes on average, and riders wait {wait} minutes."

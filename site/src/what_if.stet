@@ -26,6 +26,9 @@ live brushes = if @held is some(held) and not held.service.routes.is_empty() {
 
 pub live is_behind = @brushes != @chosen
 
+// The stop that the outcomes are measured from.
+pub live from = @brushes.service.journey.from
+
 pub fn hold_brushes() { @held = @chosen }
 pub fn follow_brushes() { @held = none }
 

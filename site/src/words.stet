@@ -60,6 +60,8 @@ pub fn remedies_name(remedies: [Remedy]) -> Text {
   remedies.map(remedy => remedy.title).join(" + ")
 }
 
+pub const holding_caveat = "These figures can't judge holding from Library, since they let nobody board a bus while it's held."
+
 expect minutes(375.0 + 3.0) == "6.3" and minutes(none) == "–"
 expect as_printed(375.0 + 3.0) == 63 and as_printed(2.0) == 0 and from_tenths(210) == "21.0"
 expect percent(0.126) == "13%"

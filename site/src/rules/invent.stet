@@ -1,7 +1,7 @@
 // Invents what happened on the street. Nothing here tells buses to bunch. A bus that's held up
 // finds more people at the next stop, and so loses more time, while the one behind it finds fewer.
 import random { Rng }
-import ./remedies { Remedy, held_until, overlaps_a_rush }
+import ./remedies { Remedy, held_until, holding_stop, overlaps_a_rush }
 import ./timetable { driving_time_to, scheduled_dwell, timetable }
 import ./town { Stop }
 import ./trips { Day, Times, Trip }
@@ -201,7 +201,7 @@ fn Street.call_at(edit self, stop: Stop, edit buses: List<Running>, trips: [Trip
     waited = came - (last_bus_to.get(trip.route.last_stop) else (came - 480.0))
     last_bus_to[trip.route.last_stop] = came
     bus.clock = max(came + @dwell(edit bus, stop, waited), earliest_departure(trip, stop))
-    if stop == :library and @remedies.has(:hold) {
+    if stop == holding_stop and @remedies.has(:hold) {
       if last_departure_to.get(trip.route.last_stop) is some(front_leaves) {
         bus.clock = held_until(bus.clock, front_leaves)
       }

@@ -1,4 +1,5 @@
 // What a riders' group might demand. A remedy's name is the one that links use.
+import ./town { Stop }
 
 pub table Remedy | title: Str {
   trips          | "Run every trip"
@@ -11,9 +12,17 @@ pub table Remedy | title: Str {
 // The hours in which the bridge stays down.
 const rushes = [(7.0, 9.0), (16.0, 19.0)]
 
+pub const holding_stop = Stop.library
+
 // A held bus leaves this many seconds after the one in front, unless that would take too long.
 const held_spacing = 360.0
 const longest_hold = 180.0
+
+// Whether the times that riders take from a stop say if the remedies help them. Waits go by
+// arrivals, so where buses are held they count a rider as missing one that's standing there.
+pub fn can_judge(remedies: [Remedy], from: Stop) -> Bool {
+  not (remedies.has(:hold) and from == holding_stop)
+}
 
 // Whether any of the time between two seconds is in a rush.
 pub fn overlaps_a_rush(from: F64, to: F64) -> Bool {

@@ -17,6 +17,8 @@ h2 { color: inherit; font-family: var(--font-heading); font-size: clamp(1.45rem,
 h2 span { display: block; }
 h2 em { color: #ff8a63; font-style: normal; white-space: nowrap; }
 
+.caveat { max-width: 46rem; color: var(--sign-lamp); font-weight: 600; }
+
 .waits { display: grid; gap: 6px; }
 .waits div { display: grid; grid-template-columns: 11.5rem 1fr; align-items: center; color: #c5cbd6; }
 .waits dt { color: inherit; font-size: inherit; }

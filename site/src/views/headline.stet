@@ -1,8 +1,11 @@
 // The page's answer in a sentence, and the three waits that it compares.
 import ../figures
+import ../rules/remedies { can_judge }
 import ../rules/waits { average_wait, share_waiting_over }
 import ../selection
-import ../words { as_printed, hours_name, minutes, percent, remedies_name, routes_name }
+import ../words {
+  as_printed, holding_caveat, hours_name, minutes, percent, remedies_name, routes_name,
+}
 import ./copy_summary { CopySummary }
 
 pub view Headline() {
@@ -31,6 +34,9 @@ pub view Headline() {
         <span>"Riders wait " <em>"{minutes(@felt)} minutes"</em> "."</span>
       }
     </h2>
+    if not can_judge(selection.remedies, selection.journey.from) {
+      <p class="caveat">{holding_caveat}</p>
+    }
     <dl class="waits">
       <Wait label="Wait by the timetable" seconds={@promised} longest={@longest}/>
       <Wait label="Half the average gap" seconds={@if_even} longest={@longest}/>

@@ -56,7 +56,8 @@ pub view Method() {
       </Note>
       <Note title="Two limits">
         "The savings are the invented town’s, and no forecast for a real one. And waits still go by "
-        "arrivals, so someone who turns up while a bus is held waits for the next."
+        "arrivals, so someone who turns up while a bus is held waits for the next. So on a trip from "
+        "Library, the page doesn’t say whether holding makes the wait or the trip better or worse."
       </Note>
     </dl>
   </section>

@@ -1,11 +1,11 @@
 // What each remedy would save on the reader's trip.
 import fields
 import extra/data_table
-import ../rules/remedies { Remedy }
+import ../rules/remedies { Remedy, can_judge }
 import ../rules/savings { Outcome, Trial, biggest_cut, setbacks }
 import ../selection
 import ../what_if
-import ../words { as_printed, from_tenths }
+import ../words { as_printed, from_tenths, holding_caveat }
 
 pub view RemediesPanel() {
   <section class="panel remedies" aria-busy={what_if.is_behind}>
@@ -55,7 +55,9 @@ view Switch(remedy: Remedy) {
 }
 
 fn trials(figure: fn(Outcome) -> F64) -> List<Trial> {
-  what_if.alone.map(((remedy, outcome)) => Trial { remedy, tenths: as_printed(figure(outcome)) })
+  what_if.alone
+    .filter(((remedy, _)) => can_judge([remedy], what_if.from))
+    .map(((remedy, outcome)) => Trial { remedy, tenths: as_printed(figure(outcome)) })
 }
 
 view Finding() {
@@ -70,7 +72,8 @@ view Finding() {
       <strong class="felt">"“{trial.remedy.title}” makes the trip longer"</strong>
       ", {before_and_after(trip, trial)}. "
     }
-    if longer.is_empty() { "No single remedy makes the trip longer." }
+    if longer.is_empty() { "No single remedy makes the trip longer. " }
+    if not can_judge([:hold], what_if.from) { {holding_caveat} }
   </p>
 }
 
@@ -88,16 +91,17 @@ fn before_and_after(as_ran: Int, trial: Trial) -> Text {
 }
 
 // The averages are in tenths of a minute, so that a change is the one between the printed figures.
-data Row { name: Text, wait: Int, trip: Int, allow: Int, pairs: Int }
+data Row { name: Text, wait: Int, trip: Int, allow: Int, pairs: Int, are_times_judged: Bool }
 Row is fields.Fields
 
-fn row_for(name: Str, outcome: Outcome) -> Row {
+fn row_for(name: Str, remedies: [Remedy], outcome: Outcome) -> Row {
   Row {
     name,
     wait: as_printed(outcome.wait),
     trip: as_printed(outcome.trip),
     allow: outcome.allow,
     pairs: outcome.pairs,
+    are_times_judged: can_judge(remedies, what_if.from),
   }
 }
 
@@ -110,11 +114,14 @@ const columns = [
 ]
 
 view SavingsTable() {
-  live as_ran = row_for("As it ran", what_if.as_ran)
+  live as_ran = row_for("As it ran", [], what_if.as_ran)
   live rows = {
     var all: List<Row> = [@as_ran]
-    for (remedy, outcome) in what_if.alone { all.push(row_for(remedy.title, outcome)) }
-    if what_if.together is some(outcome) { all.push(row_for("Your remedies together", outcome)) }
+    for (remedy, outcome) in what_if.alone { all.push(row_for(remedy.title, [remedy], outcome)) }
+    if what_if.together is some(outcome) {
+      all.push(row_for("Your remedies together", selection.remedies, outcome))
+    }
+
     all
   }
 
@@ -122,27 +129,29 @@ view SavingsTable() {
 
   <data_table.Table table={@table} label="What each remedy would save" cards={false}>
     view cell(row, field) {
+      // A figure is compared with the one as it ran only where that's fair.
+      against = if row.are_times_judged { some(@as_ran) } else { none }
       match field {
         "name" => <span class="name">{row.name}</span>
-        "wait" => <Figure figure={row.wait} as_ran={@as_ran.wait} is_in_tenths={true}/>
-        "trip" => <Figure figure={row.trip} as_ran={@as_ran.trip} is_in_tenths={true}/>
-        "allow" => <Figure figure={row.allow} as_ran={@as_ran.allow}/>
-        else => <Figure figure={row.pairs} as_ran={@as_ran.pairs}/>
+        "wait" => <Figure figure={row.wait} against={against?.wait} is_in_tenths={true}/>
+        "trip" => <Figure figure={row.trip} against={against?.trip} is_in_tenths={true}/>
+        "allow" => <Figure figure={row.allow} against={against?.allow}/>
+        else => <Figure figure={row.pairs} against={@as_ran.pairs}/>
       }
     }
   </data_table.Table>
 }
 
-view Figure(figure: Int, as_ran: Int, is_in_tenths: Bool = false) {
+view Figure(figure: Int, against: Int?, is_in_tenths: Bool = false) {
   fn written(number: Int) -> Text {
     if is_in_tenths { from_tenths(number) } else { number.with_commas() }
   }
 
-  (arrow, verdict) = if figure < as_ran { ("▼", "better") } else { ("▲", "worse") }
-  change = written((figure - as_ran).abs())
-
   <span class="figure">{written(figure)}</span>
-  if figure != as_ran {
+  if against is some(as_ran) and figure != as_ran {
+    (arrow, verdict) = if figure < as_ran { ("▼", "better") } else { ("▲", "worse") }
+    change = written((figure - as_ran).abs())
+
     <small
       class="change"
       class.is-worse={figure > as_ran}

@@ -335,7 +335,8 @@ test "with holding on, the headline and the summary decline too, until the trip 
   tab.click("Copy summary")
   expect not tab.has_text(css("body"), caveat) and not (tab.copied() else caveat).contains(caveat)
   expect arrows(tab, "Hold buses at Library") == ["▲0.8", "▲1", "▼38"]
-  expect arrows(tab, "Your remedies together").size == 4
+  expect table_rows(tab)[6] == "Your remedies together: 5.5 20.2 28 82"
+  expect arrows(tab, "Your remedies together") == ["▼0.7", "▼1", "▼74"]
   expect finding(tab) == opening_finding
 }
 
