@@ -64,3 +64,28 @@ test "a what-if names its remedies, and gives the wait as it ran" {
   expect tab.count(css(".headline .what-if")) == 0
   expect tab.texts(css(".headline h2 span")) == ["Riders wait {as_minutes(as_ran)} minutes."]
 }
+
+test "from Hospital, the average gap is the same in two hours as in each of them" {
+  tab = open_tab("/?from=hospital&to=harbor&hours={each("16-17", "17-18", "16-18")}")
+  expect tab.has_text(css(".headline h2"), "A bus every 8.8 minutes sounds like a wait of 4.4.")
+  expect tab.texts(css(".waits dd"))[1..] == ["4.4 min", "8.3 min"]
+}
+
+test "the summary has the headline's average gap, while the chart keeps the gaps at both edges" {
+  tab = open_tab("/?from=hospital&to=harbor&hours=16-17")
+  tab.click("Copy summary")
+  expect (tab.copied() else "").lines()[1].starts_with("A bus comes every 8.8 minutes")
+  expect tab.has_text(css(".gap-chart .finding"), "36% of the 150 gaps")
+}
+
+test "the explanation goes by the gaps that end in the hours" {
+  (hours, gap, half, wait, explanation) = each(
+    ("17-18", "17.0", "8.5", "8.4", "Riders wait less than half the average gap"),
+    ("10-11", "16.4", "8.2", "8.2", if_equal),
+    ("21-22", "16.3", "8.2", "8.4", if_higher),
+  )
+  tab = open_tab("/?from=westfield&to=cannery&hours={hours}")
+  expect tab.has_text(css(".headline h2"), "A bus every {gap} minutes")
+  expect tab.texts(css(".waits dd"))[1..] == ["{half} min", "{wait} min"]
+  expect tab.texts(css(".because"))[0].starts_with(explanation)
+}
