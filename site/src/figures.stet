@@ -2,7 +2,7 @@
 import ./rules/gaps { all_gaps, brushed, day_gaps, longest }
 import ./rules/hours { Second }
 import ./rules/invent { invent_month }
-import ./rules/waits { average_gap, average_wait }
+import ./rules/waits { average_gap, average_wait, gaps_to_average }
 import ./selection
 
 pub live month = invent_month(selection.month_number)
@@ -25,7 +25,7 @@ pub live chosen_gaps = brushed(@street_gaps, selection.hours)
 pub live promised_gaps = brushed(@timetable_gaps, selection.hours)
 
 // The headline's averages, in seconds.
-pub live gap = average_gap(@chosen_gaps)
+pub live gap = average_gap(gaps_to_average(@street_gaps, selection.hours))
 pub live wait = average_wait(@chosen_gaps, selection.hours)
 pub live wait_as_ran = average_wait(@gaps_as_ran, selection.hours)
 

@@ -137,8 +137,34 @@ proof fn riders_follow_on(gaps: [Gap], hours: Hours) {
   if gaps.size > 1 { riders_follow_on(gaps[..gaps.size - 1], hours) }
 }
 
+spec fn total_length(gaps: [Gap]) -> Int { gaps.sum(gap => gap.next.at - gap.missed.at) }
+
+// The gaps that the hours' average is taken over.
+pub fn gaps_to_average(gaps: [Gap], hours: Hours) -> List<Gap> { brushed(gaps, hours) }
+
+// Where one range of hours ends and the next begins, each gap counts toward the average of just
+// one. So the average for both together lies between theirs.
+pub proof fn averages_agree(gaps: [Gap], early: Hours, late: Hours, both: Hours) {
+  require both.from == early.from and early.to == late.from and late.to == both.to
+
+  spec (one, other) = (gaps_to_average(gaps, early), gaps_to_average(gaps, late))
+  spec together = gaps_to_average(gaps, both)
+  claim every gap: Gap {
+    together.count_of(gap) == one.count_of(gap) + other.count_of(gap)
+  }
+
+  claim every gap in one { not other.has(gap) }
+  claim (averages_at_most(one, together) and averages_at_most(together, other))
+    or (averages_at_most(other, together) and averages_at_most(together, one))
+}
+
+// Compares two averages as exact fractions.
+spec fn averages_at_most(gaps: [Gap], others: [Gap]) -> Bool {
+  total_length(gaps) * others.size <= total_length(others) * gaps.size
+}
+
 pub fn average_gap(gaps: [Gap]) -> F64? {
-  claim is_quotient(result, gaps.sum(gap => gap.next.at - gap.missed.at), gaps.size)
+  claim is_quotient(result, total_length(gaps), gaps.size)
 
   ratio(gaps.sum(gap => Int(gap.length())), gaps.size)
 }
