@@ -29,12 +29,13 @@ The address keeps the stops, hours, routes, month and remedies, so a link shows 
 4. Riders turn up at a steady rate, so a long gap catches more of them. Those who turn up in the chosen hours count, and each waits for the next bus, even if it comes after those hours.
 5. A pair of buses *began* closing up on the first stretch where it lost half a minute for good. At the end of that stretch, and at every later stop up to and including the one where it met, it was at least 30 seconds closer than at the start of that stretch. If no stretch is like that, it began on the stretch where it met. The rule has a limit: a drift of less than half a minute on every stretch is put down to the stretch where the pair met.
 6. The share of buses that come in pairs, in the grid and the sentence above it, counts just the buses that reach the stop in those hours, from their first second up to but not including their end. So each bus is in one hour's cell only. A bus is bunched if it came within two minutes of the one in front, even if that one came before the hours.
-7. The headline's explanation never contradicts the figures above it. It goes by the riders' wait and half the average gap, both as printed. A higher wait is put down to the long gaps, an equal one is called about half the gap, and a lower one is put down to the gaps that cross an edge of the hours. The chart of gaps gives the same reason when its long gaps' share of the riders prints lower than their share of the gaps.
+7. The headline's explanation never contradicts the figures above it. It goes by the riders' wait and half the average gap, both as printed. A higher wait is put down to the long gaps, an equal one is called about half the gap, and a lower one is put down to the average's counting the whole of each gap that ends in the hours. When the long gaps' share of the riders prints lower than their share of the gaps, the chart of gaps puts that down to those that cross an edge.
 8. A pair's loss on a stretch is its spacing at the start minus its spacing at the end. It *lost the most* on the stretch with the largest loss, among those from where it began to where it met, both included. In a tie, it's the earliest. So each pair is counted exactly once under Lost most, never before it began or after it met, and no stretch in that span took more from it.
+9. The average gap is that of the gaps ended by rule 6's buses at From, each one whole, even if it began before the hours. So where two ranges of hours meet, each gap counts toward the average of just one, and the average for both together lies between theirs.
 
 The brief left these open:
 
-- A gap that crosses an edge counts in the hours on both sides, for the average gap, the chart of gaps and which pairs count. Long gaps are likelier to cross one, so the average gap runs high in a short range. In a single hour, that's about 2% as a rule, and has reached 18%. The riders' wait has no such lean.
+- A gap that crosses an edge counts in the hours on both sides, for the chart of gaps and which pairs count. So the chart has more gaps than the average is taken over, and in a short range it leans toward the long ones, which are likelier to cross an edge.
 - The time to allow is a rider's wait plus the ride of the bus that they board, rounded up to a minute. No bus is ever too full to board.
 - Two buses are bunched when one comes within two minutes of the other. A pair counts once, if it came one behind the other at a chosen stop, with its gap in the chosen hours. A gap that ends just as they begin isn't in them, though the grid counts its bus.
 - Of two buses that come in the same second, the one that reaches the chosen destination sooner is in front. So three in a bunch make two pairs at that stop, even in a tie.
@@ -59,7 +60,7 @@ All else is the same month: the same lifts, crowding and cancellations, and each
 
 These must always hold:
 
-- With no remedy on, every figure is the month's as it ran. With any on, rules 1 to 8 still hold.
+- With no remedy on, every figure is the month's as it ran. With any on, rules 1 to 9 still hold.
 - No remedy changes the luck of a trip that ran, or any arrival upstream of where it acts.
 - Each row of "What would help" agrees with the rest of the page when just its remedies are on. "Your remedies together" is one run with them all, since savings don't add up.
 - A what-if is never shown as fact. The headline names the remedies and gives the wait as it ran, and a notice stays in view. A summary that's copied names them and gives that wait too.
@@ -106,7 +107,7 @@ These are proved of the functions in site/src/rules, for any input on which they
 
 - A day's gaps run between the buses of those routes that really came one right behind the other, so a canceled trip never ends one. Every bus but the day's first ends exactly one. Of two buses in the same second, the one that reaches the destination sooner is first.
 - Choosing hours picks just the gaps that someone was waiting in during them, and those between two buses that came in the same second within them. Each is kept whole, and none of a day's is picked twice.
-- The average gap is those gaps' total length over their number. That isn't the same as the hours' length over the number of buses that came in them.
+- The average gap is the total length, over their number, of just the gaps whose bus came in the hours. Where two ranges of hours meet, each gap counts toward just one, and as an exact fraction the average for both together lies between theirs.
 - In the chart of gaps, each gap and its riders are in the one column that fits its length. Each share is out of all the chosen gaps or all their riders, both in the columns and for the gaps over a given length.
 
 **Waits**

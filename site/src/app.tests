@@ -5,8 +5,7 @@ import ./rules/town { Stop }
 with test_tabs
 
 fn expect_headline(tab: BrowserTab, question: Question, scheduled_gap: Int) {
-  (riders, gaps) = (question.riders(), question.gaps())
-  gap = F64(gaps.sum()) / F64(gaps.size)
+  (riders, gap) = (question.riders(), question.average_gap())
   wait = as_minutes(question.average_wait())
   promised = as_minutes(Question { ..question, is_by_timetable: true }.average_wait())
   expect tab.has_text(css(".headline h2"), "every {as_minutes(gap)} minutes")
@@ -215,13 +214,12 @@ test "nothing that a reader does at random breaks the page" {
 test "the three waits are drawn to one scale" {
   tab = open_tab("/")
   widths = tab.bounding_boxes(css(".waits .bar")).map(box => box.width)
-  gaps = Question {}.gaps()
   felt = Question {}.average_wait()
   expect (widths[0] / widths[2]).is_near(
     Question { is_by_timetable: true }.average_wait() / felt,
     0.01,
   )
-  expect (widths[1] / widths[2]).is_near(F64(gaps.sum()) / F64(gaps.size) / 2.0 / felt, 0.01)
+  expect (widths[1] / widths[2]).is_near(Question {}.average_gap() / 2.0 / felt, 0.01)
 }
 
 // The chart of gaps is left out, since it prints its tooltips' figures over its bars.

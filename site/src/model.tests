@@ -69,6 +69,21 @@ pub fn Question.gaps_on(self, day: Day) -> List<Int> {
 
 pub fn Question.gaps(self) -> List<Int> { @days().flat_map(day => @gaps_on(day)) }
 
+// How long each bus that comes in the hours is behind the one before it, on average.
+pub fn Question.average_gap(self) -> F64 {
+  var total = 0, count = 0
+  for day in @days() {
+    times = @buses(day).map(bus => bus.0)
+    for i in 1..times.size {
+      if times[i] / 3600 < @first_hour or times[i] / 3600 >= @end_hour { continue }
+      total += times[i] - times[i - 1]
+      count += 1
+    }
+  }
+
+  F64(total) / F64(count)
+}
+
 // The share of the buses that come to the first stop in the hours with another just ahead, as a
 // percentage.
 pub fn Question.bunched(self) -> Text {

@@ -139,8 +139,13 @@ proof fn riders_follow_on(gaps: [Gap], hours: Hours) {
 
 spec fn total_length(gaps: [Gap]) -> Int { gaps.sum(gap => gap.next.at - gap.missed.at) }
 
-// The gaps that the hours' average is taken over.
-pub fn gaps_to_average(gaps: [Gap], hours: Hours) -> List<Gap> { brushed(gaps, hours) }
+// The gaps, each whole, that were ended by the buses that came in the hours. A brush picks those at
+// both edges, and since long gaps are likelier to cross one, their average would run high.
+pub fn gaps_to_average(gaps: [Gap], hours: Hours) -> List<Gap> {
+  claim result == gaps.filter(gap => hours.from <= gap.next.at / 3600 < hours.to)
+
+  gaps.filter(gap => hours.start() <= gap.next.at < hours.end())
+}
 
 // Where one range of hours ends and the next begins, each gap counts toward the average of just
 // one. So the average for both together lies between theirs.
@@ -156,6 +161,9 @@ pub proof fn averages_agree(gaps: [Gap], early: Hours, late: Hours, both: Hours)
   claim every gap in one { not other.has(gap) }
   claim (averages_at_most(one, together) and averages_at_most(together, other))
     or (averages_at_most(other, together) and averages_at_most(together, one))
+
+  prove together.size == one.size + other.size
+  prove total_length(together) == total_length(one) + total_length(other)
 }
 
 // Compares two averages as exact fractions.

@@ -50,7 +50,7 @@ test "a press just after a change has the new figures and link, before the addre
   lines = copy_lines(tab)
   expect tab.address() == opening_address
   expect lines[1..4] == [
-    "A bus comes every 8.5 minutes on average, and riders wait 6.4 minutes.",
+    "A bus comes every 8.4 minutes on average, and riders wait 6.4 minutes.",
     "Allow 31 minutes to be on time on 9 in 10 trips.",
     "180 pairs of buses bunched, and 56% began closing up between Market and North Bank.",
   ]
@@ -68,7 +68,7 @@ test "the summary is worded for no pairs, merging routes, thousands of pairs and
       "from=westfield&to=cannery&hours=21-22",
       [
         "Westfield to Cannery, route 9, weekdays from 9 pm to 10 pm, in an invented town.",
-        "A bus comes every 16.7 minutes on average, and riders wait 8.4 minutes.",
+        "A bus comes every 16.3 minutes on average, and riders wait 8.4 minutes.",
         "Allow 18 minutes to be on time on 9 in 10 trips.",
         "No buses bunched at these stops in these hours.",
       ],
@@ -77,7 +77,7 @@ test "the summary is worded for no pairs, merging routes, thousands of pairs and
       "from=union_square&to=market&hours=16-19",
       [
         "Union Square to Market, routes 4, 9 and 22, weekdays from 4 pm to 7 pm, in an invented town.",
-        "A bus comes every 4.2 minutes on average, and riders wait 2.6 minutes.",
+        "A bus comes every 4.1 minutes on average, and riders wait 2.6 minutes.",
         "Allow 8 minutes to be on time on 9 in 10 trips.",
         "158 pairs of buses bunched, and 42% began closing up before their routes merged at Union Square.",
       ],
@@ -117,8 +117,7 @@ test "the link keeps the page's folder, and opens to the same summary" {
 }
 
 test "a what-if's summary names its remedies, and gives the wait as it ran" {
-  gaps = Question { remedies: [:bridge, :lane] }.gaps()
-  gap = as_minutes(F64(gaps.sum()) / F64(gaps.size))
+  gap = as_minutes(Question { remedies: [:bridge, :lane] }.average_gap())
   tab = open_tab("/")
   tab.click(role(:switch, "Bus lane to North Bank"))
   tab.click(role(:switch, "Bridge down at the rush"))

@@ -51,7 +51,7 @@ pub view Headline() {
 }
 
 fn tenths(seconds: F64?) -> Int {
-  as_printed(seconds else panic("a route that's chosen has riders in every hour"))
+  as_printed(seconds else panic("a route that's chosen has riders and buses in every hour"))
 }
 
 view Explanation(felt: Int, if_even: Int) {
@@ -59,7 +59,7 @@ view Explanation(felt: Int, if_even: Int) {
     "When buses come unevenly, the long gaps catch more people, and keep each of them longer. "
   } else if felt < if_even {
     "Riders wait less than half the average gap because that average counts the whole of each gap "
-    "that crosses an edge of your hours, while the wait counts only the riders within them. "
+    "that ends in your hours, while the wait counts only the riders within them. "
   } else {
     "Here riders wait about half the average gap. "
   }

@@ -9,11 +9,11 @@ const if_higher =
 const if_equal = "Here riders wait about half the average gap."
 
 const if_lower = "Riders wait less than half the average gap because that average counts the whole "
-  + "of each gap that crosses an edge of your hours, while the wait counts only the riders within them."
+  + "of each gap that ends in your hours, while the wait counts only the riders within them."
 
-test "a wait that's under half the average gap is put down to the edges of the hours" {
+test "a wait that's under half the average gap is put down to counting gaps whole" {
   tab = open_tab("/?from=westfield&to=cannery&hours=17-18&routes=9&month=1")
-  expect tab.has_text(css(".headline h2"), "sounds like a wait of 8.7.")
+  expect tab.has_text(css(".headline h2"), "sounds like a wait of 8.5.")
   expect tab.texts(css(".headline em")) == ["8.4 minutes"]
   expect tab.texts(css(".because")) == [
     "{if_lower} Here 6% of riders wait more than 16 minutes, which by the timetable nobody should.",
@@ -21,9 +21,12 @@ test "a wait that's under half the average gap is put down to the edges of the h
 }
 
 test "the wait and half the gap are compared as they're printed" {
-  // In both hours they're under three seconds apart, but at noon they round different ways.
-  (hours, half, wait, explanation) =
-    each(("19-20", "8.4", "8.4", if_equal), ("12-13", "8.1", "8.2", if_higher))
+  // In each hour they're under three seconds apart, but at 7 am they round different ways.
+  (hours, half, wait, explanation) = each(
+    ("19-20", "8.4", "8.4", if_equal),
+    ("12-13", "8.2", "8.2", if_equal),
+    ("7-8", "8.2", "8.1", if_lower),
+  )
   tab = open_tab("/?from=northgate&to=alder_park&hours={hours}&routes=4")
   expect tab.texts(css(".waits dd"))[1..] == ["{half} min", "{wait} min"]
   expect tab.texts(css(".because"))[0].starts_with("{explanation} Here ")
@@ -32,8 +35,11 @@ test "the wait and half the gap are compared as they're printed" {
 test "in every hour, the explanation agrees with the figures that are printed above it" {
   set_time_limit(2m)
 
-  // At North Bank some waits reach 10.0, which as text would come before 8.9.
-  trip = each("from=northgate&to=alder_park&routes=4", "from=north_bank&to=south_bank&routes=9")
+  // At North Bank some waits reach 10.0, which as text would come before 8.9, and none is equal.
+  (trip, kinds) = each(
+    ("from=northgate&to=alder_park&routes=4", 3),
+    ("from=north_bank&to=south_bank&routes=9", 2),
+  )
   tab = open_blank_tab()
   var seen = Set<Text>()
   for hour in 6..22 {
@@ -45,7 +51,7 @@ test "in every hour, the explanation agrees with the figures that are printed ab
     seen.add(explanation)
   }
 
-  expect seen.size == 3
+  expect seen.size == kinds
 }
 
 test "a what-if names its remedies, and gives the wait as it ran" {
@@ -80,7 +86,7 @@ test "the summary has the headline's average gap, while the chart keeps the gaps
 
 test "the explanation goes by the gaps that end in the hours" {
   (hours, gap, half, wait, explanation) = each(
-    ("17-18", "17.0", "8.5", "8.4", "Riders wait less than half the average gap"),
+    ("17-18", "17.0", "8.5", "8.4", if_lower),
     ("10-11", "16.4", "8.2", "8.2", if_equal),
     ("21-22", "16.3", "8.2", "8.4", if_higher),
   )

@@ -18,8 +18,9 @@ pub view Method() {
       </Note>
       <Note title="Hours">
         "Your hours pick the riders who turn up in them. A gap that crosses an edge is kept whole, and "
-        "its riders wait for their bus even if it comes later. The share of buses that come in pairs "
-        "counts just those that arrive in your hours, even if the one in front came before."
+        "its riders wait for their bus even if it comes later. The average gap, and the share of buses "
+        "that come in pairs, count just the buses that arrive in your hours. Each has its whole gap, "
+        "even if the one in front came before."
       </Note>
       <Note title="Bunches">
         "Two buses are bunched when one arrives within two minutes of the other. They began closing "
