@@ -211,3 +211,14 @@ test "in a tie under Lost most, the finding goes by the table's usual order" {
   expect lost_most(tab)[0] == "North Bank → South Bank: 4"
   expect tab.texts(css(".origins > .finding strong"))[2] == named
 }
+
+test "the finding gives those that were together at the last stop, beside those that stayed" {
+  (query, pairs, stayed, at_last) =
+    each(("", 156, 69, 95), ("from=library&to=central&hours=17-18", 191, 61, 85))
+  finding = open_tab("/?{query}").texts(css(".origins > .finding"))[0]
+  expect finding.starts_with("{pairs} pairs bunched")
+  expect finding.ends_with(
+    ". Of those that met with stops still to go, {stayed}% stayed together at every one, and "
+      + "{at_last}% were together at the last."
+  )
+}
