@@ -118,6 +118,15 @@ fn expect_bunches(tab: BrowserTab, question: Question) {
       found.count(bunch => bunch.met == stop),
     ]
   }
+
+  // A pair that didn't stay isn't left to be taken for one that ended apart.
+  going_on = found.filter(bunch => bunch.stayed is not none)
+  stayed = as_percent(going_on.count(bunch => bunch.stayed == true), going_on.size)
+  at_last = as_percent(going_on.count(bunch => bunch.ends_together), going_on.size)
+  expect tab.has_text(
+    css(".origins"),
+    " {stayed} stayed together at every one, and {at_last} were together at the last.",
+  ) == not going_on.is_empty()
 }
 
 // The proofs stop at the rules, so this checks that each panel gives them the reader's own choices.
