@@ -32,6 +32,7 @@ The address keeps the stops, hours, routes, month and remedies, so a link shows 
 7. The headline's explanation never contradicts the figures above it. It goes by the riders' wait and half the average gap, both as printed. A higher wait is put down to the long gaps, an equal one is called about half the gap, and a lower one is put down to the average's counting the whole of each gap that ends in the hours. When the long gaps' share of the riders prints lower than their share of the gaps, the chart of gaps puts that down to those that cross an edge.
 8. A pair's loss on a stretch is its spacing at the start minus its spacing at the end. It *lost the most* on the stretch with the largest loss, among those from where it began to where it met, both included. In a tie, it's the earliest. So each pair is counted exactly once under Lost most, never before it began or after it met, and no stretch in that span took more from it.
 9. The average gap is that of the gaps ended by rule 6's buses at From, each one whole, even if it began before the hours. So where two ranges of hours meet, each gap counts toward the average of just one, and the average for both together lies between theirs.
+10. The share of pairs that stayed together is given with the share that were together at the last. Both are out of the pairs that met with stops still to go. The second counts those bunched at their last shared stop, whether or not they parted before it, so it's never below the first.
 
 The brief left these open:
 
@@ -41,7 +42,7 @@ The brief left these open:
 - Of two buses that come in the same second, the one that reaches the chosen destination sooner is in front. So three in a bunch make two pairs at that stop, even in a tie.
 - A pair *met* on the stretch before the first stop where it was bunched. It *stayed* if it was bunched at every later stop that both buses serve. Tracing looks beyond the chosen stops and hours, and goes to the first meeting even if the pair parted and met again before the chosen stops. Passing between two stops isn't meeting.
 - If a pair parted and was bunched again further on, its story names the first stop after the parting where it was back together. It still doesn't count as having stayed.
-- A pair that meets at its last shared stop is left out of the share that stayed. One that's bunched at its first shared stop is listed under leaving or merging, for Began, Lost most and Met alike, and its story names no loss. Any other pair's story names the stretch where it lost the most, and the loss in minutes to one decimal, so a loss of a second or two reads as 0.0.
+- A pair that meets at its last shared stop is left out of both of rule 10's shares. One that's bunched at its first shared stop is listed under leaving or merging, for Began, Lost most and Met alike, and its story names no loss. Any other pair's story names the stretch where it lost the most, and the loss in minutes to one decimal, so a loss of a second or two reads as 0.0.
 - A stretch has a row in the table if any of those three counts is above 0. The finding names the stretch where the most pairs began and the one where the most lost the most, each with its share of all the pairs. In a tie, it's the higher row in the table's usual order. Clicking a stretch, and the note on the map, go by where pairs began.
 - The day's chart draws all the stops that the routes share, and shades only the pairs that the chosen stops and hours pick.
 - As it ran, every route has a whole trip by 6 am and another from 10 pm on, so every rider has a bus to wait for. A day on which all of those are canceled, in about one month in a thousand, is invented again.
@@ -60,7 +61,7 @@ All else is the same month: the same lifts, crowding and cancellations, and each
 
 These must always hold:
 
-- With no remedy on, every figure is the month's as it ran. With any on, rules 1 to 9 still hold.
+- With no remedy on, every figure is the month's as it ran. With any on, rules 1 to 10 still hold.
 - No remedy changes the luck of a trip that ran, or any arrival upstream of where it acts.
 - Each row of "What would help" agrees with the rest of the page when just its remedies are on. "Your remedies together" is one run with them all, since savings don't add up.
 - A what-if is never shown as fact. The headline names the remedies and gives the wait as it ran, and a notice stays in view. A summary that's copied names them and gives that wait too.
@@ -125,6 +126,7 @@ These are proved of the functions in site/src/rules, for any input on which they
 - A pair is never said to have begun on a stretch where it got no closer, or later than one where it lost half a minute for good. Before it began, it had closed by less than half a minute a stretch on average.
 - Where a pair lost the most is as rule 8 defines it. The loss that's given is that stretch's own, and is above 0. Only a pair that was bunched at its first shared stop has no loss.
 - A pair that parted is back together at the first later stop where it was bunched, if there is one. It still counts as having parted.
+- The shares that stayed and that were together at the last are as rule 10 defines them, out of the same pairs, and the second is never below the first.
 - A stretch between two stops is a road that both buses' routes take, provided that each bus called at just its route's stops. That the invented ones do is only tested.
 - Each pair is counted once under Began, once under Lost most and once under Met, each time on the right stretch, so all three columns add up to the number of pairs. No stretch has two rows, and no row has three zeros. The counts of those that stayed and parted agree with how each pair was traced.
 - The stretch that's picked as the worst under Began, or under Lost most, has the highest count in that column.

@@ -125,7 +125,14 @@ pub fn as_percent(part: Int, whole: Int) -> Text {
 // A bunched pair: the stops that end the stretches where it began closing, lost the most and met,
 // and whether it stayed together, if it had any stops left. If it didn't, it may have been back
 // together later, and even at its last stop.
-pub data Bunch { began: Stop, lost_most: Stop, met: Stop, stayed: Bool?, rejoined: Stop?, ends_together: Bool }
+pub data Bunch {
+  began: Stop,
+  lost_most: Stop,
+  met: Stop,
+  stayed: Bool?,
+  rejoined: Stop?,
+  ends_together: Bool,
+}
 
 pub fn Question.bunches(self) -> List<Bunch> {
   var bunches = List<Bunch>()

@@ -204,16 +204,20 @@ fn trips_of(gap: Gap) -> (Int, Int) {
   (min(gap.missed.trip, gap.next.trip), max(gap.missed.trip, gap.next.trip))
 }
 
-// How many pairs stayed together to their last shared stop, and how many came apart again.
-pub data Fates { stayed: Int, parted: Int }
+// How many pairs stayed together to their last shared stop, and how many came apart again. Of
+// both kinds, `together_at_last` were bunched at that stop.
+pub data Fates { stayed: Int, parted: Int, together_at_last: Int }
 
 pub fn fates(pairs: [Pair]) -> Fates {
   claim result.stayed == pairs.count(pair => pair.trace.has_stayed())
   claim result.parted == pairs.count(pair => pair.trace.has_parted())
+  claim result.together_at_last == pairs.count(pair => pair.trace.ends_together())
+  claim result.stayed <= result.together_at_last <= result.stayed + result.parted
 
   Fates {
     stayed: pairs.count(pair => pair.trace.fate() == :stayed),
     parted: pairs.count(pair => pair.trace.fate() == :parted),
+    together_at_last: pairs.count(pair => pair.trace.ends_together()),
   }
 }
 
@@ -221,6 +225,19 @@ pub fn Fates.share_stayed(self) -> F64? {
   claim is_quotient(result, @stayed, @stayed + @parted)
 
   ratio(@stayed, @stayed + @parted)
+}
+
+pub fn Fates.share_together_at_last(self) -> F64? {
+  claim is_quotient(result, @together_at_last, @stayed + @parted)
+
+  ratio(@together_at_last, @stayed + @parted)
+}
+
+// The share together at the last stop is never below the share that stayed.
+pub proof fn no_fewer_end_together(pairs: [Pair]) {
+  claim if fates(pairs).share_stayed() is some(stayed) {
+    fates(pairs).share_together_at_last() is some(at_last) and stayed <= at_last
+  }
 }
 
 // How many pairs began closing up on a stretch, how many lost the most on it, how many met on it,

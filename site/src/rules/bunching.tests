@@ -48,14 +48,14 @@ test "pairs are counted once, and traced to stretches above the chosen stops" {
       began: 1,
       lost_most: 0,
       met: 0,
-      fates: Fates { stayed: 0, parted: 0 },
+      fates: Fates { stayed: 0, parted: 0, together_at_last: 0 },
     },
     Origin {
       stretch: bridge,
       began: 1,
       lost_most: 2,
       met: 2,
-      fates: Fates { stayed: 1, parted: 1 },
+      fates: Fates { stayed: 1, parted: 1, together_at_last: 1 },
     },
   ]
   expect fates(pairs).share_stayed() == 0.5
@@ -161,12 +161,20 @@ test "a whole day's pairs on three routes are the model's, ties and all" {
   expect fates(pairs) == Fates {
     stayed: expected.count(bunch => bunch.stayed == true),
     parted: expected.count(bunch => bunch.stayed == false),
+    together_at_last: expected.count(bunch => bunch.stayed is not none and bunch.ends_together),
   }
 }
 
 test "as the page opens, most of the pairs that parted were bunched again further on" {
   service = Service(Journey { from: :south_bank, to: :hospital }, Route.all)
   pairs = bunched_pairs(invent_month(1).days, service, Hours { from: 16, to: 19 })
-  expect fates(pairs).parted == 49
+  expect fates(pairs) == Fates { stayed: 107, parted: 49, together_at_last: 148 }
   expect pairs.count(pair => pair.trace.rejoined_at() is not none) == 42
+}
+
+test "pairs that met at their last stop are in neither share" {
+  service = Service(Journey { from: :library, to: :central }, Route.all)
+  pairs = bunched_pairs(invent_month(1).days, service, Hours { from: 17, to: 18 })
+  expect pairs.size == 191
+  expect fates(pairs) == Fates { stayed: 111, parted: 70, together_at_last: 153 }
 }

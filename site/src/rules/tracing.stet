@@ -154,6 +154,15 @@ pub fn Trace.fate(self) -> Fate {
   if @parted_at() is none { :stayed } else { :parted }
 }
 
+// Whether the pair met with stops still to go, and was bunched at the last, whatever it did
+// between.
+pub fn Trace.ends_together(self) -> Bool {
+  spec last = @spacings.size - 1
+  claim result == ((@has_stayed() or @has_parted()) and @spacings[last].apart <= 120)
+
+  @fate() != :unknown and @spacings[@spacings.size - 1].apart <= bunched_within
+}
+
 // The first stop after the pair met at which it was no longer bunched.
 pub fn Trace.parted_at(self) -> Stop? {
   claim (result is none) == (every i in @met..@spacings.size { @spacings[i].apart <= 120 })

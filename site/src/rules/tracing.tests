@@ -41,6 +41,13 @@ test "a pair that never parts, or parts for good, isn't back together" {
   expect traced([480, 60, 30, 200, 121])?.rejoined_at() is none
 }
 
+test "a pair that had stops to go ends together by its last stop alone" {
+  expect traced([480, 60, 30])?.ends_together() == true
+  expect traced([480, 60, 300, 120])?.ends_together() == true
+  expect traced([480, 60, 300, 30, 121])?.ends_together() == false
+  expect traced([480, 300, 60])?.ends_together() == false
+}
+
 test "a pair that sets out together has no stretch to blame" {
   expect traced([90, 60])?.began_on() == Stretch { from: none, to: :northgate }
 }

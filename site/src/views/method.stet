@@ -28,6 +28,11 @@ pub view Method() {
         "they were always at least 30 seconds closer than at its start. With no such stretch, they "
         "began on the one where they met."
       </Note>
+      <Note title="Meeting and staying">
+        "A pair is traced to its first meeting, even if it parted and met again before your stops. Of "
+        "the pairs that met with stops still to go, one stayed if it was bunched at all of them. It was "
+        "together at the last if it was bunched at its last shared stop, whether or not it parted before."
+      </Note>
       <Note title="Lost most">
         "A pair’s loss on a stretch is its spacing at the start minus its spacing at the end. It lost "
         "the most on the stretch with the largest loss, from where it began to where it met, both "

@@ -48,7 +48,8 @@ view Finding(worst: Origin, costliest: Origin) {
     ". "
     if @all.share_stayed() is some(share) {
       "Of those that met with stops still to go, "
-      <strong>"{percent(share)} stayed together"</strong> " at every one."
+      <strong>"{percent(share)} stayed together"</strong> " at every one, and "
+      <strong>"{percent(@all.share_together_at_last())} were together"</strong> " at the last."
     }
   </p>
 }

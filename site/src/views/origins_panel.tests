@@ -11,11 +11,13 @@ test "the finding counts the pairs, the worst stretches and those that stayed to
   began = found.count(bunch => bunch.began == :north_bank)
   lost = found.count(bunch => bunch.lost_most == :north_bank)
   fates = found.filter_map(bunch => bunch.stayed)
+  at_last = found.count(bunch => bunch.stayed is not none and bunch.ends_together)
   expect tab.texts(css(".origins > .finding strong")) == [
     "{found.size} pairs",
     "{as_percent(began, found.size)} began closing up between Market and North Bank",
     "{as_percent(lost, found.size)} lost the most between Market and North Bank",
     "{as_percent(fates.count(stayed => stayed), fates.size)} stayed together",
+    "{as_percent(at_last, fates.size)} were together",
   ]
   expect tab.texts(css(".line-map .note"))[0] == "{began} pairs began"
 }
@@ -81,6 +83,7 @@ test "as the page opens, each pair is listed where it first lost half a minute f
     "55% began closing up between Market and North Bank",
     "51% lost the most between Market and North Bank",
     "69% stayed together",
+    "95% were together",
   ]
   expect tab.texts(css(".line-map .note"))[0] == "86 pairs began"
 
