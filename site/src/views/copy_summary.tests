@@ -116,6 +116,40 @@ test "the link keeps the page's folder, and opens to the same summary" {
   expect copy_lines(open_tab(address)) == lines
 }
 
+fn expect_allowance(tab: BrowserTab, certainty: Str, minutes: Int) {
+  expect tab.texts(css(".allowance [aria-pressed=true]")) == [certainty]
+  expect tab.texts(css(".allowance .finding"))[0].starts_with("Allow {minutes} minutes")
+}
+
+test "the link and the address keep the certainty, unless it's 9 in 10" {
+  tab = open_tab("/")
+  wait(1s)
+  tab.click("19 in 20")
+  expect copy_lines(tab)[4] == "{origin}{opening_address}&sure=95"
+  wait(1s)
+  expect tab.address() == "{opening_address}&sure=95"
+  tab.reload()
+  expect_allowance(tab, "19 in 20", 34)
+
+  tab.click("9 in 10")
+  wait(1s)
+  expect tab.address() == opening_address
+}
+
+test "a link opens at its certainty, or else at 9 in 10" {
+  (query, certainty, minutes, ending) = each(
+    ("sure=80", "4 in 5", 25, "&sure=80"),
+    ("try=hold&sure=95", "19 in 20", 35, "&try=hold&sure=95"),
+    ("sure=90", "9 in 10", 29, ""),
+    ("sure=7", "9 in 10", 29, ""),
+    ("sure=", "9 in 10", 29, ""),
+  )
+  tab = open_tab("/?{query}")
+  expect_allowance(tab, certainty, minutes)
+  wait(1s)
+  expect tab.address() == "{opening_address}{ending}"
+}
+
 test "a what-if's summary names its remedies, and gives the wait as it ran" {
   gap = as_minutes(Question { remedies: [:bridge, :lane] }.average_gap())
   tab = open_tab("/")
