@@ -247,6 +247,17 @@ test "each change takes the message away, and the next summary has the page's fi
   }
 }
 
+test "whatever is chosen, a summary's link opens on every figure that it gives" {
+  set_time_limit(2m)
+  tab = open_tab("/")
+  for change in each(Change.all.list(), Change.all.reversed()) {
+    make(tab, change)
+    lines = copy_lines(tab)
+    tab.visit(lines[4].strip_prefix(origin) else panic("the link is to this page"))
+    expect copy_lines(tab) == lines
+  }
+}
+
 test "the message stays while the summary does, and doesn't come back once it has gone" {
   tab = open_tab("/")
   tab.click("Copy summary")
