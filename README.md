@@ -19,7 +19,7 @@ It's written in Stet, whose pages are experimental, and it has been tried only i
 - **Remedies.** "What would help" shows what each would save. Switch some on, and the whole page shows the month with them, until "Back to as it ran".
 - **A summary.** "Copy summary", in the headline's panel, copies the main figures and a link, to paste into a letter.
 
-The address keeps the stops, hours, routes, month and remedies, so a link shows the same figures. It doesn't keep the day, the stretch, the pair or how sure the time to allow is, which start over.
+The address keeps the stops, hours, routes, month, remedies and how sure the time to allow is, so a link shows the same figures. It ends in `&sure=80` for 4 in 5, or `&sure=95` for 19 in 20. At 9 in 10 it has no such part, and a missing or unknown value means 9 in 10. It doesn't keep the day, the stretch or the pair, which start over.
 
 ## The rules it keeps
 
@@ -88,12 +88,12 @@ These must always hold:
 
 - Each figure in a summary is the one that the page prints at the moment of the press.
 - Its link is the address for the choices at that moment, even if one changed an instant before.
+- Its link opens on every figure that it gives.
 
 These were left open:
 
 - With a remedy on, the usual words would pass a what-if off as fact, in a letter that has no notice. So the first line ends by naming the remedies as the headline does, the next three say "would", and the second gives the wait as it ran.
 - The summary changes with its link too, so another month takes the message away even if the figures are alike. A message that has gone doesn't come back when the choices do.
-- The address doesn't keep the certainty, so the link opens at 9 in 10 whichever the third line gives.
 
 ## What's proved, and what's tested
 
@@ -148,7 +148,7 @@ Only these three small steps are proved. The savings themselves are only tested,
 - The order of the table's rows and the grid's, and which stretch is the worst in a tie.
 - The rest of running a month again. On generated days and remedies, no arrival changes upstream of where they act, the same trips are canceled unless all are run, and a day with no remedy comes out the same to the second. What each remedy does further down is checked against figures that the owner gave, and three months' arrivals against what they were before there were remedies.
 - That each row of "What would help" agrees with the rest of the page, the finding's words, where holding isn't judged, the what-if's headline and notice, and that the panel fits a phone.
-- The summary: its words, that its figures and link are the page's, and when its message goes. The tests fake a refusal. A real one, a browser that's slow to answer, and a press in the very same instant as a change were tried by hand. The message is a status region, and hasn't been tried with a screen reader.
+- The summary: its words, that its figures and link are the page's, that the link opens on the same summary, and when its message goes. The tests fake a refusal. A real one, a browser that's slow to answer, and a press in the very same instant as a change were tried by hand. The message is a status region, and hasn't been tried with a screen reader.
 - The timetable, the rest of the invented data, the links, the gestures and the buses on the map.
 
 The page tests read back the figures and the charts, and compare them with site/src/model.tests, a slow model that sends riders to the stop one at a time. They do that for several choices of stops, hours, routes, month and remedies. The model takes its days from the page's own code, so it checks the measuring and not the inventing.

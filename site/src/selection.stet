@@ -1,7 +1,6 @@
-// What the reader has chosen. All but the certainty is kept in the address, so that a link shows
-// the same figures.
+// What the reader has chosen. It's all kept in the address, so that a link shows the same figures.
 import router
-import ./rules/allowance { Percent }
+import ./rules/allowance { Certainty }
 import ./rules/hours { Hours }
 import ./rules/journey { Journey, Service }
 import ./rules/link
@@ -20,14 +19,10 @@ pub var wanted_routes: List<Route> = link.read_routes(router.query("routes")) el
 // The remedies that are switched on, in their usual order.
 pub var remedies = link.read_remedies(router.query("try"))
 
-// How sure the reader wants to be of arriving on time.
-pub table Certainty | label: Str | percent: Percent {
-  fair              | "4 in 5"   | 80
-  good              | "9 in 10"  | 90
-  high              | "19 in 20" | 95
-}
+// The address leaves this one out.
+const usual_certainty = Certainty.good
 
-pub var certainty = Certainty.good
+pub var certainty = link.read_certainty(router.query("sure")) else usual_certainty
 
 pub live is_what_if = not @remedies.is_empty()
 pub live service = Service(@journey, @wanted_routes)
@@ -62,12 +57,14 @@ pub fn next_month() { @month_number = @month_number +% 1 }
 // The query for the choices as they are now. The browser's address follows it a moment later.
 pub fn query() -> Href {
   (range, routes) = (link.write_hours(@hours), link.write_routes(@wanted_routes))
-  as_ran: Href = "?from={@journey.from.name}&to={@journey.to.name}&hours={range}&routes={routes}&month={@month_number}"
-  if @is_what_if { "{as_ran}&try={link.write_remedies(@remedies)}" } else { as_ran }
+  var found: Href = "?from={@journey.from.name}&to={@journey.to.name}&hours={range}&routes={routes}&month={@month_number}"
+  if @is_what_if { found = "{found}&try={link.write_remedies(@remedies)}" }
+  if @certainty != usual_certainty { found = "{found}&sure={link.write_certainty(@certainty)}" }
+  found
 }
 
 task keep_in_address {
-  restart on @journey, @hours, @wanted_routes, @month_number, @remedies
+  restart on query()
 
   // Browsers limit how often the address may change, and a drag changes the choices very often.
   await sleep(300ms)

@@ -11,6 +11,13 @@ import ./waits {
 
 pub type Percent = Int where 1 <= it <= 100
 
+// How sure the reader wants to be of arriving on time.
+pub table Certainty | label: Str | percent: Percent {
+  fair              | "4 in 5"   | 80
+  good              | "9 in 10"  | 90
+  high              | "19 in 20" | 95
+}
+
 // How many of a gap's riders take longer than `allowed` seconds, counted one at a time. The code
 // has a formula of its own.
 spec fn late_in(gap: Gap, hours: Hours, allowed: Int) -> Int {

@@ -1,4 +1,5 @@
 // Reads the reader's choices from a link, which may have been cut short or edited by hand.
+import ./allowance { Certainty }
 import ./hours { Hours, first_hour, last_hour }
 import ./journey { Journey }
 import ./remedies { Remedy }
@@ -36,6 +37,12 @@ pub fn read_remedies(text: Str?) -> List<Remedy> {
 
   names = (text else "").split('-').list()
   Remedy.all.filter(remedy => names.has(remedy.name))
+}
+
+pub fn write_certainty(certainty: Certainty) -> Text { "{certainty.percent}" }
+
+pub fn read_certainty(text: Str?) -> Certainty? {
+  Certainty.all.first_where(certainty => text == write_certainty(certainty))
 }
 
 pub fn read_month(text: Str?) -> u32? { u32.of(try (try text).to_int()) }

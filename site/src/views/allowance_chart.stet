@@ -1,9 +1,9 @@
 // The time to allow for the trip, in the chosen hours and in each hour of the day.
 import ../figures
-import ../rules/allowance { Percent, minutes_to_allow, share_late }
+import ../rules/allowance { Certainty, Percent, minutes_to_allow, share_late }
 import ../rules/gaps { Gap }
 import ../rules/hours { Hours, each_hour, whole_day }
-import ../selection { Certainty }
+import ../selection
 import ../words { hours_name, percent }
 import ./plot { MinutesAxis, Plot, Scale, hour_ticks }
 

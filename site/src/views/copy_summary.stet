@@ -7,8 +7,8 @@ import ../summary
 type Press = copied | refused(text: Text)
 
 pub view CopySummary() {
-  // The summary spells out both of these, and depends on nothing else that changes.
-  live choices = (selection.query(), selection.certainty)
+  // The summary spells these out in its link, and depends on nothing else that changes.
+  live choices = selection.query()
   var pressed_for = @choices
   var press: Press? = none
 
