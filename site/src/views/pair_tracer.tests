@@ -204,3 +204,52 @@ test "the chart keeps its place under stories of different lengths" {
     expect tab.bounding_box(css(".pair-story")).height == height
   }
 }
+
+// Whether both of the day's charts have the whole of a minute, going by where they mark the hours.
+fn charts_include(tab: BrowserTab, hours: Hours, minute: Int) -> Bool {
+  [".teeth", ".strings"].all(chart => {
+    path = tab.attribute(css("{chart} .edges"), "d") else panic("the hours are marked")
+    (left, right) = (number(path.words().list()[1]), number(path.words().list()[6]))
+    width = (right - left) / F64((hours.to - hours.from) * 60)
+    x = left + width * F64(minute - hours.from * 60)
+    x >= 0.0 and x + width <= 100.01
+  })
+}
+
+fn meeting_note(tab: BrowserTab) -> List<Text> { tab.texts(css(".day-panel .meeting")) }
+
+fn rider_time(tab: BrowserTab) -> Text { tab.texts(css(".story strong"))[0] }
+
+test "a meeting before the hours is on its day's charts, and the panel says when it was" {
+  tab = open_tab("/?from=library&to=central&hours=17-18")
+  tab.click("Merging at Union Square")
+  for _ in 0..2 { tab.click("Next pair") }
+  tab.click("See that day")
+  expect tab.texts(css(".day-panel h2")) == ["Monday of week 3, bus by bus"]
+  expect charts_include(tab, Hours { from: 17, to: 18 }, 16 * 60 + 33)
+  expect meeting_note(tab)
+    == ["The bold pair had met by Union Square at 4:33 pm, before your hours."]
+  expect rider_time(tab) == "5:00 pm" and tab.has_text(css(".trip"), "5 pm to 6 pm")
+  expect tab.texts(css(".origins > .finding strong"))[0] == "191 pairs"
+
+  // Pointing at the meeting doesn't take the rider there.
+  tab.point_at(css(".strings .area"), 10.0, 50.0)
+  expect rider_time(tab) == "5:00 pm"
+
+  tab.click("Tuesday of week 3")
+  expect meeting_note(tab).is_empty()
+  expect not charts_include(tab, Hours { from: 17, to: 18 }, 16 * 60 + 33)
+}
+
+test "the opening pair met before the hours, which fits a phone, and the next stretch's didn't" {
+  tab = open_tab("/")
+  tab.resize(360, 740)
+  expect meeting_note(tab) == ["The bold pair had met by University at 3:57 pm, before your hours."]
+  expect not tab.overflows_horizontally(css("html, .day-panel, .day-panel .meeting"))
+
+  tab.click("North Bank → South Bank")
+  expect meeting_note(tab).is_empty()
+  tab.click("See that day")
+  expect tab.texts(css(".day-panel h2")) == ["Monday of week 1, bus by bus"]
+  expect rider_time(tab) == "5:07 pm" and meeting_note(tab).is_empty()
+}
