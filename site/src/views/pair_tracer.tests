@@ -5,8 +5,9 @@ import ../rules/hours { Hours }
 import ../rules/invent { invent_month }
 import ../rules/journey { Journey, Service }
 import ../rules/link { write_routes }
-import ../rules/town { Route }
+import ../rules/town { Route, Stop }
 import ../rules/trips { Times }
+import ../words { clock_time }
 
 with test_tabs
 
@@ -252,4 +253,42 @@ test "the opening pair met before the hours, which fits a phone, and the next st
   tab.click("See that day")
   expect tab.texts(css(".day-panel h2")) == ["Monday of week 1, bus by bus"]
   expect rider_time(tab) == "5:07 pm" and meeting_note(tab).is_empty()
+}
+
+// The stop and the minute of the day at which the story says that its pair met.
+fn told_meeting(tab: BrowserTab) -> (Stop, Int) {
+  story = tab.texts(css(".pair-story"))[0]
+  minute = List
+      .filled_by(24 * 60, i => i)
+      .first_where(i => story.contains(" at {clock_time(i * 60)}."))
+    else panic("the story gives a time")
+  stop = Stop.all.first_where(stop => story.contains("{stop.title} at {clock_time(minute * 60)}."))
+    else panic("the story gives a stop")
+  (stop, minute)
+}
+
+test "whenever a story's pair met, its day has that time, and says why if the rider isn't there" {
+  set_time_limit(2m)
+  (query, hours, stretch) = each(
+    ("from=library&to=central", Hours { from: 17, to: 18 }, "Merging at Union Square"),
+    ("from=hospital&to=harbor&month=2&try=hold", Hours { from: 8, to: 9 }, "Market → North Bank"),
+    ("from=fairground&to=airport&month=3", Hours { from: 18, to: 20 }, "Market → North Bank"),
+  )
+  tab = open_tab("/?{query}&hours={hours.from}-{hours.to}")
+  tab.click(stretch)
+  var seen = Set<Bool>()
+  for _ in 0..8 {
+    (stop, minute) = told_meeting(tab)
+    is_early = minute < hours.from * 60
+    tab.click("See that day")
+    expect charts_include(tab, hours, minute)
+    expect rider_time(tab) == clock_time(max(minute * 60, hours.start()))
+    note = "The bold pair had met by {stop.title} at {clock_time(minute * 60)}, before your hours."
+    expect meeting_note(tab).join("") == if is_early { note } else { "" }
+    seen.add(is_early)
+    tab.click("Next pair")
+  }
+
+  // Some met before the hours, and some in them.
+  expect seen.size == 2
 }
