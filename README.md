@@ -15,7 +15,7 @@ It's written in Stet, whose pages are experimental, and it has been tried only i
 - **Hours.** Drag across the bars, or use the slider. A drag across the grid of bunching picks stops and hours together. Escape gives up a drag on the map, the bars or the grid.
 - **Routes.** Click one to leave it out. One that misses either stop says which.
 - **One day.** Pick a day, and point at its chart to be a rider who turns up then. Play moves the buses on the map.
-- **Bunches.** Click a stretch to step through the pairs that began closing up there.
+- **Bunches.** Click a stretch to step through the pairs that began closing up there. "See that day" goes to the pair's day, with the rider as near to its meeting as the hours allow.
 - **Remedies.** "What would help" shows what each would save. Switch some on, and the whole page shows the month with them, until "Back to as it ran".
 - **A summary.** "Copy summary", in the headline's panel, copies the main figures and a link, to paste into a letter.
 
@@ -33,6 +33,7 @@ The address keeps the stops, hours, routes, month, remedies and how sure the tim
 8. A pair's loss on a stretch is its spacing at the start minus its spacing at the end. It *lost the most* on the stretch with the largest loss, among those from where it began to where it met, both included. In a tie, it's the earliest. So each pair is counted exactly once under Lost most, never before it began or after it met, and no stretch in that span took more from it.
 9. The average gap is that of the gaps ended by rule 6's buses at From, each one whole, even if it began before the hours. So where two ranges of hours meet, each gap counts toward the average of just one, and the average for both together lies between theirs.
 10. The share of pairs that stayed together is given with the share that were together at the last. Both are out of the pairs that met with stops still to go. The second counts those bunched at their last shared stop, whether or not they parted before it, so it's never below the first.
+11. Whenever the day shown is the followed pair's, and it met before the hours, both of the day's charts start early enough to include that time, and the panel says where and when it was. The hours and the figures don't change, and the rider stays within the hours.
 
 The brief left these open:
 
@@ -44,7 +45,8 @@ The brief left these open:
 - If a pair parted and was bunched again further on, its story names the first stop after the parting where it was back together. It still doesn't count as having stayed.
 - A pair that meets at its last shared stop is left out of both of rule 10's shares. One that's bunched at its first shared stop is listed under leaving or merging, for Began, Lost most and Met alike, and its story names no loss. Any other pair's story names the stretch where it lost the most, and the loss in minutes to one decimal, so a loss of a second or two reads as 0.0.
 - A stretch has a row in the table if any of those three counts is above 0. The finding names the stretch where the most pairs began and the one where the most lost the most, each with its share of all the pairs. In a tie, it's the higher row in the table's usual order. Clicking a stretch, and the note on the map, go by where pairs began.
-- The day's chart draws all the stops that the routes share, and shades only the pairs that the chosen stops and hours pick.
+- The day's chart draws all the stops that the routes share, and shades only the pairs that the chosen stops and hours pick. So a meeting on a branch that they don't share has its time on the chart, but no row.
+- A pair's meeting is timed by the first of its buses to reach the stop. Charts that go back to it start two minutes earlier still, and the chart of waits is blank until the first gap of the hours.
 - As it ran, every route has a whole trip by 6 am and another from 10 pm on, so every rider has a bus to wait for. A day on which all of those are canceled, in about one month in a thousand, is invented again.
 
 ## The remedies
@@ -61,7 +63,7 @@ All else is the same month: the same lifts, crowding and cancellations, and each
 
 These must always hold:
 
-- With no remedy on, every figure is the month's as it ran. With any on, rules 1 to 10 still hold.
+- With no remedy on, every figure is the month's as it ran. With any on, rules 1 to 11 still hold.
 - No remedy changes the luck of a trip that ran, or any arrival upstream of where it acts.
 - Each row of "What would help" agrees with the rest of the page when just its remedies are on. "Your remedies together" is one run with them all, since savings don't add up.
 - A what-if is never shown as fact. The headline names the remedies and gives the wait as it ran, and a notice stays in view. A summary that's copied names them and gives that wait too.
@@ -144,7 +146,7 @@ Only these three small steps are proved. The savings themselves are only tested,
 **Only tested:**
 
 - What the page passes to those functions and draws from them. That includes counting each day's gaps just once in the month, halving the average gap, choosing what counts as a long gap, the worst stretches' shares of the pairs, and rounding a figure to print it.
-- Which explanation the headline and the chart of gaps give, the words of a pair's story, and that the table fits a phone 360 pixels wide.
+- Which explanation the headline and the chart of gaps give, the words of a pair's story, when it met and that the day's charts include that time, and that the table fits a phone 360 pixels wide.
 - The order of the table's rows and the grid's, and which stretch is the worst in a tie.
 - The rest of running a month again. On generated days and remedies, no arrival changes upstream of where they act, the same trips are canceled unless all are run, and a day with no remedy comes out the same to the second. What each remedy does further down is checked against figures that the owner gave, and three months' arrivals against what they were before there were remedies.
 - That each row of "What would help" agrees with the rest of the page, the finding's words, where holding isn't judged, the what-if's headline and notice, and that the panel fits a phone.

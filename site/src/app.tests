@@ -246,6 +246,17 @@ test "Tab reaches everything that has a tooltip" {
   expect reached > 0 and reached == tab.count(css("[data-tip]:not(.bin)"))
 }
 
+test "how it's measured says which gaps are averaged, and which meeting is traced" {
+  tab = open_tab("/")
+  for words in [
+    "just the buses that arrive in your hours",
+    "its first meeting",
+    "its last shared stop",
+  ] {
+    expect tab.has_text(css(".method"), words)
+  }
+}
+
 test "how it's measured gives the remedies' rules and their two limits" {
   tab = open_tab("/")
   for words in [
@@ -256,6 +267,7 @@ test "how it's measured gives the remedies' rules and their two limits" {
     "3 minutes at most",
     "the invented town’s",
     "waits for the next",
+    "on a trip from Library",
   ] {
     expect tab.has_text(css(".method"), words)
   }

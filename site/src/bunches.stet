@@ -1,7 +1,8 @@
 // The bunched pairs that the reader's choices pick, and the one that they're following.
 import ./figures
-import ./rules/bunching { bunched_pairs, costliest_of, origins, pairs_begun_on, worst_of }
+import ./rules/bunching { Pair, bunched_pairs, costliest_of, origins, pairs_begun_on, worst_of }
 import ./rules/tracing { Stretch }
+import ./rules/trips { Trip }
 import ./selection
 
 var chosen_stretch: Stretch? = none
@@ -36,3 +37,15 @@ pub fn step_pair(step: Int) {
 }
 
 pub fn choose_stretch(stretch: Stretch) { @chosen_stretch = stretch }
+
+pub fn buses(pair: Pair) -> (Trip, Trip) {
+  trips = figures.days[pair.day].trips
+  (trips[pair.trips.0], trips[pair.trips.1])
+}
+
+// When the first of the two reached the stop where they met.
+pub fn meeting_time(pair: Pair) -> Int {
+  (one, other) = buses(pair)
+  [one, other].filter_map(trip => trip.time_at(pair.trace.met_on().to, :street)).min()
+    else panic("both buses came to the stop where they met")
+}

@@ -1,4 +1,5 @@
 // The day that's shown close up, and the moment in it that the reader is looking at.
+import ./bunches { meeting_time }
 import ./figures
 import ./rules/gaps { brushed }
 import ./selection
@@ -17,9 +18,22 @@ pub live gaps = brushed(figures.gaps_by_day[@index], selection.hours)
 // With this many buses, the charts have no room to number them or to draw them boldly.
 pub live is_crowded = @gaps.size > 32
 
+// The followed pair, if this is its day and it met before the hours.
+pub live early_pair = if bunches.followed is some(pair)
+    and pair.day == @index
+    and meeting_time(pair) < selection.hours.start() {
+  some(pair)
+} else {
+  none
+}
+
 // The charts run past the chosen hours far enough to show the gaps at their edges whole.
-pub live start: Int =
+pub live gaps_start: Int =
   min(selection.hours.start(), @gaps.first()?.missed.at else selection.hours.start())
+
+// They go back to an early meeting too, and a little further, to keep it off their very edge.
+pub live start: Int =
+  min(@gaps_start, @early_pair.map(pair => meeting_time(pair) - 120) else @gaps_start)
 
 pub live end: Int = max(selection.hours.end(), @gaps.last()?.next.at else selection.hours.end())
 

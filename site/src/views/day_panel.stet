@@ -18,6 +18,12 @@ pub view DayPanel() {
     </header>
     <Player/>
     <RiderStory/>
+    if one_day.early_pair is some(pair) {
+      <p class="meeting">
+        "The bold pair had met by {pair.trace.met_on().to.title} at "
+        "{clock_time(bunches.meeting_time(pair))}, before your hours."
+      </p>
+    }
     <WaitTeeth/>
     <ul class="legend">
       <li><i class="key felt"></i>"The wait, for someone who turns up then"</li>

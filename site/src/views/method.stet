@@ -31,7 +31,9 @@ pub view Method() {
       <Note title="Meeting and staying">
         "A pair is traced to its first meeting, even if it parted and met again before your stops. Of "
         "the pairs that met with stops still to go, one stayed if it was bunched at all of them. It was "
-        "together at the last if it was bunched at its last shared stop, whether or not it parted before."
+        "together at the last if it was bunched at its last shared stop, whether or not it parted before. "
+        "If the pair that you’re following met before your hours, its day’s charts go back to that time, "
+        "though waits are still drawn only for your hours."
       </Note>
       <Note title="Lost most">
         "A pair’s loss on a stretch is its spacing at the start minus its spacing at the end. It lost "

@@ -1,11 +1,9 @@
 // One pair's spacing, stop by stop, over the others that began closing up on the same stretch.
 import icons { Icon }
-import ../bunches
-import ../figures
+import ../bunches { buses, meeting_time }
 import ../one_day
 import ../rules/bunching { Pair }
 import ../rules/tracing { Spacing, Trace, bunched_within }
-import ../rules/trips { Trip }
 import ../words { clock_time, day_name, minutes, stretch_phrase }
 import ./plot { MinutesAxis, Plot, Scale, Tick }
 
@@ -53,18 +51,6 @@ fn show_day(pair: Pair) {
   one_day.choose(pair.day)
   one_day.look_at(meeting_time(pair))
   Window.scroll_to("day")
-}
-
-fn buses(pair: Pair) -> (Trip, Trip) {
-  trips = figures.days[pair.day].trips
-  (trips[pair.trips.0], trips[pair.trips.1])
-}
-
-// When the first of the two reached the stop where they met.
-fn meeting_time(pair: Pair) -> Int {
-  (one, other) = buses(pair)
-  [one, other].filter_map(trip => trip.time_at(pair.trace.met_on().to, :street)).min()
-    else panic("both buses came to the stop where they met")
 }
 
 fn story(pair: Pair) -> Text {

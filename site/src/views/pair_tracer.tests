@@ -1,4 +1,4 @@
-import test_tabs { BrowserTab, css, open_tab }
+import test_tabs { BrowserTab, css, open_tab, wait }
 import ../model { Question, as_minutes }
 import ../rules/bunching { bunched_pairs }
 import ../rules/hours { Hours }
@@ -272,7 +272,7 @@ test "whenever a story's pair met, its day has that time, and says why if the ri
   (query, hours, stretch) = each(
     ("from=library&to=central", Hours { from: 17, to: 18 }, "Merging at Union Square"),
     ("from=hospital&to=harbor&month=2&try=hold", Hours { from: 8, to: 9 }, "Market → North Bank"),
-    ("from=fairground&to=airport&month=3", Hours { from: 18, to: 20 }, "Market → North Bank"),
+    ("from=fairground&to=airport&month=3", Hours { from: 17, to: 19 }, "Market → North Bank"),
   )
   tab = open_tab("/?{query}&hours={hours.from}-{hours.to}")
   tab.click(stretch)
@@ -291,4 +291,34 @@ test "whenever a story's pair met, its day has that time, and says why if the ri
 
   // Some met before the hours, and some in them.
   expect seen.size == 2
+}
+
+test "a chart of waits that goes back to a meeting still has just the hours' gaps" {
+  // The pair left Northgate together at 6:40 am, and a bus that was due at 6:44 was canceled.
+  tab = open_tab("/?from=library&to=central&hours=7-8&month=2")
+  tab.click("Leaving Northgate")
+  tab.click("See that day")
+  expect meeting_note(tab) == ["The bold pair had met by Northgate at 6:40 am, before your hours."]
+  expect charts_include(tab, Hours { from: 7, to: 8 }, 6 * 60 + 40)
+  question = Question {
+    from: :library,
+    to: :central,
+    routes: Route.all.list(),
+    first_hour: 7,
+    end_hour: 8,
+  }
+
+  expect tab.count(css(".teeth .whole")) == question.gaps_on(invent_month(2).days[10]).size
+  expect tab.count(css(".teeth .canceled")) == 0 and tab.count(css(".strings .is-canceled")) > 0
+}
+
+test "the buttons keep their place as the day's panel gains and loses its sentence" {
+  tab = open_tab("/")
+  tab.resize(each(360, 1280), 800)
+  tab.click("Next pair")
+  wait(1s)
+  expect meeting_note(tab).is_empty()
+  top = tab.bounding_box("Previous pair").y
+  tab.click("Previous pair")
+  expect meeting_note(tab).size == 1 and tab.bounding_box("Previous pair").y.is_near(top, 1.0)
 }

@@ -10,8 +10,8 @@ import ./plot { MinutesAxis, Scale }
 
 pub view WaitTeeth() {
   live axis = MinutesAxis(longest(one_day.gaps))
-  live canceled =
-    cancellations(one_day.day, selection.service).filter(due => one_day.start <= due <= one_day.end)
+  live canceled = cancellations(one_day.day, selection.service)
+    .filter(due => one_day.gaps_start <= due <= one_day.end)
 
   <div class="teeth" class.is-crowded={one_day.is_crowded}>
     <DayPlot label="The wait at {selection.journey.from.title} through the day" down={@axis.ticks}>
