@@ -141,7 +141,7 @@ Only these three small steps are proved. The savings themselves are only tested,
 - Given the printed figures, the remedy that cuts one most has the lowest, and is the earliest in a tie. One is named if, and only if, some remedy's figure is lower than as it ran. Those said to make a figure worse are just those with a higher one.
 - The remedies that are read from a link are in their usual order, and none is there twice. That they're the ones the link names is only tested.
 
-**Checked as the page runs,** wherever the compiler hasn't proved them: that a time, a range of hours and a journey are valid, that no sum overflows, that the rider's story and the time to allow have a bus to go by, and that a pair which was found has a stop where it met. A failure there is a panic, and not a wrong figure.
+**Checked as the page runs,** wherever the compiler hasn't proved them: that a time, a range of hours and a journey are valid, that no sum overflows, that the rider's story and the time to allow have a bus to go by, that some gap in the month ended in the hours, and that a pair which was found has a stop where it met. A failure there is a panic, and not a wrong figure.
 
 **Only tested:**
 
