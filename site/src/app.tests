@@ -1,4 +1,5 @@
 import test_tabs { BrowserTab, css, open_tab, wait }
+import ./helpers { expect_long_gaps }
 import ./model { Question, as_minutes, as_percent, enough_for }
 import ./rules/town { Stop }
 
@@ -91,15 +92,6 @@ test "the address keeps the choices through a reload" {
   expect_headline(tab, question, 16)
 }
 
-fn expect_long_gaps(tab: BrowserTab, question: Question, minutes: Int) {
-  (gaps, riders) = (question.gaps(), question.riders())
-  of_gaps = as_percent(gaps.count(gap => gap > minutes * 60), gaps.size)
-  of_riders = as_percent(riders.count(rider => rider.gap > minutes * 60), riders.size)
-  expect tab.texts(css(".gap-chart .finding")) == [
-    "Gaps of over {minutes} minutes are {of_gaps} of the {gaps.size.with_commas()} gaps, and they catch {of_riders} of the riders.",
-  ]
-}
-
 fn expect_bunches(tab: BrowserTab, question: Question) {
   expect tab.texts(css(".bunch-grid .finding strong"))
     == [question.bunched(), Question { ..question, from: question.to }.bunched()]
@@ -129,64 +121,41 @@ fn expect_bunches(tab: BrowserTab, question: Question) {
   ) == not going_on.is_empty()
 }
 
+// It names the routes and the remedies only if it has to, as a link that's written by hand might.
+fn link_to(question: Question) -> Text {
+  var link = "/?from={question.from.name}&to={question.to.name}"
+    + "&hours={question.first_hour}-{question.end_hour}&month={question.month}"
+  if question.routes != Route.all.list() {
+    link += "&routes={question.routes.map(route => "{route.number}").join("-")}"
+  }
+
+  if not question.remedies.is_empty() {
+    link += "&try={question.remedies.map(remedy => remedy.name).join("-")}"
+  }
+
+  link
+}
+
 // The proofs stop at the rules, so this checks that each panel gives them the reader's own choices.
 test "every panel follows the stops, hours, routes, month and remedies that are chosen" {
   set_time_limit(2m)
-  (link, question, scheduled_gap) = each(
+  all = Question { routes: Route.all.list() }
+  (chosen, scheduled_gap) = each(
     (
-      "from=union_square&to=central&hours=8-9&month=2",
-      Question {
-        from: :union_square,
-        to: :central,
-        routes: Route.all.list(),
-        first_hour: 8,
-        end_hour: 9,
-        month: 2,
-      },
+      Question { ..all, from: :union_square, to: :central, first_hour: 8, end_hour: 9, month: 2 },
       4,
     ),
+    (Question { ..all, from: :northgate, to: :airport, first_hour: 6, end_hour: 7, month: 3 }, 8),
+    (Question { from: :mill_road, to: :library, first_hour: 17, end_hour: 18, month: 4 }, 16),
     (
-      "from=northgate&to=airport&hours=6-7&month=3",
-      Question {
-        from: :northgate,
-        to: :airport,
-        routes: [:twenty_two],
-        first_hour: 6,
-        end_hour: 7,
-        month: 3,
-      },
-      8,
-    ),
-    (
-      "from=mill_road&to=library&hours=17-18&routes=4-9&month=4",
-      Question {
-        from: :mill_road,
-        to: :library,
-        routes: [:four],
-        first_hour: 17,
-        end_hour: 18,
-        month: 4,
-      },
+      Question { ..all, from: :westfield, to: :harbor, first_hour: 21, end_hour: 22, month: 268 },
       16,
     ),
     (
-      "from=westfield&to=harbor&hours=21-22&month=268",
       Question {
-        from: :westfield,
-        to: :harbor,
-        routes: [:nine],
-        first_hour: 21,
-        end_hour: 22,
-        month: 268,
-      },
-      16,
-    ),
-    (
-      "from=market&to=central&hours=17-18&month=5&try=trips-doors-hold",
-      Question {
+        ..all,
         from: :market,
         to: :central,
-        routes: Route.all.list(),
         first_hour: 17,
         end_hour: 18,
         month: 5,
@@ -196,7 +165,8 @@ test "every panel follows the stops, hours, routes, month and remedies that are 
     ),
   )
 
-  tab = open_tab("/?{link}")
+  tab = open_tab(link_to(chosen))
+  question = chosen.without_routes_that_miss_a_stop()
   expect_headline(tab, question, scheduled_gap)
   expect_long_gaps(tab, question, scheduled_gap * 3 / 2)
   expect tab.texts(css(".allowance .finding .felt")) == ["{enough_for(question, 90)} minutes"]

@@ -22,6 +22,12 @@ fn Question.days(self) -> List<Day> {
   if @remedies.is_empty() { month.days } else { month.run_again(@remedies) }
 }
 
+// The figures below count every one of a question's routes, so each has to serve both stops.
+pub fn Question.without_routes_that_miss_a_stop(self) -> Question {
+  useful = @days()[0].trips.filter(trip => trip.scheduled.has(@from) and trip.scheduled.has(@to))
+  Question { ..self, routes: @routes.filter(route => useful.any(trip => trip.route == route)) }
+}
+
 // One rider's wait, the gap that they stood in, and their time from stop to stop, in seconds.
 pub data Rider { wait: F64, gap: Int, trip: F64 }
 

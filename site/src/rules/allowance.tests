@@ -1,6 +1,4 @@
-import ./samples { bus, gaps_at, gaps_of }
-
-const eight_to_nine = Hours { from: 8, to: 9 }
+import ./samples { bus, eight_to_nine, gaps_at, gaps_of }
 
 test "with even buses, the time to allow is the ride and a share of the gap" {
   gaps = gaps_at([0, 10, 20])

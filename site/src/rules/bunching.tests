@@ -2,12 +2,11 @@ import ../model { Question }
 import ./hours { whole_day }
 import ./invent { invent_month }
 import ./journey { Journey }
-import ./samples { after_eight, bus, canceled, market_to_hospital }
+import ./samples { after_eight, bus, canceled, eight_to_nine, market_to_hospital }
 import ./town { Route }
 import ./tracing { Stretch }
 import ./trips { Times, Trip }
 
-const eight_to_nine = Hours { from: 8, to: 9 }
 const bridge = Stretch { from: :north_bank, to: :south_bank }
 const market_street = Stretch { from: :market, to: :north_bank }
 

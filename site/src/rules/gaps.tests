@@ -1,6 +1,4 @@
-import ./samples { after_eight, bus, canceled, gaps_at, gaps_of, market_to_hospital }
-
-const eight_to_nine = Hours { from: 8, to: 9 }
+import ./samples { after_eight, bus, canceled, eight_to_nine, gaps_at, gaps_of, market_to_hospital }
 
 fn minutes(gaps: [Gap]) -> List<Int> { gaps.map(gap => gap.length() / 60) }
 

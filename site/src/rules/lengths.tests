@@ -1,6 +1,4 @@
-import ./samples { gaps_at }
-
-const eight_to_nine = Hours { from: 8, to: 9 }
+import ./samples { eight_to_nine, gaps_at }
 
 test "the histogram counts a gap at its whole length, with just the riders in the hours" {
   bins = histogram(gaps_at([0, 0, 2, 5, 13, 50, 70]), eight_to_nine)

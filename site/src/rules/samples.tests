@@ -1,9 +1,11 @@
 // Small days that are written by hand, for the rules' tests.
 import ./gaps { Gap, day_gaps }
-import ./hours { Second }
+import ./hours { Hours, Second }
 import ./journey { Journey, Service }
 import ./town { Route }
 import ./trips { Day, Times, Trip }
+
+pub const eight_to_nine = Hours { from: 8, to: 9 }
 
 // A time that's so many minutes after 8:00.
 pub fn after_eight(minutes: Int) -> Second { 8 * 3600 + minutes * 60 }

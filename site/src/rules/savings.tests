@@ -1,7 +1,5 @@
 import ./journey { Journey }
-import ./samples { bus, canceled, market_to_hospital }
-
-const eight_to_nine = Hours { from: 8, to: 9 }
+import ./samples { bus, canceled, eight_to_nine, market_to_hospital }
 
 test "an outcome has the wait, the trip, the time to allow and the pairs" {
   // 14 riders in 16 wait 7 minutes and ride for 24. The other two wait 1 and ride for 20.

@@ -2,10 +2,8 @@ import ./bunching { all_sightings, count_buses }
 import ./gaps { all_gaps }
 import ./invent { invent_month }
 import ./journey { Journey }
-import ./samples { bus, gaps_at, gaps_of }
+import ./samples { bus, eight_to_nine, gaps_at, gaps_of }
 import ./town { Route }
-
-const eight_to_nine = Hours { from: 8, to: 9 }
 
 test "evenly spaced buses keep riders for half a gap" {
   gaps = gaps_at([0, 8, 16, 24])

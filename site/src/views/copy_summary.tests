@@ -1,7 +1,7 @@
 import test_tabs { BrowserTab, css, open_tab, role, wait }
 import ../copier { Copier }
+import ../helpers { opening_address, point_at_stop }
 import ../model { Question, as_minutes }
-import ./line_map { point_at }
 
 with test_tabs
 
@@ -14,7 +14,6 @@ const opening_lines: List<Text> = [
 
 // Where a test's tab finds the page.
 const origin = "https://page.test"
-const opening_address = "/?from=south_bank&to=hospital&hours=16-19&routes=4-9-22&month=1"
 
 // Splitting keeps a blank line, or a line break at the end, as a line of its own.
 fn five_lines(text: Str?) -> List<Text> {
@@ -207,9 +206,9 @@ fn expect_the_pages_figures(tab: BrowserTab, lines: [Text]) {
 
 test "each figure is the page's, even while the table of remedies is behind a drag" {
   tab = open_tab(each("/", "/?month=268&try=doors-hold"))
-  point_at(tab, :central)
+  point_at_stop(tab, :central)
   tab.pointer_down()
-  point_at(tab, :hospital)
+  point_at_stop(tab, :hospital)
   tab.press_in("Copy summary", "enter")
   expect tab.attribute(css(".remedies"), "aria-busy") == "true"
   lines = five_lines(tab.copied())

@@ -1,4 +1,5 @@
 import test_tabs { css, open_blank_tab, open_tab }
+import ../helpers { expect_long_gaps }
 import ../model { Question, as_percent }
 
 with test_tabs
@@ -18,13 +19,7 @@ test "each column has its share of the gaps and of the riders" {
 test "the sentence counts the gaps that are half as long again as the timetable's" {
   tab = open_tab("/")
   tab.click(css("button.route-9"))
-  question = Question { routes: [:four] }
-  (gaps, riders) = (question.gaps(), question.riders())
-  of_gaps = as_percent(gaps.count(gap => gap > 24 * 60), gaps.size)
-  of_riders = as_percent(riders.count(rider => rider.gap > 24 * 60), riders.size)
-  expect tab.texts(css(".gap-chart .finding")) == [
-    "Gaps of over 24 minutes are {of_gaps} of the {gaps.size} gaps, and they catch {of_riders} of the riders.",
-  ]
+  expect_long_gaps(tab, Question { routes: [:four] }, 24)
 }
 
 test "the bars are drawn to one scale" {

@@ -1,22 +1,19 @@
 import test_tabs { BrowserTab, css, open_tab, wait }
+import ../helpers { point_at_stop }
 
 with test_tabs
-
-pub fn point_at(tab: BrowserTab, stop: Stop) {
-  tab.point_at(css(".line-map"), place(stop).x, place(stop).y)
-}
 
 fn ends(tab: BrowserTab) -> (Text, Text) { (tab.value("From"), tab.value("To")) }
 
 test "dragging up or down the map brushes stops, and the page follows as it goes" {
   tab = open_tab("/")
-  point_at(tab, :library)
+  point_at_stop(tab, :library)
   tab.pointer_down()
-  point_at(tab, :stadium)
+  point_at_stop(tab, :stadium)
   expect tab.has_text(css(".trip"), "Library to Stadium · route 22")
-  point_at(tab, :brick_lane)
+  point_at_stop(tab, :brick_lane)
   tab.pointer_up()
-  point_at(tab, :harbor)
+  point_at_stop(tab, :harbor)
   expect ends(tab) == ("brick_lane", "library")
   expect tab.texts(css(".is-passed"))
     == ["Brick Lane", "Union Square", "Market", "North Bank", "South Bank", "Library"]
@@ -32,11 +29,11 @@ test "clicking a stop's name moves the nearer end to it" {
 
 test "Escape gives up a drag" {
   tab = open_tab("/")
-  point_at(tab, :market)
+  point_at_stop(tab, :market)
   tab.pointer_down()
-  point_at(tab, :central)
+  point_at_stop(tab, :central)
   tab.press("escape")
-  point_at(tab, :airport)
+  point_at_stop(tab, :airport)
   tab.pointer_up()
   expect ends(tab) == ("south_bank", "hospital")
 }
@@ -54,9 +51,9 @@ test "a drag isn't thrown when the answer above the map changes height" {
   tab = open_tab("/?from=cannery&to=harbor")
   tab.resize(420, 1200)
   top = tab.bounding_box(css(".line-map")).y
-  point_at(tab, :cannery)
+  point_at_stop(tab, :cannery)
   tab.pointer_down()
-  point_at(tab, :stadium)
+  point_at_stop(tab, :stadium)
   shift =
     (top - tab.bounding_box(css(".line-map")).y) * width / tab.bounding_box(css(".line-map")).width
   expect shift > 29.0
@@ -70,11 +67,11 @@ test "a drag isn't thrown when the answer above the map changes height" {
 test "a drag ends at the stop under the pointer, after scrolling down to it" {
   tab = open_tab("/")
   tab.resize(1280, 320)
-  point_at(tab, :market)
+  point_at_stop(tab, :market)
   tab.pointer_down()
   tab.scroll_by(css(".line-map"), 0.0, 90.0)
   wait(1s)
-  point_at(tab, :harbor)
+  point_at_stop(tab, :harbor)
   tab.pointer_up()
   expect ends(tab) == ("market", "harbor")
 }
@@ -88,9 +85,9 @@ test "whatever scrolls during a drag, and whichever way, the drag keeps up" {
   wait(1s)
 
   // The hand stays where South Bank was while a row scrolls past it.
-  point_at(tab, anchor)
+  point_at_stop(tab, anchor)
   tab.pointer_down()
-  point_at(tab, :south_bank)
+  point_at_stop(tab, :south_bank)
   row_height = 29.0 * tab.bounding_box(css(".line-map")).width / width
   tab.scroll_by(css(".line-map"), 0.0, F64(rows) * row_height)
   wait(1s)

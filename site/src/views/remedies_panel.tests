@@ -1,4 +1,5 @@
 import test_tabs { BrowserTab, css, in_row, open_tab, role, wait }
+import ../helpers { opening_address, point_at_stop }
 import ../model { Question, as_minutes, enough_for }
 import ../rules/gaps { cancellations }
 import ../rules/invent { invent_month }
@@ -7,7 +8,6 @@ import ../rules/remedies { Remedy }
 import ../rules/town { Route, Stop }
 import ../rules/trips { Day }
 import ../words { clock_time, day_name }
-import ./map_layout { place }
 
 with test_tabs
 
@@ -138,8 +138,6 @@ fn switched_on(tab: BrowserTab) -> List<Remedy> {
   Remedy.all.filter(remedy => tab.is_checked(role(:switch, remedy.title)))
 }
 
-const opening_address = "/?from=south_bank&to=hospital&hours=16-19&routes=4-9-22&month=1"
-
 test "two remedies get a row together, and the rest of the page shows the month with both" {
   tab = open_tab(each("/", "/?try=lane-tram-bridge-lane"))
   if switched_on(tab).is_empty() {
@@ -243,24 +241,20 @@ fn on_the_road(day: Day, now: Int) -> List<Text> {
     .map(trip => "{trip.route.number}")
 }
 
-fn point_at(tab: BrowserTab, stop: Stop) {
-  tab.point_at(css(".line-map"), place(stop).x, place(stop).y)
-}
-
 fn is_behind(tab: BrowserTab) -> Bool { tab.attribute(css(".remedies"), "aria-busy") == "true" }
 
 test "the panel doesn't hold up a drag, and catches up when the pointer rests or lifts" {
   tab = open_tab("/")
-  point_at(tab, :central)
+  point_at_stop(tab, :central)
   tab.pointer_down()
-  point_at(tab, :hospital)
+  point_at_stop(tab, :hospital)
   expect tab.texts(css(".headline em")) == ["6.7 minutes"]
   expect is_behind(tab) and table_rows(tab) == opening_rows
 
   wait(300ms)
   expect not is_behind(tab) and table_rows(tab)[0].starts_with("As it ran: 6.7 14.8")
 
-  point_at(tab, :market)
+  point_at_stop(tab, :market)
   expect is_behind(tab)
   tab.pointer_up()
   expect not is_behind(tab)
@@ -269,12 +263,12 @@ test "the panel doesn't hold up a drag, and catches up when the pointer rests or
 
 test "a drag may rest where no bus goes, and then go on" {
   tab = open_tab("/")
-  point_at(tab, :cannery)
+  point_at_stop(tab, :cannery)
   tab.pointer_down()
-  point_at(tab, :airport)
+  point_at_stop(tab, :airport)
   wait(300ms)
   expect tab.is_visible("No bus goes from Cannery to Airport")
-  point_at(tab, :harbor)
+  point_at_stop(tab, :harbor)
   expect not is_behind(tab)
   expect table_rows(tab) == table_rows(open_tab("/?from=cannery&to=harbor"))
 }
@@ -388,15 +382,15 @@ test "holding is judged from every stop but one where riders would see their bus
 
 test "while the panel is behind a drag, it judges holding by the trip whose figures it shows" {
   tab = open_tab("/?try=hold")
-  point_at(tab, :library)
+  point_at_stop(tab, :library)
   tab.pointer_down()
-  point_at(tab, :hospital)
+  point_at_stop(tab, :hospital)
   expect is_behind(tab) and tab.has_text(css(".headline"), caveat)
   expect finding(tab) == opening_finding
   expect_arrows(tab, Remedy.hold.title, true)
 
   wait(300ms)
-  point_at(tab, :market)
+  point_at_stop(tab, :market)
   expect is_behind(tab) and not tab.has_text(css(".headline"), caveat)
   expect finding(tab).ends_with(caveat)
   expect_arrows(tab, Remedy.hold.title, false)

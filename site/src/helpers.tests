@@ -1,0 +1,20 @@
+// The steps and readings that more than one file of page tests uses.
+import test_tabs { BrowserTab, css }
+import ./model { Question, as_percent }
+import ./rules/town { Stop }
+import ./views/map_layout { place }
+
+pub const opening_address = "/?from=south_bank&to=hospital&hours=16-19&routes=4-9-22&month=1"
+
+pub fn point_at_stop(tab: BrowserTab, stop: Stop) {
+  tab.point_at(css(".line-map"), place(stop).x, place(stop).y)
+}
+
+pub fn expect_long_gaps(tab: BrowserTab, question: Question, minutes: Int) {
+  (gaps, riders) = (question.gaps(), question.riders())
+  of_gaps = as_percent(gaps.count(gap => gap > minutes * 60), gaps.size)
+  of_riders = as_percent(riders.count(rider => rider.gap > minutes * 60), riders.size)
+  expect tab.texts(css(".gap-chart .finding")) == [
+    "Gaps of over {minutes} minutes are {of_gaps} of the {gaps.size.with_commas()} gaps, and they catch {of_riders} of the riders.",
+  ]
+}
