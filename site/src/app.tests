@@ -1,5 +1,5 @@
 import test_tabs { BrowserTab, css, open_tab, wait }
-import ./helpers { expect_long_gaps }
+import ./helpers { between, expect_long_gaps }
 import ./model { Question, as_minutes, as_percent, enough_for }
 import ./rules/town { Stop }
 
@@ -68,10 +68,38 @@ test "a start beyond the destination moves the destination too" {
   expect tab.value("To") == "airport"
 }
 
+// The average gap, the riders' wait and the number of pairs, as they're printed.
+fn main_figures(tab: BrowserTab) -> List<Text> {
+  [
+    between(tab.texts(css(".headline h2"))[0], "every ", " "),
+    tab.texts(css(".headline em"))[0].cut(' ').0,
+    tab.texts(css(".origins > .finding strong"))[0].cut(' ').0,
+  ]
+}
+
+test "a route that's left out still is after a trip that it misses" {
+  tab = open_tab("/?from=market&to=central")
+  tab.click(css("button.route-22"))
+  expect main_figures(tab) == ["8.3", "4.6", "113"]
+  tab.type("To", "Hospital")
+  expect tab.texts(css("button.route-22 small")) == ["Misses Hospital"]
+  tab.type("To", "Central Station")
+  expect tab.texts(css("button.route-22 small")) == ["Left out"]
+  expect main_figures(tab) == ["8.3", "4.6", "113"]
+}
+
 test "another month has figures of its own" {
   tab = open_tab("/")
   tab.click("Invent another month")
   expect_headline(tab, Question { month: 2 }, 8)
+}
+
+test "the month after the last is month 0" {
+  tab = open_tab("/?month=4294967295")
+  expect main_figures(tab) == ["8.2", "6.3", "173"]
+  tab.click("Invent another month")
+  wait(1s)
+  expect tab.address().ends_with("&month=0") and main_figures(tab) == ["8.4", "6.1", "135"]
 }
 
 test "the address keeps the choices through a reload" {
@@ -176,6 +204,26 @@ test "every panel follows the stops, hours, routes, month and remedies that are 
 test "a link can't combine a route that misses a stop, and its nonsense is ignored" {
   tab = open_tab("/?from=south_bank&to=hospital&routes=9-22&hours=23-2&month=x")
   expect tab.is_visible("South Bank to Hospital · route 9 · weekdays, 4 pm to 7 pm")
+}
+
+test "a link whose stops are the wrong way round opens on the trip down the line" {
+  tab = open_tab("/?from=hospital&to=market&hours=7-9")
+  expect tab.has_text(css(".trip"), "Market to Hospital")
+  expect main_figures(tab) == ["8.4", "4.5", "62"]
+  expect tab.texts(css(".allowance .finding .felt")) == ["36 minutes"]
+  wait(1s)
+  expect tab.address() == "/?from=market&to=hospital&hours=7-9&routes=4-9-22&month=1"
+}
+
+test "a link with two stops that are level, or with just one, opens on the usual trip" {
+  tab = open_tab(each("/?from=stadium&to=university", "/?from=market"))
+  expect tab.has_text(css(".trip"), "South Bank to Hospital")
+}
+
+test "a right click on a chart that can be dragged changes neither the stops nor the hours" {
+  tab = open_tab("/")
+  tab.right_click(each(css(".stop text", text: "Market"), css(".hour-bars"), css(".cells")))
+  expect tab.is_visible("South Bank to Hospital · routes 4 and 9 · weekdays, 4 pm to 7 pm")
 }
 
 test "the page fits a phone, with the answer above the controls" {

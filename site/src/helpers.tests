@@ -18,3 +18,8 @@ pub fn expect_long_gaps(tab: BrowserTab, question: Question, minutes: Int) {
     "Gaps of over {minutes} minutes are {of_gaps} of the {gaps.size.with_commas()} gaps, and they catch {of_riders} of the riders.",
   ]
 }
+
+pub fn between(text: Str, before: Str, after: Str) -> Text {
+  rest = text.cut_text(before).1 else panic("no “{before}” in “{text}”")
+  rest.cut_text(after).0
+}

@@ -4,9 +4,14 @@ import ../model { Question }
 with test_tabs
 
 // The page opens with nine rows, from Union Square to Harbor.
-fn point_at(tab: BrowserTab, row: F64, hour: F64) {
+fn position(tab: BrowserTab, row: F64, hour: F64) -> (F64, F64) {
   box = tab.bounding_box(css(".cells"))
-  tab.point_at(css(".cells"), box.width * (hour - 6.0) / 16.0, box.height * (row + 0.5) / 9.0)
+  (box.width * (hour - 6.0) / 16.0, box.height * (row + 0.5) / 9.0)
+}
+
+fn point_at(tab: BrowserTab, row: F64, hour: F64) {
+  (x, y) = position(tab, row, hour)
+  tab.point_at(css(".cells"), x, y)
 }
 
 test "the grid has the share of bunched buses at each stop that the routes share" {
@@ -46,6 +51,34 @@ test "a click picks just an hour, and Escape gives up a drag" {
   tab.press("escape")
   tab.pointer_up()
   expect tab.is_visible("South Bank to Hospital · routes 4 and 9 · weekdays, 8 am to 9 am")
+}
+
+// The hours at the left and right edges of the outline.
+fn outlined_hours(tab: BrowserTab) -> List<F64> {
+  (grid, marked) = (tab.bounding_box(css(".cells")), tab.bounding_box(css(".marked")))
+  [marked.x, marked.x + marked.width].map(x => (6.0 + (x - grid.x) / grid.width * 16.0).round())
+}
+
+test "a second finger leaves a drag alone, which counts only if its own finger lifts" {
+  tab = open_tab("/")
+  (start, end, other) = (position(tab, 2.0, 7.5), position(tab, 2.0, 9.5), position(tab, 5.0, 12.5))
+  tab.finger_down(css(".cells"), start.0, start.1)
+  tab.finger_move(css(".cells"), end.0, end.1)
+  tab.finger_down(css(".cells"), other.0, other.1, finger: 2)
+  tab.finger_up(finger: 2)
+  unchanged = "South Bank to Hospital · routes 4 and 9 · weekdays, 4 pm to 7 pm"
+  expect tab.is_visible(unchanged) and outlined_hours(tab) == [7.0, 10.0]
+
+  is_interrupted = each(false, true)
+  if is_interrupted {
+    tab.cancel_touch()
+    expect tab.is_visible(unchanged) and outlined_hours(tab) == [16.0, 19.0]
+  } else {
+    tab.finger_up()
+    expect tab.is_visible("South Bank to Hospital · routes 4 and 9 · weekdays, 7 am to 10 am")
+    expect tab.texts(css(".headline em")) == ["5.3 minutes"]
+    expect tab.texts(css(".origins > .finding strong"))[0] == "81 pairs"
+  }
 }
 
 test "a drag is dropped if its rows change under it" {

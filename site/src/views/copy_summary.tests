@@ -1,6 +1,6 @@
 import test_tabs { BrowserTab, css, open_tab, role, wait }
 import ../copier { Copier }
-import ../helpers { opening_address, point_at_stop }
+import ../helpers { between, opening_address, point_at_stop }
 import ../model { Question, as_minutes }
 
 with test_tabs
@@ -182,9 +182,11 @@ test "a what-if with no pairs, or one, isn't put as fact either" {
   expect copy_lines(open_tab("/?{query}"))[3] == expected
 }
 
-fn between(text: Str, before: Str, after: Str) -> Text {
-  rest = text.cut_text(before).1 else panic("no “{before}” in “{text}”")
-  rest.cut_text(after).0
+test "with holding from Library, the summary still gives the time to allow and the pairs" {
+  expect copy_lines(open_tab("/?from=library&to=hospital&try=hold&sure=95"))[2..4] == [
+    "Riders would allow 33 minutes to be on time on 19 in 20 trips.",
+    "118 pairs of buses would bunch, and 53% would begin closing up between Market and North Bank.",
+  ]
 }
 
 // Reads each figure from the panel that prints it. There have to be several pairs.

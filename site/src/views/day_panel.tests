@@ -1,4 +1,4 @@
-import test_tabs { BrowserTab, css, open_tab }
+import test_tabs { BrowserTab, css, open_tab, wait }
 import ../model { Question, as_minutes }
 import ../rules/invent { invent_month }
 
@@ -65,6 +65,23 @@ test "the moment follows the pointer, and stays within the hours" {
   expect tab.has_text(css(".story"), "at 4:00 pm and")
   tab.type("Start hour", "18")
   expect tab.has_text(css(".story"), "at 6:00 pm and")
+}
+
+test "picking another day stops the replay, and starts over at that day's unluckiest rider" {
+  tab = open_tab("/")
+  expect tab.texts(css(".story")) == [
+    "Reach South Bank at 4:19 pm and you wait 16.6 minutes for the 9. It gets to Hospital at 4:52 pm.",
+  ]
+
+  tab.click("Play the day")
+  wait(1s)
+  expect tab.count(css(".moving-buses .bus")) > 0
+  tab.click("Tuesday of week 1")
+  wait(1s)
+  expect tab.is_visible("Play the day") and tab.count(css(".moving-buses .bus")) == 0
+  expect tab.texts(css(".story")) == [
+    "Reach South Bank at 5:07 pm and you wait 17.3 minutes for the 9. It gets to Hospital at 5:40 pm.",
+  ]
 }
 
 test "each day in the strip has its own average wait" {

@@ -16,6 +16,10 @@ test "each column has its share of the gaps and of the riders" {
   }
 }
 
+test "the last column has all the gaps that are longer than the rest" {
+  expect open_tab("/").name_of(css(".bin:last-child")) == "Over 24 min: 3% of gaps, 8% of riders"
+}
+
 test "the sentence counts the gaps that are half as long again as the timetable's" {
   tab = open_tab("/")
   tab.click(css("button.route-9"))

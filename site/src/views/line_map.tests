@@ -47,6 +47,16 @@ test "a touch that's interrupted changes nothing" {
   expect ends(tab) == ("cannery", "hospital")
 }
 
+test "a second finger's tap is ignored, and the first one's still counts" {
+  tab = open_tab("/")
+  tab.finger_down(css(".line-map"), place(:market).x, place(:market).y)
+  tab.finger_down(css(".line-map"), place(:harbor).x, place(:harbor).y, finger: 2)
+  tab.finger_up(finger: 2)
+  expect ends(tab) == ("south_bank", "hospital")
+  tab.finger_up()
+  expect ends(tab) == ("market", "hospital")
+}
+
 test "a drag isn't thrown when the answer above the map changes height" {
   tab = open_tab("/?from=cannery&to=harbor")
   tab.resize(420, 1200)

@@ -313,6 +313,13 @@ test "from Library, the finding and the table decline to judge holding" {
   expect not tab.has_text(css(".headline"), caveat)
 }
 
+test "from Library, holding's time to allow has no arrow even where it differs" {
+  tab = open_tab("/?from=library&to=hospital&try=hold&sure=95")
+  expect table_rows(tab)[0] == "As it ran: 6.3 18.1 32 154"
+  expect table_rows(tab)[5] == "Hold buses at Library: 6.3 18.9 33 118"
+  expect arrows(tab, "Hold buses at Library") == ["▼36"]
+}
+
 test "with holding on, the headline and the summary decline too, until the trip starts elsewhere" {
   tab = open_tab("/?from=library&to=hospital&hours=16-19&try=bridge-hold")
   expect table_rows(tab)[6] == "Your remedies together: 5.7 18.0 26 82"
