@@ -1,30 +1,20 @@
-// The bunched pairs that the reader's choices pick, and the one that they're following.
+// The stretch that the reader is looking into, and the bunched pair from it that they're following.
 import ./figures
-import ./rules/bunching { Pair, bunched_pairs, costliest_of, origins, pairs_begun_on, worst_of }
+import ./rules/bunching { Pair, pairs_begun_on, worst_of }
 import ./rules/tracing { Stretch }
 import ./rules/trips { Trip }
-import ./selection
 
 var chosen_stretch: Stretch? = none
 
 // A pair is remembered by its day and its trips, so that it outlasts a change to the brushes.
 var chosen_pair: (Int, (Int, Int))? = none
 
-pub live pairs = bunched_pairs(figures.days, selection.service, selection.hours)
-pub live by_stretch = origins(@pairs)
-
-// The stretch on which the most pairs began closing up.
-pub live worst = worst_of(@by_stretch)
-
-// The stretch on which the most pairs lost the most.
-pub live costliest = costliest_of(@by_stretch)
-
-// The reader's choice holds for as long as some pair began there.
-pub live focus = @by_stretch.first_where(
+// The reader's choice lasts for as long as some pair began there. Otherwise it's where most did.
+pub live focus = figures.by_stretch.first_where(
   origin => origin.stretch == @chosen_stretch and origin.began > 0
-) else @worst
+) else worst_of(figures.by_stretch)
 
-pub live focused_pairs = @focus.map(origin => pairs_begun_on(origin.stretch, @pairs)) else []
+pub live focused_pairs = @focus.map(origin => pairs_begun_on(origin.stretch, figures.pairs)) else []
 
 // The pair that's followed stop by stop, and its place among the focused ones.
 pub live position = @focused_pairs.find_where(pair => (pair.day, pair.trips) == @chosen_pair) else 0

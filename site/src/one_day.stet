@@ -13,7 +13,7 @@ pub var is_playing = false
 pub live has_moment = @chosen_moment is not none
 
 pub live day = figures.days[@index]
-pub live gaps = brushed(figures.gaps_by_day[@index], selection.hours)
+pub live gaps = brushed(figures.remedied_gaps_by_day[@index], selection.hours)
 
 // With this many buses, the charts have no room to number them or to draw them boldly.
 pub live is_crowded = @gaps.size > 32

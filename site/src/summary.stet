@@ -2,11 +2,7 @@
 //
 // A letter has no notice, and may quote one line alone. So under a what-if, each line says so.
 import browser
-import ./bunches
 import ./figures
-import ./rules/allowance { minutes_to_allow }
-import ./rules/remedies { can_judge }
-import ./rules/waits { ratio }
 import ./selection
 import ./words {
   holding_caveat, hours_name, minutes, percent, remedies_name, routes_name, stretch_phrase,
@@ -28,18 +24,15 @@ fn wait_line() -> Text {
   if selection.is_what_if {
     line = "A bus would come every {gap} minutes on average, and riders would wait {wait} minutes, "
       + "against {minutes(figures.wait_as_ran)} as it ran."
-    is_judged = can_judge(selection.remedies, selection.journey.from)
-    return if is_judged { line } else { "{line} {holding_caveat}" }
+    return if figures.are_times_judged { line } else { "{line} {holding_caveat}" }
   }
 
   "A bus comes every {gap} minutes on average, and riders wait {wait} minutes."
 }
 
 fn allowance_line() -> Text {
-  needed = minutes_to_allow(figures.street_gaps, selection.hours, selection.certainty.percent)
-    else panic("a route that's chosen has riders in every hour")
   allow = if selection.is_what_if { "Riders would allow" } else { "Allow" }
-  "{allow} {needed} minutes to be on time on {selection.certainty.label} trips."
+  "{allow} {figures.allowance.needed} minutes to be on time on {selection.certainty.label} trips."
 }
 
 fn bunches_line() -> Text {
@@ -49,10 +42,10 @@ fn bunches_line() -> Text {
     ("bunched", "began")
   }
 
-  worst = bunches.worst else return "No buses {bunched} at these stops in these hours."
-  count = bunches.pairs.size
+  worst = figures.worst_by_began else return "No buses {bunched} at these stops in these hours."
+  count = figures.pairs.size
   pairs = count.with_noun("pair", "pairs")
-  share = if count == 1 { "it" } else { percent(ratio(worst.began, count)) }
+  share = if count == 1 { "it" } else { percent(worst.share) }
   "{pairs} of buses {bunched}, and {share} {began} closing up {stretch_phrase(worst.stretch)}."
 }
 

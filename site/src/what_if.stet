@@ -1,8 +1,8 @@
 // What the month comes to for the reader's trip, as it ran and with remedies.
-import ./figures
+import ./figures { known }
 import ./rules/hours { Hours }
 import ./rules/journey { Service }
-import ./rules/remedies { Remedy }
+import ./rules/remedies { Remedy, can_judge }
 import ./rules/savings { Outcome, outcome }
 import ./rules/trips { Day }
 import ./selection
@@ -26,9 +26,6 @@ live brushes = if @held is some(held) and not held.service.routes.is_empty() {
 
 pub live is_behind = @brushes != @chosen
 
-// The stop that the outcomes are measured from.
-pub live from = @brushes.service.journey.from
-
 pub fn hold_brushes() { @held = @chosen }
 pub fn follow_brushes() { @held = none }
 
@@ -40,13 +37,24 @@ task catch_up {
   hold_brushes()
 }
 
-fn outcome_of(days: [Day]) -> Outcome {
-  outcome(days, @brushes.service, @brushes.hours, selection.certainty.percent)
-    else panic("a route that's chosen has riders in every hour")
+// An outcome, and whether its wait, trip and time to allow are a fair test of its remedies.
+pub data Measured { outcome: Outcome, are_times_judged: Bool }
+
+// Both go by the same brushes, so a verdict is about the trip whose figures are beside it, even
+// while those are behind a drag.
+fn measure(days: [Day], remedies: [Remedy]) -> Measured {
+  Measured {
+    outcome: known(outcome(days, @brushes.service, @brushes.hours, selection.certainty.percent)),
+    are_times_judged: can_judge(remedies, @brushes.service.journey.from),
+  }
 }
 
-pub live as_ran = outcome_of(figures.month.days)
-pub live alone = @runs.map(((remedy, days)) => (remedy, outcome_of(days)))
+pub live as_ran = measure(figures.month.days, [])
+pub live alone = @runs.map(((remedy, days)) => (remedy, measure(days, [remedy])))
 
 // Savings don't add up, so this is the one run with them all that the rest of the page shows.
-pub live together = if selection.remedies.size >= 2 { some(outcome_of(figures.days)) } else { none }
+pub live together = if selection.remedies.size >= 2 {
+  some(measure(figures.days, selection.remedies))
+} else {
+  none
+}

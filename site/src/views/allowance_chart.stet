@@ -1,27 +1,10 @@
 // The time to allow for the trip, in the chosen hours and in each hour of the day.
-import ../figures
-import ../rules/allowance { Certainty, Percent, minutes_to_allow, share_late }
-import ../rules/gaps { Gap }
-import ../rules/hours { Hours, each_hour, whole_day }
+import ../figures { Allowance, allowance_in }
+import ../rules/allowance { Certainty, share_late }
+import ../rules/hours { each_hour, whole_day }
 import ../selection
 import ../words { hours_name, percent }
 import ./plot { MinutesAxis, Plot, Scale, hour_ticks }
-
-// Each is in whole minutes, rounded up so that it's always enough.
-data Allowance { hours: Hours, typical: Int, needed: Int, by_timetable: Int }
-
-fn allowance_in(hours: Hours) -> Allowance {
-  Allowance {
-    hours,
-    typical: minutes_for(50, figures.street_gaps, hours),
-    needed: minutes_for(selection.certainty.percent, figures.street_gaps, hours),
-    by_timetable: minutes_for(selection.certainty.percent, figures.timetable_gaps, hours),
-  }
-}
-
-fn minutes_for(share: Percent, gaps: [Gap], hours: Hours) -> Int {
-  minutes_to_allow(gaps, hours, share) else panic("a route that's chosen has riders in every hour")
-}
 
 pub view AllowanceChart() {
   <section class="panel allowance">
@@ -51,8 +34,8 @@ pub view AllowanceChart() {
 }
 
 view Advice() {
-  allowance = allowance_in(selection.hours)
-  late = share_late(figures.chosen_gaps, selection.hours, allowance.by_timetable * 60)
+  allowance = figures.allowance
+  late = share_late(figures.remedied_gaps_in_hours, selection.hours, allowance.by_timetable * 60)
 
   <p class="finding">
     "Allow " <strong class="felt">"{allowance.needed} minutes"</strong>

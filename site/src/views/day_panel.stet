@@ -45,7 +45,7 @@ pub view DayPanel() {
 }
 
 view DayStrip() {
-  live waits = figures.gaps_by_day.map(gaps => average_wait(gaps, selection.hours))
+  live waits = figures.remedied_gaps_by_day.map(gaps => average_wait(gaps, selection.hours))
   live longest = @waits.filter_map(wait => wait).max() else 1.0
 
   <div class="day-strip" role="group" aria-label="Day">

@@ -9,20 +9,19 @@ import ../words { percent }
 const long_gap_factor = 1.5
 
 pub view GapChart() {
-  live bins = shares_by_length(figures.chosen_gaps, selection.hours)
+  live gaps = figures.remedied_gaps_in_hours
+  live bins = shares_by_length(@gaps, selection.hours)
   live tallest = @bins.map(bin => max(bin.of_gaps else 0.0, bin.of_riders else 0.0)).max() else 1.0
   live first_long = (
-    F64(figures.longest_promised) * long_gap_factor / F64(bin_minutes * 60)
+    F64(figures.longest_by_timetable) * long_gap_factor / F64(bin_minutes * 60)
   ).to_int_clamped(0, bin_count - 1)
-  live long = shares_over(@first_long * bin_minutes * 60, figures.chosen_gaps, selection.hours)
+  live long = shares_over(@first_long * bin_minutes * 60, @gaps, selection.hours)
 
   <section class="panel gap-chart">
     <h2>"Long gaps catch the crowds"</h2>
     <p class="finding">
       "Gaps of over {@first_long * bin_minutes} minutes are "
-      <strong>
-        "{percent(@long.of_gaps)} of the {figures.chosen_gaps.size.with_commas()} gaps"
-      </strong>
+      <strong>"{percent(@long.of_gaps)} of the {@gaps.size.with_commas()} gaps"</strong>
       ", and they catch "
       <strong class="felt">"{percent(@long.of_riders)} of the riders"</strong>
       "."

@@ -1,7 +1,6 @@
 // The page's answer in a sentence, and the three waits that it compares.
 import ../figures
-import ../rules/remedies { can_judge }
-import ../rules/waits { average_wait, share_waiting_over }
+import ../rules/waits { share_waiting_over }
 import ../selection
 import ../words {
   as_printed, holding_caveat, hours_name, minutes, percent, remedies_name, routes_name,
@@ -10,9 +9,8 @@ import ./copy_summary { CopySummary }
 
 pub view Headline() {
   live felt = figures.wait
-  live promised = average_wait(figures.promised_gaps, selection.hours)
-  live if_even = figures.gap.map(seconds => seconds / 2.0)
-  live longest = max(@felt else 1.0, @if_even else 1.0)
+  live if_even = figures.gap / 2.0
+  live longest = max(@felt, @if_even)
 
   <section class="headline">
     <p class="trip">
@@ -34,24 +32,20 @@ pub view Headline() {
         <span>"Riders wait " <em>"{minutes(@felt)} minutes"</em> "."</span>
       }
     </h2>
-    if not can_judge(selection.remedies, selection.journey.from) {
+    if not figures.are_times_judged {
       <p class="caveat">{holding_caveat}</p>
     }
     <dl class="waits">
-      <Wait label="Wait by the timetable" seconds={@promised} longest={@longest}/>
+      <Wait label="Wait by the timetable" seconds={figures.wait_by_timetable} longest={@longest}/>
       <Wait label="Half the average gap" seconds={@if_even} longest={@longest}/>
       <Wait label="Riders’ average wait" seconds={@felt} longest={@longest} is_felt={true}/>
     </dl>
     <p class="because">
-      <Explanation felt={tenths(@felt)} if_even={tenths(@if_even)}/>
+      <Explanation felt={as_printed(@felt)} if_even={as_printed(@if_even)}/>
       <LongWaits/>
     </p>
     <CopySummary/>
   </section>
-}
-
-fn tenths(seconds: F64?) -> Int {
-  as_printed(seconds else panic("a route that's chosen has riders and buses in every hour"))
 }
 
 view Explanation(felt: Int, if_even: Int) {
@@ -65,19 +59,19 @@ view Explanation(felt: Int, if_even: Int) {
   }
 }
 
-view Wait(label: Str, seconds: F64?, longest: F64, is_felt: Bool = false) {
+view Wait(label: Str, seconds: F64, longest: F64, is_felt: Bool = false) {
   <div class.felt={is_felt}>
     <dt>{label}</dt>
     <dd>
-      <span class="bar" style.width="{(seconds else 0.0) / longest * 80.0}%"></span>
+      <span class="bar" style.width="{seconds / longest * 80.0}%"></span>
       "{minutes(seconds)} min"
     </dd>
   </div>
 }
 
 view LongWaits() {
-  limit = figures.longest_promised
-  share = share_waiting_over(limit, figures.chosen_gaps, selection.hours)
+  limit = figures.longest_by_timetable
+  share = share_waiting_over(limit, figures.remedied_gaps_in_hours, selection.hours)
 
   <strong>"Here {percent(share)} of riders wait more than {limit / 60} minutes"</strong>
   ", which by the timetable nobody should."

@@ -55,7 +55,7 @@ pub view HourBrush() {
 }
 
 view HourBars() {
-  live waits = each_hour().map(hour => average_wait(figures.street_gaps, hour))
+  live waits = each_hour().map(hour => average_wait(figures.remedied_gaps_all_day, hour))
   live longest = @waits.filter_map(wait => wait).max() else 1.0
 
   <div

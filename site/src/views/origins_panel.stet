@@ -2,6 +2,7 @@
 import fields
 import extra/data_table
 import ../bunches
+import ../figures { Worst }
 import ../rules/bunching { Origin, fates }
 import ../rules/waits { ratio }
 import ../words { percent, stretch_name, stretch_phrase }
@@ -10,8 +11,8 @@ import ./pair_tracer { PairTracer }
 pub view OriginsPanel() {
   <section class="panel origins">
     <h2>"Where the bunches begin"</h2>
-    if bunches.worst is some(worst) and bunches.costliest is some(costliest) {
-      <Finding worst={worst} costliest={costliest}/>
+    if figures.worst_by_began is some(began) and figures.worst_by_lost_most is some(lost_most) {
+      <Finding began={began} lost_most={lost_most}/>
       <div class="table-and-pair">
         <div class="stack">
           <OriginsTable/>
@@ -32,18 +33,18 @@ pub view OriginsPanel() {
   </section>
 }
 
-view Finding(worst: Origin, costliest: Origin) {
-  live all = fates(bunches.pairs)
+view Finding(began: Worst, lost_most: Worst) {
+  live all = fates(figures.pairs)
 
   <p class="finding">
-    <strong>{bunches.pairs.size.with_noun("pair", "pairs")}</strong>
+    <strong>{figures.pairs.size.with_noun("pair", "pairs")}</strong>
     " bunched at your stops in these hours, and "
     <strong class="felt">
-      "{percent(ratio(worst.began, bunches.pairs.size))} began closing up {stretch_phrase(worst.stretch)}"
+      "{percent(began.share)} began closing up {stretch_phrase(began.stretch)}"
     </strong>
     ". Of all the pairs, "
     <strong class="felt">
-      "{percent(ratio(costliest.lost_most, bunches.pairs.size))} lost the most {stretch_phrase(costliest.stretch)}"
+      "{percent(lost_most.share)} lost the most {stretch_phrase(lost_most.stretch)}"
     </strong>
     ". "
     if @all.share_stayed() is some(share) {
@@ -67,8 +68,8 @@ const columns = [
 ]
 
 view OriginsTable() {
-  live rows = List.filled_by(bunches.by_stretch.size, position => {
-    origin = bunches.by_stretch[position]
+  live rows = List.filled_by(figures.by_stretch.size, position => {
+    origin = figures.by_stretch[position]
     Row {
       position,
       began: origin.began,
@@ -82,7 +83,7 @@ view OriginsTable() {
 
   <data_table.Table table={@table} label="Pairs by stretch" cards={false}>
     view cell(row, field) {
-      origin = bunches.by_stretch.get(row.position) else return
+      origin = figures.by_stretch.get(row.position) else return
       match field {
         "position" => <StretchButton origin={origin}/>
         "began" => <Count count={row.began} is_felt={true}/>
@@ -106,7 +107,7 @@ view StretchButton(origin: Origin) {
 }
 
 view Count(count: Int, is_felt: Bool) {
-  live most = bunches.by_stretch
+  live most = figures.by_stretch
       .map(origin => max(origin.began, max(origin.lost_most, origin.met)))
       .max()
     else 0

@@ -1,10 +1,10 @@
 // What each remedy would save on the reader's trip.
 import fields
 import extra/data_table
-import ../rules/remedies { Remedy, can_judge }
+import ../rules/remedies { Remedy }
 import ../rules/savings { Outcome, Trial, biggest_cut, setbacks }
 import ../selection
-import ../what_if
+import ../what_if { Measured }
 import ../words { as_printed, from_tenths, holding_caveat }
 
 pub view RemediesPanel() {
@@ -54,15 +54,17 @@ view Switch(remedy: Remedy) {
   </div>
 }
 
+// A remedy that can't be judged is left out of the finding, which then says why.
 fn trials(figure: fn(Outcome) -> F64) -> List<Trial> {
   what_if.alone
-    .filter(((remedy, _)) => can_judge([remedy], what_if.from))
-    .map(((remedy, outcome)) => Trial { remedy, tenths: as_printed(figure(outcome)) })
+    .filter(((_, measured)) => measured.are_times_judged)
+    .map(((remedy, measured)) => Trial { remedy, tenths: as_printed(figure(measured.outcome)) })
 }
 
 view Finding() {
-  (wait, waits) = (as_printed(what_if.as_ran.wait), trials(outcome => outcome.wait))
-  (trip, trips) = (as_printed(what_if.as_ran.trip), trials(outcome => outcome.trip))
+  as_ran = what_if.as_ran.outcome
+  (wait, waits) = (as_printed(as_ran.wait), trials(outcome => outcome.wait))
+  (trip, trips) = (as_printed(as_ran.trip), trials(outcome => outcome.trip))
   longer = setbacks(trip, trips)
 
   <p class="finding">
@@ -73,7 +75,7 @@ view Finding() {
       ", {before_and_after(trip, trial)}. "
     }
     if longer.is_empty() { "No single remedy makes the trip longer. " }
-    if not can_judge([:hold], what_if.from) { {holding_caveat} }
+    if what_if.alone.any(((_, measured)) => not measured.are_times_judged) { {holding_caveat} }
   </p>
 }
 
@@ -94,14 +96,15 @@ fn before_and_after(as_ran: Int, trial: Trial) -> Text {
 data Row { name: Text, wait: Int, trip: Int, allow: Int, pairs: Int, are_times_judged: Bool }
 Row is fields.Fields
 
-fn row_for(name: Str, remedies: [Remedy], outcome: Outcome) -> Row {
+fn row_for(name: Str, measured: Measured) -> Row {
+  outcome = measured.outcome
   Row {
     name,
     wait: as_printed(outcome.wait),
     trip: as_printed(outcome.trip),
     allow: outcome.allow,
     pairs: outcome.pairs,
-    are_times_judged: can_judge(remedies, what_if.from),
+    are_times_judged: measured.are_times_judged,
   }
 }
 
@@ -114,13 +117,11 @@ const columns = [
 ]
 
 view SavingsTable() {
-  live as_ran = row_for("As it ran", [], what_if.as_ran)
+  live as_ran = row_for("As it ran", what_if.as_ran)
   live rows = {
     var all: List<Row> = [@as_ran]
-    for (remedy, outcome) in what_if.alone { all.push(row_for(remedy.title, [remedy], outcome)) }
-    if what_if.together is some(outcome) {
-      all.push(row_for("Your remedies together", selection.remedies, outcome))
-    }
+    for (remedy, measured) in what_if.alone { all.push(row_for(remedy.title, measured)) }
+    if what_if.together is some(measured) { all.push(row_for("Your remedies together", measured)) }
 
     all
   }

@@ -1,5 +1,6 @@
 // Every bus as a line down the stops. Lines that run side by side are a bunch.
 import ../bunches
+import ../figures
 import ../one_day
 import ../rules/bunching { Pair }
 import ../rules/town { Stop }
@@ -41,7 +42,7 @@ pub view StringChart() {
   <div class="strings" class.is-crowded={one_day.is_crowded}>
     <DayPlot label="Each bus’s progress down the line" down={@names}>
       <path class="boarding" d="M 0 {@down.at(selection.journey.from.step)} h 100"/>
-      for pair in bunches.pairs if pair.day == one_day.index key pair.trips { <Glow pair={pair}/> }
+      for pair in figures.pairs if pair.day == one_day.index key pair.trips { <Glow pair={pair}/> }
       for i, trip in one_day.day.trips if is_in_view(trip) key i {
         <polyline
           class="bus route-{trip.route.number}"
