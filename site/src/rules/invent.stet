@@ -78,7 +78,8 @@ pub type Month { pub readonly days: List<Day>, luck: List<Luck> }
 
 // The same number always gives the same month.
 pub fn invent_month(number: Int) -> Month {
-  claim result.days.size == 20 and every day in result.days { day.has_early_and_late_buses() }
+  claim result.days.size == 20
+    and every day in result.days { day.has_early_and_late_buses(:strict) }
 
   var month = Month { days: [], luck: [] }
   for index in 0..days_in_month {
@@ -93,12 +94,12 @@ pub fn invent_month(number: Int) -> Month {
 // Very rarely, all of a route's first or last few trips are canceled. Some riders would then have
 // no bus to wait for and would go uncounted, so such a day is drawn again.
 fn invent_day(start: Rng) -> (Day, Luck) {
-  claim result.0.has_early_and_late_buses()
+  claim result.0.has_early_and_late_buses(:strict)
 
   var rng = start
   loop {
     (day, luck) = draw_day(edit rng)
-    if day.covers_the_hours() { return (day, luck) }
+    if day.meets(:strict) { return (day, luck) }
   }
 }
 
@@ -126,7 +127,7 @@ fn Street.draws_a_cancellation(edit self) -> Bool {
 
 // The same days, with the same luck.
 pub fn Month.run_again(self, remedies: [Remedy]) -> List<Day> {
-  claim result.size == @days.size and every day in result { day.has_every_rider_in_a_gap() }
+  claim result.size == @days.size and every day in result { day.has_early_and_late_buses(:lenient) }
 
   @luck.map(luck => luck.run_again(remedies))
 }
@@ -134,12 +135,12 @@ pub fn Month.run_again(self, remedies: [Remedy]) -> List<Day> {
 // If a route's first few trips were canceled, holding could keep its next from a stop until after
 // 6 am. The riders who were there by then would go uncounted, so that day runs without it.
 fn Luck.run_again(self, remedies: [Remedy]) -> Day {
-  claim result.has_every_rider_in_a_gap()
+  claim result.has_early_and_late_buses(:lenient)
 
   day = @run_with(remedies)
-  if day.leaves_nobody_out() { return day }
+  if day.meets(:lenient) { return day }
   unheld = @run_with(remedies.filter(remedy => remedy != :hold))
-  if not unheld.leaves_nobody_out() { panic("only holding delays a bus for that long") }
+  if not unheld.meets(:lenient) { panic("only holding delays a bus for that long") }
   unheld
 }
 

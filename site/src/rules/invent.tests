@@ -149,7 +149,7 @@ test "a day isn't invented afresh when holding makes its first 9 finish after 6 
   (number, index) = each((48_600, 18), (138_914_403, 6))
   (_, luck) = invent_day(random.stream(number, index))
   day = luck.run_again([:hold])
-  expect day == luck.run_with([:hold]) and not day.covers_the_hours()
+  expect day == luck.run_with([:hold]) and not day.meets(:strict)
   expect riders_at_hospital(day) == 16 * 3600
 }
 

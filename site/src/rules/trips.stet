@@ -1,5 +1,5 @@
 // The record of what the buses were meant to do, and what they did.
-import ./hours { Second, latest_second, whole_day }
+import ./hours { Second, whole_day }
 import ./town { Route, Stop, is_listed }
 
 pub type Times = Map<Stop, Second>
@@ -22,80 +22,69 @@ pub fn Trip.time_at(self, stop: Stop, source: Source) -> Second? {
   }
 }
 
-// Whether the bus came to all of its route's stops, and to each between these two seconds.
-spec fn Trip.ran_between(self, from: Int, to: Int) -> Bool {
-  every stop: Stop {
-    if is_listed(@route, stop) { @actual?.get(stop) is some(at) and from <= at <= to }
-  }
-}
+// Everyone who turns up from 6 am to 10 pm is between two buses if each route runs an early trip
+// ahead of them and a late one behind. The two standards differ only at the early trip's last stop.
+// - `lenient` lets it get there after 6 am, since nobody boards there. That's all that riders need,
+//   and it's all that is asked of a day that's run again, whose early bus a remedy may delay.
+// - `strict` doesn't. A day is invented again until it meets this one, so asking less would change
+//   which days a month has, and so the figures that links to it show.
+pub type Standard = strict | lenient
 
-// Whether each route ran a whole trip by 6 am, and another from 10 pm on.
-pub spec fn Day.has_early_and_late_buses(self) -> Bool {
-  every route: Route {
-    (any trip in @trips { trip.route == route and trip.ran_between(0, 6 * 3600) })
-      and (any trip in @trips {
-        trip.route == route and trip.ran_between(22 * 3600, 48 * 3600)
-      })
-  }
-}
-
-// Whether everyone who turns up in the hours that can be brushed is between two buses.
-pub fn Day.covers_the_hours(self) -> Bool {
-  claim result == @has_early_and_late_buses()
-
-  Route.all.all(route => {
-    @has_run(route, 0, whole_day.start()) and @has_run(route, whole_day.end(), latest_second)
-  })
-}
-
-fn Day.has_run(self, route: Route, from: Int, to: Int) -> Bool {
-  claim result == any trip in @trips { trip.route == route and trip.ran_between(from, to) }
-
-  @trips.any(trip => trip.route == route and trip.is_within(from, to))
-}
-
-fn Trip.is_within(self, from: Int, to: Int) -> Bool {
-  claim result == @ran_between(from, to)
-
-  Stop.all.all(stop => {
-    not @route.serves(stop) or (@time_at(stop, :street) is some(at) and from <= at <= to)
-  })
-}
-
-// Whether the bus ran a whole trip, and had come by 6 am to each stop where a rider could board it.
-spec fn Trip.ran_ahead_of_riders(self) -> Bool {
+// Whether the bus came to all of its route's stops, and to each by 6 am unless it's let off.
+spec fn Trip.ran_before_the_hours(self, standard: Standard) -> Bool {
   every stop: Stop {
     if is_listed(@route, stop) {
-      @actual?.get(stop) is some(at) and (at <= 6 * 3600 or stop == @route.last_stop)
+      @actual?.get(stop) is some(at)
+        and (at <= 6 * 3600 or (standard == :lenient and stop == @route.last_stop))
     }
   }
 }
 
-// This asks a little less than `has_early_and_late_buses`, since a remedy can keep a route's early
-// bus from its last stop until after 6 am, and nobody waits there.
-pub spec fn Day.has_every_rider_in_a_gap(self) -> Bool {
-  every route: Route {
-    (any trip in @trips { trip.route == route and trip.ran_ahead_of_riders() })
-      and (any trip in @trips {
-        trip.route == route and trip.ran_between(22 * 3600, 48 * 3600)
-      })
+// Whether it came to all of them from 10 pm on.
+spec fn Trip.ran_after_the_hours(self) -> Bool {
+  every stop: Stop {
+    if is_listed(@route, stop) { @actual?.get(stop) is some(at) and at >= 22 * 3600 }
   }
 }
 
-pub fn Day.leaves_nobody_out(self) -> Bool {
-  claim result == @has_every_rider_in_a_gap()
+pub spec fn Day.has_early_and_late_buses(self, standard: Standard) -> Bool {
+  every route: Route {
+    (any trip in @trips { trip.route == route and trip.ran_before_the_hours(standard) })
+      and (any trip in @trips { trip.route == route and trip.ran_after_the_hours() })
+  }
+}
+
+pub proof fn strict_meets_lenient(day: Day) {
+  claim if day.has_early_and_late_buses(:strict) { day.has_early_and_late_buses(:lenient) }
+}
+
+// The check that's run on each day, as it's invented or run again.
+pub fn Day.meets(self, standard: Standard) -> Bool {
+  claim result == @has_early_and_late_buses(standard)
 
   Route.all.all(route => {
-    @trips.any(trip => trip.route == route and trip.is_ahead_of_riders())
-      and @has_run(route, whole_day.end(), latest_second)
+    @trips.any(trip => trip.route == route and trip.is_before_the_hours(standard))
+      and @trips.any(trip => trip.route == route and trip.is_after_the_hours())
   })
 }
 
-fn Trip.is_ahead_of_riders(self) -> Bool {
-  claim result == @ran_ahead_of_riders()
+fn Trip.is_before_the_hours(self, standard: Standard) -> Bool {
+  claim result == @ran_before_the_hours(standard)
 
-  @route.stops().all(stop => {
-    @time_at(stop, :street) is some(at) and (at <= whole_day.start() or stop == @route.last_stop)
+  @came_to_every_stop((stop, at) => {
+    at <= whole_day.start() or (standard == :lenient and stop == @route.last_stop)
+  })
+}
+
+fn Trip.is_after_the_hours(self) -> Bool {
+  claim result == @ran_after_the_hours()
+
+  @came_to_every_stop((_, at) => at >= whole_day.end())
+}
+
+fn Trip.came_to_every_stop(self, is_in_time: fn(Stop, Second) -> Bool) -> Bool {
+  Stop.all.all(stop => {
+    not @route.serves(stop) or (@time_at(stop, :street) is some(at) and is_in_time(stop, at))
   })
 }
 

@@ -15,16 +15,32 @@ fn leaving_at(second: Int, route: Route) -> Trip {
   Trip { route, scheduled: times, actual: times }
 }
 
+fn standards_met(trips: [Trip]) -> List<Standard> {
+  Standard.all.filter(standard => Day { trips }.meets(standard))
+}
+
 test "a day covers the hours only if every route runs a trip before them and one after" {
   (early, late) = (6 * 3600 - 1100, 22 * 3600)
   trips = Route.all.flat_map(route => [leaving_at(early, route), leaving_at(late, route)])
-  expect Day { trips }.covers_the_hours()
+  expect standards_met(trips) == [:strict, :lenient]
 
   for i, trip in trips {
-    var changed = trips
+    var changed = copy trips
     changed[i].actual = none
-    expect not Day { trips: changed }.covers_the_hours()
-    changed[i] = leaving_at(if i % 2 == 0 { early + 1 } else { late - 1 }, trip.route)
-    expect not Day { trips: changed }.covers_the_hours()
+    expect standards_met(changed).is_empty()
+    if i % 2 == 1 {
+      changed[i] = leaving_at(late - 1, trip.route)
+      expect standards_met(changed).is_empty()
+      continue
+    }
+
+    // The early bus is after 6 am at just its last stop, and then at the one before too.
+    for delay in [1, 100] {
+      changed[i] = leaving_at(early + delay, trip.route)
+      expect standards_met(changed) == [:lenient]
+    }
+
+    changed[i] = leaving_at(early + 101, trip.route)
+    expect standards_met(changed).is_empty()
   }
 }

@@ -112,10 +112,10 @@ pub proof fn brush_keeps_the_wait(gaps: [Gap], hours: Hours) {
   claim identical(average_wait(brushed(gaps, hours), hours), average_wait(gaps, hours))
 }
 
-// On a day like those that are invented or run again, everyone who turns up in the hours is
-// counted, and once.
+// Everyone who turns up in the hours is counted, and once. A day that's run again is like this, and
+// by `strict_meets_lenient` so is one that's invented.
 pub proof fn counts_every_rider(day: Day, service: Service, hours: Hours) {
-  require day.has_early_and_late_buses() or day.has_every_rider_in_a_gap()
+  require day.has_early_and_late_buses(:lenient)
   require service.routes.size > 0
 
   spec gaps = day_gaps(day, service, service.journey.from, :street)
