@@ -19,18 +19,22 @@ import ./what_if
 
 with Copier = BrowserCopier {}
 
+// The charts don't take the focus, so Escape is heard by the whole page.
 fn cancel_drags() {
   line_map.cancel_drag()
   hour_brush.cancel_drag()
   bunch_grid.cancel_drag()
 }
 
+// The table of remedies is too slow to follow each step of a drag, so a press on the controls
+// freezes the brushes that it goes by. That's wired here since it has to cover the slider too,
+// whose drag is the widget's own. The pointer may lift anywhere, so the whole page thaws them.
 view Page() {
   <div
     class="dashboard"
     on.keydown.escape={cancel_drags()}
-    on.pointerup={what_if.follow_brushes()}
-    on.pointercancel={what_if.follow_brushes()}
+    on.pointerup={what_if.thaw_brushes()}
+    on.pointercancel={what_if.thaw_brushes()}
   >
     <header class="masthead">
       <h1><Icon name={icons.bus_front}/>"The Wait Riders Feel"</h1>
@@ -43,7 +47,7 @@ view Page() {
     <div
       class="sidebar"
       on.scroll={line_map.follow_scroll()}
-      on.pointerdown={what_if.hold_brushes()}
+      on.pointerdown={what_if.freeze_brushes()}
     >
       <Controls/>
     </div>

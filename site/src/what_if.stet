@@ -16,25 +16,25 @@ live chosen = Brushes { service: selection.service, hours: selection.hours }
 
 // Measuring six or seven months at every step of a drag would make it stutter. So while a pointer
 // is down on the controls, the outcomes keep these brushes, and catch up when it rests or lifts.
-var held: Brushes? = none
+var frozen: Brushes? = none
 
-live brushes = if @held is some(held) and not held.service.routes.is_empty() {
-  held
+live brushes = if @frozen is some(frozen) and not frozen.service.routes.is_empty() {
+  frozen
 } else {
   @chosen
 }
 
 pub live is_behind = @brushes != @chosen
 
-pub fn hold_brushes() { @held = @chosen }
-pub fn follow_brushes() { @held = none }
+pub fn freeze_brushes() { @frozen = @chosen }
+pub fn thaw_brushes() { @frozen = none }
 
 task catch_up {
-  run while @held is not none
+  run while @frozen is not none
   restart on @chosen
 
   await sleep(250ms)
-  hold_brushes()
+  freeze_brushes()
 }
 
 // An outcome, and whether its wait, trip and time to allow are a fair test of its remedies.

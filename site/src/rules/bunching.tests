@@ -22,7 +22,7 @@ fn trip(route: Route, leaves: Int, late: [Int]) -> Trip {
 }
 
 // The first bus slows from Market on, and the second catches it over the bridge and passes it. The
-// third is held at the bridge, and gets away from the fourth again.
+// third is stuck at the bridge, and gets away from the fourth again.
 fn morning() -> Day {
   Day {
     trips: [

@@ -7,6 +7,7 @@ pub type Second = Int where 0 <= it <= latest_second
 
 pub const first_hour = 6
 pub const last_hour = 22
+pub const hour_count = last_hour - first_hour
 
 // From the start of the hour `from` up to, but not including, the start of the hour `to`.
 pub data Hours { from: Int, to: Int } where first_hour <= from < to <= last_hour
@@ -28,7 +29,7 @@ pub fn Hours.spanning(one: Int, other: Int) -> Hours {
 pub fn each_hour() -> List<Hours> {
   claim result.size == 16 and every i, hour in result { hour.from == 6 + i and hour.to == 7 + i }
 
-  List.filled_by(last_hour - first_hour, i => Hours.spanning(first_hour + i, first_hour + i))
+  List.filled_by(hour_count, i => Hours.spanning(first_hour + i, first_hour + i))
 }
 
 expect Hours.spanning(9, 7) == Hours { from: 7, to: 10 }

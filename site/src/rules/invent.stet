@@ -1,4 +1,4 @@
-// Invents what happened on the street. Nothing here tells buses to bunch. A bus that's held up
+// Invents what happened on the street. Nothing here tells buses to bunch. A bus that's delayed
 // finds more people at the next stop, and so loses more time, while the one behind it finds fewer.
 import random { Rng }
 import ./remedies { Remedy, held_until, holding_stop, overlaps_a_rush }

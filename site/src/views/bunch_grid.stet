@@ -1,22 +1,22 @@
 // How much bunching there is at each stop in each hour. A drag across it brushes both at once.
 import ../figures
 import ../rules/bunching { all_sightings, count_buses }
-import ../rules/hours { Hours, each_hour, first_hour, last_hour }
+import ../rules/hours { Hours, each_hour, first_hour, hour_count, last_hour }
 import ../rules/journey { Journey }
 import ../rules/town { Stop }
 import ../selection
 import ../words { hour_name, hours_name, percent }
-
-const hour_count = last_hour - first_hour
+import ./drag { Drag, hour_under }
 
 // The color is at its fullest from this share up. It's fixed, so that selections can be compared.
 const fullest_share = 0.4
 
 data Cell { row: Int, hour: Int }
-data Drag { pointer: Int, anchor: Cell, latest: Cell }
+data Corners { anchor: Cell, latest: Cell }
 
-// New stops can change the routes, and so the rows. The drag therefore takes effect when it ends.
-var drag: Drag? = none
+// New stops can change the routes, and so the rows. So a drag here only moves the outline until
+// it's released, and there's nothing to put back if it's canceled.
+var drag = Drag<Corners>()
 
 live stops = selection.service.shared_stops()
 live seen_by_stop = @stops.map(stop => all_sightings(figures.days, selection.service, stop))
@@ -25,14 +25,14 @@ live shares =
   @seen_by_stop.map(seen => each_hour().map(hour => count_buses(seen, hour).share_bunched()))
 
 live marked_hours =
-  @drag.map(it => Hours.spanning(it.anchor.hour, it.latest.hour)) else selection.hours
+  @drag.state.map(it => Hours.spanning(it.anchor.hour, it.latest.hour)) else selection.hours
 
 live marked_journey = dragged_journey() else selection.journey
 
 // A drag along a single row has none, and changes only the hours.
 fn dragged_journey() -> Journey? {
-  held = try @drag
-  Journey.between(try @stops.get(held.anchor.row), try @stops.get(held.latest.row))
+  corners = try @drag.state
+  Journey.between(try @stops.get(corners.anchor.row), try @stops.get(corners.latest.row))
 }
 
 // The rows can change under a drag, by the keyboard or another finger.
@@ -44,29 +44,26 @@ task drop_stale_drag {
 
 fn cell_under(event: PointerEvent) -> Cell {
   row = (event.y / event.height * F64(@stops.size)).to_int_clamped(0, @stops.size - 1)
-  column = (event.x / event.width * F64(hour_count)).to_int_clamped(0, hour_count - 1)
-  Cell { row, hour: first_hour + column }
+  Cell { row, hour: hour_under(event) }
 }
 
 fn press(event: PointerEvent) {
-  if event.button != 0 or @drag is not none { return }
-  @drag = Drag { pointer: event.id, anchor: cell_under(event), latest: cell_under(event) }
+  _ = @drag.start(event, Corners { anchor: cell_under(event), latest: cell_under(event) })
 }
 
 fn move(event: PointerEvent) {
-  if @drag is some(held) and held.pointer == event.id {
-    @drag = Drag { ..held, latest: cell_under(event) }
-  }
+  corners = @drag.made_by(event) else return
+  @drag.update(Corners { ..corners, latest: cell_under(event) })
 }
 
 fn release(event: PointerEvent) {
-  if @drag?.pointer != event.id { return }
+  if @drag.made_by(event) is none { return }
   selection.set_hours(@marked_hours)
   selection.set_journey(@marked_journey)
-  @drag = none
+  _ = @drag.end()
 }
 
-pub fn cancel_drag() { @drag = none }
+pub fn cancel_drag() { _ = @drag.end() }
 
 fn row_of(stop: Stop) -> Int {
   @stops.find(stop) else panic("the routes serve both of the stops")

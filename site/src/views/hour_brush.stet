@@ -5,36 +5,30 @@ import ../rules/hours { Hours, each_hour, first_hour, last_hour, whole_day }
 import ../rules/waits { average_wait }
 import ../selection
 import ../words { hour_name, hours_name, minutes }
+import ./drag { Drag, hour_under }
 
-const hour_count = last_hour - first_hour
+// The hours follow the drag from the moment of the press. `before` is put back if it's canceled.
+data Sweep { anchor: Int, before: Hours }
 
-// `before` is put back if the drag is interrupted.
-data Drag { pointer: Int, anchor: Int, before: Hours }
-
-var drag: Drag? = none
-
-fn hour_under(event: PointerEvent) -> Int {
-  first_hour + (event.x / event.width * F64(hour_count)).to_int_clamped(0, hour_count - 1)
-}
+var drag = Drag<Sweep>()
 
 fn press(event: PointerEvent) {
-  if event.button != 0 or @drag is not none { return }
-  @drag = Drag { pointer: event.id, anchor: hour_under(event), before: selection.hours }
-  move(event)
-}
-
-fn move(event: PointerEvent) {
-  if @drag is some(held) and held.pointer == event.id {
-    selection.set_hours(Hours.spanning(held.anchor, hour_under(event)))
+  if @drag.start(event, Sweep { anchor: hour_under(event), before: selection.hours }) {
+    move(event)
   }
 }
 
+fn move(event: PointerEvent) {
+  sweep = @drag.made_by(event) else return
+  selection.set_hours(Hours.spanning(sweep.anchor, hour_under(event)))
+}
+
 fn release(event: PointerEvent) {
-  if @drag?.pointer == event.id { @drag = none }
+  if @drag.made_by(event) is not none { _ = @drag.end() }
 }
 
 pub fn cancel_drag() {
-  if @drag.take() is some(held) { selection.set_hours(held.before) }
+  if @drag.end() is some(sweep) { selection.set_hours(sweep.before) }
 }
 
 pub view HourBrush() {

@@ -5,14 +5,18 @@ import ../one_day
 import ../rules/journey { Journey }
 import ../rules/town { Route, Stop }
 import ../selection
+import ./drag { Drag }
 import ./map_layout { Point, height, lane, line_through, nearest_stop, place, width }
 import ./moving_buses { MovingBuses }
 
-// `before` is put back if the drag is interrupted. `top` is where the map was when it was pressed
-// or last scrolled, since in a narrow window the answer above it changes height during the drag.
-data Drag { pointer: Int, top: F64, anchor: Stop, before: Journey, has_moved: Bool = false }
+// The trip follows the drag once that reaches another stop, and `before` is put back if it's
+// canceled. One that never makes a trip is a click, which moves the nearer end.
+//
+// `top` is where the map was when it was pressed or last scrolled, since in a narrow window the
+// answer above it changes height during the drag.
+data Stroke { top: F64, anchor: Stop, before: Journey, has_moved: Bool = false }
 
-var drag: Drag? = none
+var drag = Drag<Stroke>()
 
 fn stop_under(event: PointerEvent, top: F64) -> Stop {
   scale = width / event.width
@@ -20,40 +24,38 @@ fn stop_under(event: PointerEvent, top: F64) -> Stop {
 }
 
 fn press(event: PointerEvent) {
-  if event.button != 0 or @drag is not none { return }
   top = event.client_y - event.y
-  @drag = Drag { pointer: event.id, top, anchor: stop_under(event, top), before: selection.journey }
+  _ = @drag.start(event, Stroke { top, anchor: stop_under(event, top), before: selection.journey })
 }
 
 fn move(event: PointerEvent) {
-  held = @drag else return
-  if held.pointer != event.id { return }
-  journey = Journey.between(held.anchor, stop_under(event, held.top)) else return
-  @drag = Drag { ..held, has_moved: true }
+  stroke = @drag.made_by(event) else return
+  journey = Journey.between(stroke.anchor, stop_under(event, stroke.top)) else return
+  @drag.update(Stroke { ..stroke, has_moved: true })
   selection.set_journey(journey)
 }
 
 fn release(event: PointerEvent) {
   // The map may have scrolled since the last move.
   move(event)
-  held = @drag else return
-  if held.pointer != event.id { return }
-  @drag = none
-  if not held.has_moved {
-    selection.set_journey(held.before.with_nearer_end_at(held.anchor))
+  stroke = @drag.made_by(event) else return
+  _ = @drag.end()
+  if not stroke.has_moved {
+    selection.set_journey(stroke.before.with_nearer_end_at(stroke.anchor))
   }
 }
 
-pub fn cancel_drag() { selection.set_journey(@drag.take()?.before) }
+pub fn cancel_drag() { selection.set_journey(@drag.end()?.before) }
 
 // The controls scroll by themselves in a wide window, and with the whole page in a narrow one.
 pub fn follow_scroll() {
-  held = @drag else return
-  @drag = Drag { ..held, top: page.rect(".line-map")?.y else panic("the map is always drawn") }
+  stroke = @drag.state else return
+  top = page.rect(".line-map")?.y else panic("the map is always drawn")
+  @drag.update(Stroke { ..stroke, top })
 }
 
 task follow_window {
-  run while @drag is not none
+  run while @drag.state is not none
 
   loop {
     await Window.wait_for(["scroll"])
