@@ -1,6 +1,7 @@
 // The stretch that the reader is looking into, and the bunched pair from it that they're following.
 import ./figures
-import ./rules/bunching { Pair, pairs_begun_on, worst_of }
+import ./rules/origins { pairs_begun_on, worst_under }
+import ./rules/pairs { Pair }
 import ./rules/tracing { Stretch }
 import ./rules/trips { Trip }
 
@@ -12,7 +13,7 @@ var chosen_pair: (Int, (Int, Int))? = none
 // The reader's choice lasts for as long as some pair began there. Otherwise it's where most did.
 pub live focus = figures.by_stretch.first_where(
   origin => origin.stretch == @chosen_stretch and origin.began > 0
-) else worst_of(figures.by_stretch)
+) else worst_under(:began, figures.by_stretch)
 
 pub live focused_pairs = @focus.map(origin => pairs_begun_on(origin.stretch, figures.pairs)) else []
 

@@ -1,10 +1,11 @@
 // The figures for the reader's choices. Any that both the page and its summary give is worked out
 // here, once, so that the two can't differ.
 import ./rules/allowance { minutes_to_allow }
-import ./rules/bunching { bunched_pairs, costliest_of, origins, worst_of }
 import ./rules/gaps { all_gaps, brushed, day_gaps, longest }
 import ./rules/hours { Hours, Second }
 import ./rules/invent { invent_month }
+import ./rules/origins { Blame, origins, worst_under }
+import ./rules/pairs { bunched_pairs }
 import ./rules/remedies { can_judge }
 import ./rules/tracing { Stretch }
 import ./rules/waits { average_gap, average_wait, gaps_to_average, ratio }
@@ -74,12 +75,8 @@ pub live by_stretch = origins(@pairs)
 // A stretch that the page names as the worst, and its share of all the pairs.
 pub data Worst { stretch: Stretch, share: F64? }
 
-// The worst under Began and under Lost most. There's neither if no buses bunched.
-pub live worst_by_began = worst_of(@by_stretch).map(row => with_share(row.stretch, row.began))
-
-pub live worst_by_lost_most =
-  costliest_of(@by_stretch).map(row => with_share(row.stretch, row.lost_most))
-
-fn with_share(stretch: Stretch, count: Int) -> Worst {
-  Worst { stretch, share: ratio(count, @pairs.size) }
+// It's none if no buses bunched.
+pub fn worst(blame: Blame) -> Worst? {
+  row = try worst_under(blame, @by_stretch)
+  Worst { stretch: row.stretch, share: ratio(row.count_under(blame), @pairs.size) }
 }

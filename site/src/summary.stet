@@ -42,7 +42,7 @@ fn bunches_line() -> Text {
     ("bunched", "began")
   }
 
-  worst = figures.worst_by_began else return "No buses {bunched} at these stops in these hours."
+  worst = figures.worst(:began) else return "No buses {bunched} at these stops in these hours."
   count = figures.pairs.size
   pairs = count.with_noun("pair", "pairs")
   share = if count == 1 { "it" } else { percent(worst.share) }

@@ -1,7 +1,8 @@
-import ./bunching { bunched_pairs, origins }
 import ./gaps { all_gaps, brushed, day_gaps }
 import ./hours { whole_day }
 import ./journey { Journey, Service }
+import ./origins { origins }
+import ./pairs { bunched_pairs }
 import ./town { Route }
 import ./waits { all_riders, average_gap, average_wait }
 

@@ -2,6 +2,7 @@
 import ./gaps { Gap, day_gaps }
 import ./hours { Hours, Second }
 import ./journey { Journey, Service }
+import ./pairs { Pair, bunched_pairs }
 import ./town { Route }
 import ./trips { Day, Times, Trip }
 
@@ -36,3 +37,31 @@ pub fn gaps_of(take trips: List<Trip>) -> List<Gap> {
 
 // The gaps between buses that come at these minutes after 8:00.
 pub fn gaps_at(minutes: [Int]) -> List<Gap> { gaps_of(minutes.map(minute => bus(minute, minute))) }
+
+// A trip that takes two minutes a stop, and is so many minutes late at each of its twelve.
+pub fn whole_trip(route: Route, leaves: Int, late: [Int]) -> Trip {
+  var scheduled = Times(), actual = Times()
+  for i, stop in route.stops() {
+    scheduled[stop] = after_eight(leaves + 2 * i)
+    actual[stop] = after_eight(leaves + 2 * i + late[i])
+  }
+
+  Trip { route, scheduled, actual }
+}
+
+// The first bus slows from Market on, and the second catches it over the bridge and passes it. The
+// third is stuck at the bridge, and gets away from the fourth again.
+pub fn morning() -> Day {
+  Day {
+    trips: [
+      whole_trip(:four, 0, [0, 0, 0, 0, 0, 3, 7, 8, 9, 9, 9, 9]),
+      whole_trip(:nine, 8, [0; 12]),
+      whole_trip(:four, 16, [0, 0, 0, 0, 0, 0, 7, 7, 4, 4, 4, 4]),
+      whole_trip(:nine, 24, [0; 12]),
+    ],
+  }
+}
+
+pub fn pairs_from(journey: Journey, hours: Hours = eight_to_nine) -> List<Pair> {
+  bunched_pairs([morning()], Service(journey, Route.all), hours)
+}

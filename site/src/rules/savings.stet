@@ -1,9 +1,9 @@
 // What a month comes to for one trip, and which remedies change that the most.
 import ./allowance { Percent, minutes_to_allow }
-import ./bunching { bunched_pairs }
 import ./gaps { all_gaps, brushed }
 import ./hours { Hours }
 import ./journey { Service }
+import ./pairs { bunched_pairs }
 import ./remedies { Remedy }
 import ./trips { Day }
 import ./waits { average_trip, average_wait }

@@ -3,7 +3,7 @@ import fields
 import extra/data_table
 import ../bunches
 import ../figures { Worst }
-import ../rules/bunching { Origin, fates }
+import ../rules/origins { Origin, fates }
 import ../rules/waits { ratio }
 import ../words { percent, stretch_name, stretch_phrase }
 import ./pair_tracer { PairTracer }
@@ -11,7 +11,7 @@ import ./pair_tracer { PairTracer }
 pub view OriginsPanel() {
   <section class="panel origins">
     <h2>"Where the bunches begin"</h2>
-    if figures.worst_by_began is some(began) and figures.worst_by_lost_most is some(lost_most) {
+    if figures.worst(:began) is some(began) and figures.worst(:lost_most) is some(lost_most) {
       <Finding began={began} lost_most={lost_most}/>
       <div class="table-and-pair">
         <div class="stack">

@@ -2,7 +2,7 @@
 import icons { Icon }
 import ../bunches { buses, meeting_time }
 import ../one_day
-import ../rules/bunching { Pair }
+import ../rules/pairs { Pair }
 import ../rules/tracing { Spacing, Trace, bunched_within }
 import ../words { clock_time, day_name, minutes, stretch_phrase }
 import ./plot { MinutesAxis, Plot, Scale, Tick }

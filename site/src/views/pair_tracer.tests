@@ -1,10 +1,10 @@
 import test_tabs { BrowserTab, css, open_tab, wait }
 import ../model { Question, as_minutes }
-import ../rules/bunching { bunched_pairs }
 import ../rules/hours { Hours }
 import ../rules/invent { invent_month }
 import ../rules/journey { Journey, Service }
 import ../rules/link { write_routes }
+import ../rules/pairs { bunched_pairs }
 import ../rules/town { Route, Stop }
 import ../rules/trips { Times }
 import ../words { clock_time }

@@ -2,7 +2,7 @@
 import ../bunches
 import ../figures
 import ../one_day
-import ../rules/bunching { Pair }
+import ../rules/pairs { Pair }
 import ../rules/town { Stop }
 import ../rules/tracing { bunched_within }
 import ../rules/trips { Source, Trip }
