@@ -1,14 +1,16 @@
 // The figures for the reader's choices. Any that both the page and its summary give is worked out
 // here, once, so that the two can't differ.
 import ./rules/allowance { minutes_to_allow }
+import ./rules/average_gap { average_gap, gaps_to_average }
 import ./rules/gaps { all_gaps, brushed, day_gaps, longest }
 import ./rules/hours { Hours, Second }
 import ./rules/invent { invent_month }
 import ./rules/origins { Blame, origins, worst_under }
 import ./rules/pairs { bunched_pairs }
+import ./rules/ratio { ratio }
 import ./rules/remedies { can_judge }
 import ./rules/tracing { Stretch }
-import ./rules/waits { average_gap, average_wait, gaps_to_average, ratio }
+import ./rules/waits { average_wait }
 import ./selection
 
 // The rules give no figure if there are no riders or buses. But a route always has both, and the

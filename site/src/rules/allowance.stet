@@ -4,9 +4,9 @@
 // bus that ends a long gap is the full one, and so the slow one.
 import ./gaps { Gap, brushed, falls_in }
 import ./hours { Hours, Second, latest_second }
+import ./ratio { is_quotient, ratio }
 import ./waits {
-  all_riders, crowd, earliest_take_longest, halves_until, head_count, is_quotient, ratio, riders,
-  turning_up,
+  all_riders, crowd, earliest_take_longest, halves_until, head_count, riders, turning_up,
 }
 
 pub type Percent = Int where 1 <= it <= 100

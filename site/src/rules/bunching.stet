@@ -1,11 +1,11 @@
 // Counts the buses that come to a stop, and those of them that come bunched.
 import ./gaps { Gap, arrivals, times_seen }
-import ./hours { Hours, Second }
+import ./hours { Hours, Second, is_in_hours }
 import ./journey { Service }
+import ./ratio { is_quotient, ratio }
 import ./town { Stop }
 import ./tracing { bunched_within }
 import ./trips { Day }
-import ./waits { is_quotient, ratio }
 
 pub fn is_bunched(gap: Gap) -> Bool { gap.length() <= bunched_within }
 
@@ -28,20 +28,17 @@ pub fn sightings(day: Day, service: Service, stop: Stop) -> List<Sighting> {
   })
 }
 
-spec fn came_in(bus: Sighting, hours: Hours) -> Bool {
-  hours.from * 3600 <= bus.at < hours.to * 3600
-}
-
 pub fn all_sightings(days: [Day], service: Service, stop: Stop) -> List<Sighting> {
   // In any hours, the month's counts are its days' counts added up.
   claim every hours: Hours {
-    result.count(bus => came_in(bus, hours))
-      == days.sum(day => sightings(day, service, stop).count(bus => came_in(bus, hours)))
+    result.count(bus => is_in_hours(bus.at, hours))
+      == days.sum(day => sightings(day, service, stop).count(bus => is_in_hours(bus.at, hours)))
   }
 
   claim every hours: Hours {
-    result.count(bus => bus.is_bunched and came_in(bus, hours)) == days.sum(
-      day => sightings(day, service, stop).count(bus => bus.is_bunched and came_in(bus, hours))
+    result.count(bus => bus.is_bunched and is_in_hours(bus.at, hours)) == days.sum(
+      day => sightings(day, service, stop)
+        .count(bus => bus.is_bunched and is_in_hours(bus.at, hours))
     )
   }
 
@@ -52,11 +49,10 @@ pub fn all_sightings(days: [Day], service: Service, stop: Stop) -> List<Sighting
 pub data BusCount { came: Int, bunched: Int }
 
 pub fn count_buses(seen: [Sighting], hours: Hours) -> BusCount {
-  claim result.came == seen.count(bus => hours.from * 3600 <= bus.at < hours.to * 3600)
-  claim result.bunched
-    == seen.count(bus => bus.is_bunched and hours.from * 3600 <= bus.at < hours.to * 3600)
+  claim result.came == seen.count(bus => is_in_hours(bus.at, hours))
+  claim result.bunched == seen.count(bus => bus.is_bunched and is_in_hours(bus.at, hours))
 
-  picked = seen.filter(bus => hours.start() <= bus.at < hours.end())
+  picked = seen.filter(bus => hours.has_second(bus.at))
   BusCount { came: picked.size, bunched: picked.count(bus => bus.is_bunched) }
 }
 
@@ -69,12 +65,11 @@ pub fn BusCount.share_bunched(self) -> F64? {
 // The count is the one that someone would get by standing at the stop for those hours.
 pub proof fn counts_the_buses_that_came(day: Day, service: Service, stop: Stop, hours: Hours) {
   claim count_buses(sightings(day, service, stop), hours).came
-    == times_seen(day, service, stop, :street)
-      .count(at => hours.from * 3600 <= at < hours.to * 3600)
+    == times_seen(day, service, stop, :street).count(at => is_in_hours(at, hours))
 
   spec times = sightings(day, service, stop).map(bus => bus.at)
   prove count_buses(sightings(day, service, stop), hours).came
-    == times.count(at => hours.from * 3600 <= at < hours.to * 3600)
+    == times.count(at => is_in_hours(at, hours))
 }
 
 // Where one range of hours ends and the next begins, no bus is counted twice or missed.

@@ -16,7 +16,22 @@ pub const whole_day = Hours { from: first_hour, to: last_hour }
 
 pub fn Hours.start(self) -> Second { @from * 3600 }
 pub fn Hours.end(self) -> Second { @to * 3600 }
-pub fn Hours.has(self, hour: Int) -> Bool { @from <= hour < @to }
+pub fn Hours.has_hour(self, hour: Int) -> Bool { @from <= hour < @to }
+
+pub spec fn is_in_hours(second: Int, hours: Hours) -> Bool {
+  hours.from * 3600 <= second < hours.to * 3600
+}
+
+// Whether a bus that came at this second came in the hours. The average gap and the share of buses
+// that are bunched both ask this, so that they go by the same buses.
+pub fn Hours.has_second(self, second: Second) -> Bool {
+  claim result == is_in_hours(second, self)
+
+  // A bus that comes on the hour belongs to the hour that it begins.
+  claim result == (@from <= second / 3600 < @to)
+
+  @start() <= second < @end()
+}
 
 // Both hours and all that lie between them. An hour that's off either end of the day stops there.
 pub fn Hours.spanning(one: Int, other: Int) -> Hours {

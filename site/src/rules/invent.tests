@@ -1,10 +1,11 @@
+import ./average_gap { average_gap }
 import ./gaps { all_gaps, brushed, day_gaps }
 import ./hours { whole_day }
 import ./journey { Journey, Service }
 import ./origins { origins }
 import ./pairs { bunched_pairs }
 import ./town { Route }
-import ./waits { all_riders, average_gap, average_wait }
+import ./waits { all_riders, average_wait }
 
 fn to_hospital() -> Service {
   Service(Journey { from: :south_bank, to: :hospital }, Route.all)

@@ -1,7 +1,8 @@
 // Sorts gaps by their length, and counts them twice: once for each bus, and once for each rider.
 import ./gaps { Gap }
 import ./hours { Hours, Second }
-import ./waits { all_riders, head_count, is_quotient, ratio, riders }
+import ./ratio { is_quotient, ratio }
+import ./waits { all_riders, head_count, riders }
 
 pub const bin_minutes = 2
 pub const bin_count = 13

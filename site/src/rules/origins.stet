@@ -1,8 +1,8 @@
 // Tallies the bunched pairs by stretch: where they began closing up, lost the most and met, and
 // what became of them.
 import ./pairs { Pair }
+import ./ratio { is_quotient, ratio }
 import ./tracing { Stretch }
-import ./waits { is_quotient, ratio }
 
 // How many pairs stayed together to their last shared stop, and how many came apart again. Of
 // both kinds, `together_at_last` were bunched at that stop.

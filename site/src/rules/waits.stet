@@ -5,6 +5,7 @@
 import ./gaps { Gap, brushed, day_gaps }
 import ./hours { Hours, Second }
 import ./journey { Service }
+import ./ratio { is_quotient, ratio }
 import ./trips { Day }
 
 // A gap's riders, each known by the second in which they turn up. The claims go through these one
@@ -137,46 +138,6 @@ proof fn riders_follow_on(gaps: [Gap], hours: Hours) {
   if gaps.size > 1 { riders_follow_on(gaps[..gaps.size - 1], hours) }
 }
 
-spec fn total_length(gaps: [Gap]) -> Int { gaps.sum(gap => gap.next.at - gap.missed.at) }
-
-// The gaps, each whole, that were ended by the buses that came in the hours. A brush picks those at
-// both edges, and since long gaps are likelier to cross one, their average would run high.
-pub fn gaps_to_average(gaps: [Gap], hours: Hours) -> List<Gap> {
-  claim result == gaps.filter(gap => hours.from <= gap.next.at / 3600 < hours.to)
-
-  gaps.filter(gap => hours.start() <= gap.next.at < hours.end())
-}
-
-// Where one range of hours ends and the next begins, each gap counts toward the average of just
-// one. So the average for both together lies between theirs.
-pub proof fn averages_agree(gaps: [Gap], early: Hours, late: Hours, both: Hours) {
-  require both.from == early.from and early.to == late.from and late.to == both.to
-
-  spec (one, other) = (gaps_to_average(gaps, early), gaps_to_average(gaps, late))
-  spec together = gaps_to_average(gaps, both)
-  claim every gap: Gap {
-    together.count_of(gap) == one.count_of(gap) + other.count_of(gap)
-  }
-
-  claim every gap in one { not other.has(gap) }
-  claim (averages_at_most(one, together) and averages_at_most(together, other))
-    or (averages_at_most(other, together) and averages_at_most(together, one))
-
-  prove together.size == one.size + other.size
-  prove total_length(together) == total_length(one) + total_length(other)
-}
-
-// Compares two averages as exact fractions.
-spec fn averages_at_most(gaps: [Gap], others: [Gap]) -> Bool {
-  total_length(gaps) * others.size <= total_length(others) * gaps.size
-}
-
-pub fn average_gap(gaps: [Gap]) -> F64? {
-  claim is_quotient(result, total_length(gaps), gaps.size)
-
-  ratio(gaps.sum(gap => Int(gap.length())), gaps.size)
-}
-
 pub fn all_riders(gaps: [Gap], hours: Hours) -> Int {
   claim result == head_count(gaps, hours)
 
@@ -211,18 +172,4 @@ pub proof fn earliest_take_longest(from: Int, to: Int, time: Int, limit: Int) {
     == max(min(time - limit, to) - from, 0)
 
   if from < to { earliest_take_longest(from, to - 1, time, limit) }
-}
-
-// Whether a figure is one count divided by another, as floats divide, or is none for want of any.
-pub spec fn is_quotient(figure: F64?, part: Int, whole: Int) -> Bool {
-  value = figure else return whole == 0
-  whole != 0 and identical(value, F64(part) / F64(whole))
-}
-
-pub fn ratio(part: Int, whole: Int) -> F64? {
-  claim is_quotient(result, part, whole)
-  claim if 0 <= part <= whole and result is some(share) { 0.0 <= share <= 1.0 }
-
-  if whole == 0 { return none }
-  F64(part) / F64(whole)
 }

@@ -1,9 +1,5 @@
-import ./bunching { all_sightings, count_buses }
-import ./gaps { all_gaps }
-import ./invent { invent_month }
-import ./journey { Journey }
+import ./average_gap { average_gap }
 import ./samples { bus, eight_to_nine, gaps_at, gaps_of }
-import ./town { Route }
 
 test "evenly spaced buses keep riders for half a gap" {
   gaps = gaps_at([0, 8, 16, 24])
@@ -34,22 +30,6 @@ test "a rider's trip is their wait and the ride of the bus that they board" {
   gaps = gaps_of([bus(-20, -20, ride: 99), bus(10, 10, ride: 30), bus(15, 15, ride: 15)])
   expect average_trip(gaps, eight_to_nine) == (10.0 * 35.0 + 5.0 * 17.5) * 60.0 / 15.0
   expect average_trip([], eight_to_nine) is none
-}
-
-test "a gap is averaged whole, in the hour that its bus came, even on the hour" {
-  gaps = gaps_at([-20, -9, 0, 0, 45, 60, 67])
-  expect gaps_to_average(gaps, eight_to_nine).map(gap => gap.length() / 60) == [9, 0, 45]
-  expect gaps_to_average(gaps_at([-10, 70]), eight_to_nine).is_empty()
-}
-
-test "a month has one gap to average for each bus that the grid counts" {
-  (days, service) =
-    (invent_month(1).days, Service(Journey { from: :hospital, to: :harbor }, Route.all))
-  for (from, to, count) in [(16, 17, 130), (17, 18, 145), (16, 18, 275)] {
-    hours = Hours { from, to }
-    expect gaps_to_average(all_gaps(days, service, :hospital, :street), hours).size == count
-    expect count_buses(all_sightings(days, service, :hospital), hours).came == count
-  }
 }
 
 test "there's no average without riders" {

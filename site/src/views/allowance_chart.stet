@@ -66,7 +66,7 @@ view HourColumn(allowance: Allowance, up: Scale) {
 
   <g
     class="hour"
-    class.is-chosen={selection.hours.has(allowance.hours.from)}
+    class.is-chosen={selection.hours.has_hour(allowance.hours.from)}
     role="img"
     tabindex="0"
     aria-label={summary}

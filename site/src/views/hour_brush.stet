@@ -62,7 +62,7 @@ view HourBars() {
     on.pointercancel={cancel_drag()}
   >
     for i, hour in each_hour() key i {
-      <div class="hour" class.is-chosen={selection.hours.has(hour.from)}>
+      <div class="hour" class.is-chosen={selection.hours.has_hour(hour.from)}>
         <span class="wait" class.is-longest={@waits[i] == @longest}>{minutes(@waits[i])}</span>
         <span class="bar" style.height="{(@waits[i] else 0.0) / @longest * 46.0}px"></span>
         <span class="name">

@@ -4,7 +4,7 @@ import extra/data_table
 import ../bunches
 import ../figures { Worst }
 import ../rules/origins { Origin, fates }
-import ../rules/waits { ratio }
+import ../rules/ratio { ratio }
 import ../words { percent, stretch_name, stretch_phrase }
 import ./pair_tracer { PairTracer }
 
