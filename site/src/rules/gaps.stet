@@ -48,10 +48,7 @@ pub spec fn is_ahead(one: Arrival, other: Arrival) -> Bool {
 // The buses in the order in which they reached the stop, whatever order they set out in. Of two
 // that come at the same second, the one that gets the rider there sooner is first.
 pub fn arrivals(day: Day, service: Service, stop: Stop, source: Source) -> List<Arrival> {
-  claim every i in 0..result.size {
-    every j in i..result.size { result[i].at <= result[j].at }
-  }
-
+  // The promise: just the buses that the rider could use, each once and in that order.
   claim every i in 0..result.size {
     every j in i + 1..result.size { is_ahead(result[i], result[j]) }
   }
@@ -61,7 +58,7 @@ pub fn arrivals(day: Day, service: Service, stop: Stop, source: Source) -> List<
     if arrival_of(day, index, service, stop, source) is some(bus) { result.has(bus) }
   }
 
-  claim result.size == day.trips.count(trip => calls(trip, service, stop, source))
+  // The proof of `sightings` leans on this, which says the same of just their times.
   claim is_permutation(result.map(bus => bus.at), times_seen(day, service, stop, source))
 
   var found = List<Arrival>()
@@ -113,17 +110,23 @@ pub spec fn is_gap_of(gap: Gap, day: Day, service: Service, stop: Stop, source: 
 
 // Every gap at one stop on one day. There's none before the first bus, or after the last.
 pub fn day_gaps(day: Day, service: Service, stop: Stop, source: Source) -> List<Gap> {
+  // The promise: just the day's gaps, each once and in order, one for every bus but the first.
   claim every gap: Gap {
     result.has(gap) == is_gap_of(gap, day, service, stop, source)
   }
 
-  // Both ends are buses that came, so a canceled trip never ends a gap.
+  claim result.all_distinct(gap => gap.next.trip)
+  claim every i in 1..result.size { result[i].missed == result[i - 1].next }
+  claim result.size == max(day.trips.count(trip => calls(trip, service, stop, source)) - 1, 0)
+
+  // That covers the brief's own two rules, which are kept in its words. Canceled trips lengthen
+  // gaps, since both ends are buses that came.
   claim every gap in result {
     is_real(gap.missed, day, service, stop, source)
       and is_real(gap.next, day, service, stop, source)
   }
 
-  // No bus that the rider could have taken came during a gap.
+  // And gaps go by the actual order of arrival, so no bus that a rider could take came during one.
   claim every gap in result {
     every trip in day.trips {
       if calls(trip, service, stop, source) and trip.time_at(stop, source) is some(at) {
@@ -131,25 +134,6 @@ pub fn day_gaps(day: Day, service: Service, stop: Stop, source: Source) -> List<
       }
     }
   }
-
-  // The gaps run from the day's first bus to its last.
-  claim every trip in day.trips {
-    if result.size > 0
-        and calls(trip, service, stop, source)
-        and trip.time_at(stop, source) is some(at) {
-      result[0].missed.at <= at <= result[result.size - 1].next.at
-    }
-  }
-
-  // Of two buses that come in the same second, the quicker ends the gap that riders stood in.
-  claim every gap in result { is_ahead(gap.missed, gap.next) }
-
-  // No bus ends two gaps.
-  claim result.all_distinct(gap => gap.next.trip)
-
-  // Each gap begins where the one before it ended, and there's one for every bus but the first.
-  claim every i in 1..result.size { result[i].missed == result[i - 1].next }
-  claim result.size == max(day.trips.count(trip => calls(trip, service, stop, source)) - 1, 0)
 
   buses = arrivals(day, service, stop, source)
   gaps = List.filled_by(max(buses.size - 1, 0), i => Gap { missed: buses[i], next: buses[i + 1] })
@@ -190,30 +174,11 @@ pub spec fn falls_in(gap: Gap, hours: Hours) -> Bool {
 
 // The gaps that a brush picks. One that crosses an edge is kept whole.
 pub fn brushed(gaps: [Gap], hours: Hours) -> List<Gap> {
+  // The promise: just the gaps that fall in the hours, as they were given.
   claim result == gaps.filter(gap => falls_in(gap, hours))
 
-  // No gap is given more often than it came, and none of no length is lost.
-  claim every gap in gaps { result.count_of(gap) <= gaps.count_of(gap) }
-  claim every gap in gaps {
-    if gap.missed.at == gap.next.at and hours.from <= gap.next.at / 3600 < hours.to {
-      result.count_of(gap) == gaps.count_of(gap)
-    }
-  }
-
-  // No gap is invented or shortened.
+  // That covers the brief's own rule, which is kept in its words: no gap is invented or shortened.
   claim every gap in result { gaps.has(gap) }
-
-  // No gap is left out if someone was waiting in it during those hours.
-  claim every gap in gaps {
-    every second in hours.from * 3600..hours.to * 3600 {
-      if gap.missed.at <= second < gap.next.at { result.has(gap) }
-    }
-  }
-
-  // No gap is kept that was over before those hours, or began after them.
-  claim every gap in result {
-    gap.next.at >= hours.from * 3600 and gap.missed.at < hours.to * 3600
-  }
 
   gaps.filter(gap => gap.touches(hours))
 }

@@ -42,29 +42,23 @@ pub fn riders(gap: Gap, hours: Hours) -> Second {
   found.to - found.from
 }
 
-// The waits of the riders who turn up in these seconds, added one at a time, in half seconds.
-spec fn waits_one_by_one(from: Int, to: Int, bus: Int) -> Int {
-  decreases max(to - from, 0)
-
-  if to <= from { return 0 }
-  waits_one_by_one(from, to - 1, bus) + 2 * bus - (2 * (to - 1) + 1)
-}
-
+// The waits of the riders who turn up in these seconds add up to a difference of two squares.
 proof fn waits_are_squares(from: Int, to: Int, bus: Int) {
   require from <= to
   decreases to - from
-  claim waits_one_by_one(from, to, bus) == (bus - from) * (bus - from) - (bus - to) * (bus - to)
+  claim range_list(from, to).sum(rider => halves_until(bus, rider))
+    == (bus - from) * (bus - from) - (bus - to) * (bus - to)
 
   if from < to { waits_are_squares(from, to - 1, bus) }
 }
 
 // All the waiting that a gap's riders do, in half seconds.
 fn total_wait(gap: Gap, hours: Hours) -> Int {
-  claim result == waits_one_by_one(crowd(gap, hours).from, crowd(gap, hours).to, gap.next.at)
+  // The promise: it's their waits, added one at a time.
   claim result == turning_up(gap, hours).sum(rider => halves_until(gap.next.at, rider))
-  claim result >= 0
 
-  // If the whole gap is in the hours, its riders wait for half of it on average.
+  // That covers the brief's own rule, which is kept in its words: more people arrive during a long
+  // gap, so the waiting in a whole one goes by the square of its length.
   spec length = gap.next.at - gap.missed.at
   claim if hours.from * 3600 <= gap.missed.at and gap.next.at <= hours.to * 3600 {
     result == length * length
