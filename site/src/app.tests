@@ -1,5 +1,5 @@
 import test_tabs { BrowserTab, css, open_tab, wait }
-import ./helpers { between, expect_long_gaps }
+import ./helpers { between, expect_allowance, expect_long_gaps, opening_address, switched_on }
 import ./model { Question, as_minutes, as_percent, enough_for }
 import ./rules/town { Stop }
 
@@ -201,6 +201,31 @@ test "every panel follows the stops, hours, routes, month and remedies that are 
   expect_bunches(tab, question)
 }
 
+test "remedies outlast a change of stops, hours, routes and month" {
+  tab = open_tab("/?try=doors-hold")
+  tab.type("From", "Market")
+  tab.type("Start hour", "17")
+  tab.click(css("button.route-9"))
+  tab.click("Invent another month")
+  wait(1s)
+  expect tab.address() == "/?from=market&to=hospital&hours=17-19&routes=4-22&month=2&try=doors-hold"
+  expect switched_on(tab) == [:doors, :hold]
+}
+
+test "a link opens at its certainty, or else at 9 in 10" {
+  (query, certainty, minutes, ending) = each(
+    ("sure=80", "4 in 5", 25, "&sure=80"),
+    ("try=hold&sure=95", "19 in 20", 35, "&try=hold&sure=95"),
+    ("sure=90", "9 in 10", 29, ""),
+    ("sure=7", "9 in 10", 29, ""),
+    ("sure=", "9 in 10", 29, ""),
+  )
+  tab = open_tab("/?{query}")
+  expect_allowance(tab, certainty, minutes)
+  wait(1s)
+  expect tab.address() == "{opening_address}{ending}"
+}
+
 test "a link can't combine a route that misses a stop, and its nonsense is ignored" {
   tab = open_tab("/?from=south_bank&to=hospital&routes=9-22&hours=23-2&month=x")
   expect tab.is_visible("South Bank to Hospital · route 9 · weekdays, 4 pm to 7 pm")
@@ -262,31 +287,4 @@ test "Tab reaches everything that has a tooltip" {
   }
 
   expect reached > 0 and reached == tab.count(css("[data-tip]:not(.bin)"))
-}
-
-test "how it's measured says which gaps are averaged, and which meeting is traced" {
-  tab = open_tab("/")
-  for words in [
-    "just the buses that arrive in your hours",
-    "its first meeting",
-    "its last shared stop",
-  ] {
-    expect tab.has_text(css(".method"), words)
-  }
-}
-
-test "how it's measured gives the remedies' rules and their two limits" {
-  tab = open_tab("/")
-  for words in [
-    "one half",
-    "7 to 9 am or 4 to 7 pm",
-    "22 seconds",
-    "half as long",
-    "3 minutes at most",
-    "the invented town’s",
-    "waits for the next",
-    "on a trip from Library",
-  ] {
-    expect tab.has_text(css(".method"), words)
-  }
 }

@@ -1,6 +1,7 @@
 // The steps and readings that more than one file of page tests uses.
-import test_tabs { BrowserTab, css }
+import test_tabs { BrowserTab, css, role }
 import ./model { Question, as_percent }
+import ./rules/remedies { Remedy }
 import ./rules/town { Stop }
 import ./views/map_layout { place }
 
@@ -22,4 +23,19 @@ pub fn expect_long_gaps(tab: BrowserTab, question: Question, minutes: Int) {
 pub fn between(text: Str, before: Str, after: Str) -> Text {
   rest = text.cut_text(before).1 else panic("no “{before}” in “{text}”")
   rest.cut_text(after).0
+}
+
+pub fn number(text: Str?) -> F64 { text?.to_float() else panic("it's a number") }
+
+pub fn switch(tab: BrowserTab, remedy: Remedy) { tab.click(role(:switch, remedy.title)) }
+
+pub const caveat = "These figures can't judge holding from Library, since they let nobody board a bus while it's held."
+
+pub fn expect_allowance(tab: BrowserTab, certainty: Str, minutes: Int) {
+  expect tab.texts(css(".allowance [aria-pressed=true]")) == [certainty]
+  expect tab.texts(css(".allowance .finding"))[0].starts_with("Allow {minutes} minutes")
+}
+
+pub fn switched_on(tab: BrowserTab) -> List<Remedy> {
+  Remedy.all.filter(remedy => tab.is_checked(role(:switch, remedy.title)))
 }

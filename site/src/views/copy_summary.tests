@@ -1,6 +1,6 @@
 import test_tabs { BrowserTab, css, open_tab, role, wait }
 import ../copier { Copier }
-import ../helpers { between, opening_address, point_at_stop }
+import ../helpers { between, caveat, expect_allowance, opening_address, point_at_stop }
 import ../model { Question, as_minutes }
 
 with test_tabs
@@ -115,11 +115,6 @@ test "the link keeps the page's folder, and opens to the same summary" {
   expect copy_lines(open_tab(address)) == lines
 }
 
-fn expect_allowance(tab: BrowserTab, certainty: Str, minutes: Int) {
-  expect tab.texts(css(".allowance [aria-pressed=true]")) == [certainty]
-  expect tab.texts(css(".allowance .finding"))[0].starts_with("Allow {minutes} minutes")
-}
-
 test "the link and the address keep the certainty, unless it's 9 in 10" {
   tab = open_tab("/")
   wait(1s)
@@ -133,20 +128,6 @@ test "the link and the address keep the certainty, unless it's 9 in 10" {
   tab.click("9 in 10")
   wait(1s)
   expect tab.address() == opening_address
-}
-
-test "a link opens at its certainty, or else at 9 in 10" {
-  (query, certainty, minutes, ending) = each(
-    ("sure=80", "4 in 5", 25, "&sure=80"),
-    ("try=hold&sure=95", "19 in 20", 35, "&try=hold&sure=95"),
-    ("sure=90", "9 in 10", 29, ""),
-    ("sure=7", "9 in 10", 29, ""),
-    ("sure=", "9 in 10", 29, ""),
-  )
-  tab = open_tab("/?{query}")
-  expect_allowance(tab, certainty, minutes)
-  wait(1s)
-  expect tab.address() == "{opening_address}{ending}"
 }
 
 test "a what-if's summary names its remedies, and gives the wait as it ran" {
@@ -182,11 +163,28 @@ test "a what-if with no pairs, or one, isn't put as fact either" {
   expect copy_lines(open_tab("/?{query}"))[3] == expected
 }
 
+test "with holding on, the summary declines to judge it, until the trip starts elsewhere" {
+  tab = open_tab("/?from=library&to=hospital&hours=16-19&try=bridge-hold")
+  expect copy_lines(tab)[1]
+    == "A bus would come every 8.4 minutes on average, and riders would wait 5.7 minutes, "
+      + "against 6.3 as it ran. {caveat}"
+
+  tab.type("From", "South Bank")
+  expect not copy_lines(tab).any(line => line.contains(caveat))
+}
+
 test "with holding from Library, the summary still gives the time to allow and the pairs" {
   expect copy_lines(open_tab("/?from=library&to=hospital&try=hold&sure=95"))[2..4] == [
     "Riders would allow 33 minutes to be on time on 19 in 20 trips.",
     "118 pairs of buses would bunch, and 53% would begin closing up between Market and North Bank.",
   ]
+}
+
+test "the summary has the headline's average gap, while the chart keeps the gaps at both edges" {
+  tab = open_tab("/?from=hospital&to=harbor&hours=16-17")
+  tab.click("Copy summary")
+  expect (tab.copied() else "").lines()[1].starts_with("A bus comes every 8.8 minutes")
+  expect tab.has_text(css(".gap-chart .finding"), "36% of the 150 gaps")
 }
 
 // Reads each figure from the panel that prints it. There have to be several pairs.

@@ -1,4 +1,5 @@
 import test_tabs { css, open_blank_tab, open_tab }
+import ../helpers { caveat }
 import ../model { Question, as_minutes }
 
 with test_tabs
@@ -71,17 +72,19 @@ test "a what-if names its remedies, and gives the wait as it ran" {
   expect tab.texts(css(".headline h2 span")) == ["Riders wait {as_minutes(as_ran)} minutes."]
 }
 
+test "the headline declines to judge holding only while it's on, and the trip is from Library" {
+  tab = open_tab("/?from=library&to=hospital&hours=16-19")
+  expect not tab.has_text(css(".headline"), caveat)
+  tab.visit("/?from=library&to=hospital&hours=16-19&try=bridge-hold")
+  expect tab.has_text(css(".headline"), caveat)
+  tab.type("From", "South Bank")
+  expect not tab.has_text(css("body"), caveat)
+}
+
 test "from Hospital, the average gap is the same in two hours as in each of them" {
   tab = open_tab("/?from=hospital&to=harbor&hours={each("16-17", "17-18", "16-18")}")
   expect tab.has_text(css(".headline h2"), "A bus every 8.8 minutes sounds like a wait of 4.4.")
   expect tab.texts(css(".waits dd"))[1..] == ["4.4 min", "8.3 min"]
-}
-
-test "the summary has the headline's average gap, while the chart keeps the gaps at both edges" {
-  tab = open_tab("/?from=hospital&to=harbor&hours=16-17")
-  tab.click("Copy summary")
-  expect (tab.copied() else "").lines()[1].starts_with("A bus comes every 8.8 minutes")
-  expect tab.has_text(css(".gap-chart .finding"), "36% of the 150 gaps")
 }
 
 test "the explanation goes by the gaps that end in the hours" {

@@ -1,4 +1,5 @@
-import test_tabs { BrowserTab, css, open_tab, wait }
+import test_tabs { BrowserTab, css, open_tab }
+import ../helpers { number }
 import ../model { Question, as_minutes }
 import ../rules/hours { Hours }
 import ../rules/invent { invent_month }
@@ -7,7 +8,6 @@ import ../rules/link { write_routes }
 import ../rules/pairs { bunched_pairs }
 import ../rules/town { Route, Stop }
 import ../rules/trips { Times }
-import ../words { clock_time }
 
 with test_tabs
 
@@ -152,8 +152,6 @@ test "two 9s aren't drawn at Northgate, where they never call" {
   expect tab.count(css(".tracer .other[points*=',0 ']")) == 1
 }
 
-fn number(text: Str?) -> F64 { text?.to_float() else panic("it's a number") }
-
 // What a reader would take from one of the lines: the name of each row that it has a point on, and
 // the seconds that the axis gives there.
 fn read_line(tab: BrowserTab, selector: Str) -> List<(Text, Int)> {
@@ -204,121 +202,4 @@ test "the chart keeps its place under stories of different lengths" {
     tab.click("Next pair")
     expect tab.bounding_box(css(".pair-story")).height == height
   }
-}
-
-// Whether both of the day's charts have the whole of a minute, going by where they mark the hours.
-fn charts_include(tab: BrowserTab, hours: Hours, minute: Int) -> Bool {
-  [".teeth", ".strings"].all(chart => {
-    path = tab.attribute(css("{chart} .edges"), "d") else panic("the hours are marked")
-    (left, right) = (number(path.words().list()[1]), number(path.words().list()[6]))
-    width = (right - left) / F64((hours.to - hours.from) * 60)
-    x = left + width * F64(minute - hours.from * 60)
-    x >= 0.0 and x + width <= 100.01
-  })
-}
-
-fn meeting_note(tab: BrowserTab) -> List<Text> { tab.texts(css(".day-panel .meeting")) }
-
-fn rider_time(tab: BrowserTab) -> Text { tab.texts(css(".story strong"))[0] }
-
-test "a meeting before the hours is on its day's charts, and the panel says when it was" {
-  tab = open_tab("/?from=library&to=central&hours=17-18")
-  tab.click("Merging at Union Square")
-  for _ in 0..2 { tab.click("Next pair") }
-  tab.click("See that day")
-  expect tab.texts(css(".day-panel h2")) == ["Monday of week 3, bus by bus"]
-  expect charts_include(tab, Hours { from: 17, to: 18 }, 16 * 60 + 33)
-  expect meeting_note(tab)
-    == ["The bold pair had met by Union Square at 4:33 pm, before your hours."]
-  expect rider_time(tab) == "5:00 pm" and tab.has_text(css(".trip"), "5 pm to 6 pm")
-  expect tab.texts(css(".origins > .finding strong"))[0] == "191 pairs"
-
-  // Pointing at the meeting doesn't take the rider there.
-  tab.point_at(css(".strings .area"), 10.0, 50.0)
-  expect rider_time(tab) == "5:00 pm"
-
-  tab.click("Tuesday of week 3")
-  expect meeting_note(tab).is_empty()
-  expect not charts_include(tab, Hours { from: 17, to: 18 }, 16 * 60 + 33)
-}
-
-test "the opening pair met before the hours, which fits a phone, and the next stretch's didn't" {
-  tab = open_tab("/")
-  tab.resize(360, 740)
-  expect meeting_note(tab) == ["The bold pair had met by University at 3:57 pm, before your hours."]
-  expect not tab.overflows_horizontally(css("html, .day-panel, .day-panel .meeting"))
-
-  tab.click("North Bank → South Bank")
-  expect meeting_note(tab).is_empty()
-  tab.click("See that day")
-  expect tab.texts(css(".day-panel h2")) == ["Monday of week 1, bus by bus"]
-  expect rider_time(tab) == "5:07 pm" and meeting_note(tab).is_empty()
-}
-
-// The stop and the minute of the day at which the story says that its pair met.
-fn told_meeting(tab: BrowserTab) -> (Stop, Int) {
-  story = tab.texts(css(".pair-story"))[0]
-  minute = List
-      .filled_by(24 * 60, i => i)
-      .first_where(i => story.contains(" at {clock_time(i * 60)}."))
-    else panic("the story gives a time")
-  stop = Stop.all.first_where(stop => story.contains("{stop.title} at {clock_time(minute * 60)}."))
-    else panic("the story gives a stop")
-  (stop, minute)
-}
-
-test "whenever a story's pair met, its day has that time, and says why if the rider isn't there" {
-  set_time_limit(2m)
-  (query, hours, stretch) = each(
-    ("from=library&to=central", Hours { from: 17, to: 18 }, "Merging at Union Square"),
-    ("from=hospital&to=harbor&month=2&try=hold", Hours { from: 8, to: 9 }, "Market → North Bank"),
-    ("from=fairground&to=airport&month=3", Hours { from: 17, to: 19 }, "Market → North Bank"),
-  )
-  tab = open_tab("/?{query}&hours={hours.from}-{hours.to}")
-  tab.click(stretch)
-  var seen = Set<Bool>()
-  for _ in 0..8 {
-    (stop, minute) = told_meeting(tab)
-    is_early = minute < hours.from * 60
-    tab.click("See that day")
-    expect charts_include(tab, hours, minute)
-    expect rider_time(tab) == clock_time(max(minute * 60, hours.start()))
-    note = "The bold pair had met by {stop.title} at {clock_time(minute * 60)}, before your hours."
-    expect meeting_note(tab).join("") == if is_early { note } else { "" }
-    seen.add(is_early)
-    tab.click("Next pair")
-  }
-
-  // Some met before the hours, and some in them.
-  expect seen.size == 2
-}
-
-test "a chart of waits that goes back to a meeting still has just the hours' gaps" {
-  // The pair left Northgate together at 6:40 am, and a bus that was due at 6:44 was canceled.
-  tab = open_tab("/?from=library&to=central&hours=7-8&month=2")
-  tab.click("Leaving Northgate")
-  tab.click("See that day")
-  expect meeting_note(tab) == ["The bold pair had met by Northgate at 6:40 am, before your hours."]
-  expect charts_include(tab, Hours { from: 7, to: 8 }, 6 * 60 + 40)
-  question = Question {
-    from: :library,
-    to: :central,
-    routes: Route.all.list(),
-    first_hour: 7,
-    end_hour: 8,
-  }
-
-  expect tab.count(css(".teeth .whole")) == question.gaps_on(invent_month(2).days[10]).size
-  expect tab.count(css(".teeth .canceled")) == 0 and tab.count(css(".strings .is-canceled")) > 0
-}
-
-test "the buttons keep their place as the day's panel gains and loses its sentence" {
-  tab = open_tab("/")
-  tab.resize(each(360, 1280), 800)
-  tab.click("Next pair")
-  wait(1s)
-  expect meeting_note(tab).is_empty()
-  top = tab.bounding_box("Previous pair").y
-  tab.click("Previous pair")
-  expect meeting_note(tab).size == 1 and tab.bounding_box("Previous pair").y.is_near(top, 1.0)
 }

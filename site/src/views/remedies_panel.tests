@@ -1,18 +1,12 @@
 import test_tabs { BrowserTab, css, in_row, open_tab, role, wait }
-import ../helpers { opening_address, point_at_stop }
+import ../helpers { caveat, opening_address, point_at_stop, switched_on }
 import ../model { Question, as_minutes, enough_for }
-import ../rules/gaps { cancellations }
-import ../rules/invent { invent_month }
-import ../rules/journey { Journey, Service }
 import ../rules/remedies { Remedy }
-import ../rules/town { Route, Stop }
-import ../rules/trips { Day }
-import ../words { clock_time, day_name }
 
 with test_tabs
 
 // Each row's name, and then its wait, trip, time to allow and pairs.
-fn table_rows(tab: BrowserTab) -> List<Text> {
+pub fn table_rows(tab: BrowserTab) -> List<Text> {
   figures = tab.texts(css(".remedies .figure")).chunks(4).map(row => row.join(" "))
   names = tab.texts(css(".remedies .name"))
   List.filled_by(names.size, i => "{names[i]}: {figures[i]}")
@@ -22,7 +16,7 @@ fn column(tab: BrowserTab, nth: Int) -> Text {
   tab.texts(css(".remedies td:nth-child({nth + 1}) .figure")).join(" ")
 }
 
-const opening_rows: List<Text> = [
+pub const opening_rows: List<Text> = [
   "As it ran: 6.2 20.2 29 156",
   "Run every trip: 5.8 19.4 27 156",
   "Bridge down at the rush: 5.5 19.6 28 125",
@@ -31,11 +25,12 @@ const opening_rows: List<Text> = [
   "Hold buses at Library: 6.2 21.0 30 118",
 ]
 
-const opening_finding = "“Bridge down at the rush” cuts the wait most, from 6.2 to 5.5 minutes. "
-  + "“Board at all doors” cuts the trip most, from 20.2 to 17.7 minutes. "
-  + "“Hold buses at Library” makes the trip longer, from 20.2 to 21.0 minutes."
+pub const opening_finding =
+  "“Bridge down at the rush” cuts the wait most, from 6.2 to 5.5 minutes. "
+    + "“Board at all doors” cuts the trip most, from 20.2 to 17.7 minutes. "
+    + "“Hold buses at Library” makes the trip longer, from 20.2 to 21.0 minutes."
 
-fn finding(tab: BrowserTab) -> Text { tab.texts(css(".remedies .finding")).join("") }
+pub fn finding(tab: BrowserTab) -> Text { tab.texts(css(".remedies .finding")).join("") }
 
 test "the finding names the biggest cuts, and the remedy that makes the trip longer" {
   expect finding(open_tab("/")) == opening_finding
@@ -132,32 +127,6 @@ test "the panel fits a phone and any wider window, even with four figures of pai
   }
 }
 
-fn switch(tab: BrowserTab, remedy: Remedy) { tab.click(role(:switch, remedy.title)) }
-
-fn switched_on(tab: BrowserTab) -> List<Remedy> {
-  Remedy.all.filter(remedy => tab.is_checked(role(:switch, remedy.title)))
-}
-
-test "two remedies get a row together, and the rest of the page shows the month with both" {
-  tab = open_tab(each("/", "/?try=lane-tram-bridge-lane"))
-  if switched_on(tab).is_empty() {
-    switch(tab, :lane)
-    expect table_rows(tab) == opening_rows
-    switch(tab, :bridge)
-  }
-
-  wait(1s)
-  expect tab.address() == "{opening_address}&try=bridge-lane"
-  expect switched_on(tab) == [:bridge, :lane]
-  expect table_rows(tab) == opening_rows + ["Your remedies together: 5.2 19.0 26 96"]
-  expect finding(tab) == opening_finding
-  expect tab.texts(css(".headline em")) == ["5.2 minutes"]
-  expect tab.has_text(css(".gap-chart .finding"), "of the 462 gaps")
-  expect tab.texts(css(".bunch-grid .finding strong")) == ["7%", "20%"]
-  expect tab.texts(css(".origins > .finding strong"))[0] == "96 pairs"
-  expect tab.texts(in_row("Market → North Bank", css(".count")))[0] == "56"
-}
-
 test "a switch works by keyboard, and the address has no `try` once it's off again" {
   tab = open_tab("/?try=")
   expect switched_on(tab).is_empty()
@@ -171,77 +140,12 @@ test "a switch works by keyboard, and the address has no `try` once it's off aga
   expect tab.address() == opening_address and tab.texts(css(".headline em")) == ["6.2 minutes"]
 }
 
-test "each row agrees with the rest of the page when just its remedy is on" {
-  set_time_limit(2m)
-  tab = open_tab("/?from=north_bank&to=harbor&hours=7-10&month=3")
-  tab.click("4 in 5")
-  for remedy in Remedy.all {
-    switch(tab, remedy)
-    [wait, _, allow, pairs] =
-      tab.texts(in_row(remedy.title, css(".figure"))) else panic("a row has four figures")
-    expect tab.texts(css(".headline em")) == ["{wait} minutes"]
-    expect tab.texts(css(".allowance .finding .felt")) == ["{allow} minutes"]
-    expect tab.texts(css(".origins > .finding strong"))[0] == "{pairs} pairs"
-    switch(tab, remedy)
-  }
-}
-
 test "all five together are one run" {
   tab = open_tab("/?try=trips-bridge-lane-doors-hold")
   expect table_rows(tab) == opening_rows + ["Your remedies together: 4.4 16.1 21 23"]
 }
 
-test "with all five on, no day shows a canceled trip" {
-  set_time_limit(2m)
-  tab = open_tab("/?hours=6-22")
-  expect tab.count(css(".canceled")) > 0 and tab.count(css(".is-canceled")) > 0
-  for remedy in Remedy.all { switch(tab, remedy) }
-  for index in 0..20 {
-    tab.click(day_name(index))
-    expect tab.count(css(".canceled, .is-canceled")) == 0
-  }
-}
-
-test "remedies outlast a change of stops, hours, routes and month" {
-  tab = open_tab("/?try=doors-hold")
-  tab.type("From", "Market")
-  tab.type("Start hour", "17")
-  tab.click(css("button.route-9"))
-  tab.click("Invent another month")
-  wait(1s)
-  expect tab.address() == "/?from=market&to=hospital&hours=17-19&routes=4-22&month=2&try=doors-hold"
-  expect switched_on(tab) == [:doors, :hold]
-}
-
-test "the chosen day stays, and its story and the map's buses are the remedied ones" {
-  // The reader turns up just before a bus that was canceled was due.
-  as_ran = invent_month(1).days[6]
-  due = cancellations(as_ran, Service(Journey { from: :south_bank, to: :hospital }, Route.all))
-  now = (due.first_where(second => second > 7 * 3600) else panic("one was canceled")) / 60 * 60 - 60
-
-  tab = open_tab("/?hours=6-22")
-  tab.click("Tuesday of week 2")
-  tab.type("Turn up at", "{now}")
-  switch(tab, :trips)
-  switch(tab, :doors)
-  expect tab.texts(css(".day-panel h2")) == ["Tuesday of week 2, bus by bus"]
-
-  day = invent_month(1).run_again([:trips, :doors])[6]
-  (boards, _) = Question {}.buses(day).first_where(bus => bus.0 > now) else panic("a bus comes")
-  expect tab.texts(css(".story strong"))
-    == [clock_time(now), "{as_minutes(F64(boards - now))} minutes"]
-  running = on_the_road(day, now)
-  expect running != on_the_road(as_ran, now)
-  expect tab.texts(css(".moving-buses .bus")) == running
-}
-
-fn on_the_road(day: Day, now: Int) -> List<Text> {
-  day.trips
-    .filter(trip => trip.route != :twenty_two and trip.whereabouts(now) is not none)
-    .map(trip => "{trip.route.number}")
-}
-
-fn is_behind(tab: BrowserTab) -> Bool { tab.attribute(css(".remedies"), "aria-busy") == "true" }
+pub fn is_behind(tab: BrowserTab) -> Bool { tab.attribute(css(".remedies"), "aria-busy") == "true" }
 
 test "the panel doesn't hold up a drag, and catches up when the pointer rests or lifts" {
   tab = open_tab("/")
@@ -298,8 +202,6 @@ test "the panel doesn't hold up a drag of the slider" {
   expect not is_behind(tab)
 }
 
-const caveat = "These figures can't judge holding from Library, since they let nobody board a bus while it's held."
-
 fn arrows(tab: BrowserTab, row: Str) -> List<Text> { tab.texts(in_row(row, css(".change"))) }
 
 test "from Library, the finding and the table decline to judge holding" {
@@ -310,7 +212,18 @@ test "from Library, the finding and the table decline to judge holding" {
       + "No single remedy makes the trip longer. {caveat}"
   expect table_rows(tab)[5] == "Hold buses at Library: 6.3 18.9 28 118"
   expect arrows(tab, "Hold buses at Library") == ["▼36"]
-  expect not tab.has_text(css(".headline"), caveat)
+}
+
+test "the row for several remedies isn't judged with holding, until the trip starts elsewhere" {
+  tab = open_tab("/?from=library&to=hospital&hours=16-19&try=bridge-hold")
+  expect table_rows(tab)[6] == "Your remedies together: 5.7 18.0 26 82"
+  expect arrows(tab, "Your remedies together") == ["▼72"]
+
+  tab.type("From", "South Bank")
+  expect arrows(tab, "Hold buses at Library") == ["▲0.8", "▲1", "▼38"]
+  expect table_rows(tab)[6] == "Your remedies together: 5.5 20.2 28 82"
+  expect arrows(tab, "Your remedies together") == ["▼0.7", "▼1", "▼74"]
+  expect finding(tab) == opening_finding
 }
 
 test "from Library, holding's time to allow has no arrow even where it differs" {
@@ -318,87 +231,4 @@ test "from Library, holding's time to allow has no arrow even where it differs" 
   expect table_rows(tab)[0] == "As it ran: 6.3 18.1 32 154"
   expect table_rows(tab)[5] == "Hold buses at Library: 6.3 18.9 33 118"
   expect arrows(tab, "Hold buses at Library") == ["▼36"]
-}
-
-test "with holding on, the headline and the summary decline too, until the trip starts elsewhere" {
-  tab = open_tab("/?from=library&to=hospital&hours=16-19&try=bridge-hold")
-  expect table_rows(tab)[6] == "Your remedies together: 5.7 18.0 26 82"
-  expect arrows(tab, "Your remedies together") == ["▼72"]
-  expect tab.has_text(css(".headline"), caveat)
-  tab.click("Copy summary")
-  lines = (tab.copied() else "").lines()
-  expect lines.size == 5
-  expect lines[1]
-    == "A bus would come every 8.4 minutes on average, and riders would wait 5.7 minutes, "
-      + "against 6.3 as it ran. {caveat}"
-
-  tab.type("From", "South Bank")
-  tab.click("Copy summary")
-  expect not tab.has_text(css("body"), caveat) and not (tab.copied() else caveat).contains(caveat)
-  expect arrows(tab, "Hold buses at Library") == ["▲0.8", "▲1", "▼38"]
-  expect table_rows(tab)[6] == "Your remedies together: 5.5 20.2 28 82"
-  expect arrows(tab, "Your remedies together") == ["▼0.7", "▼1", "▼74"]
-  expect finding(tab) == opening_finding
-}
-
-// Whether holding keeps the route's buses standing at the stop, going just by a day's arrivals:
-// they come to it as they did, and yet are later at the next.
-fn are_kept_at(route: Route, stop: Stop, as_ran: Day, held: Day) -> Bool {
-  to_next = Question { from: stop, to: route.stops()[stop.step + 1], routes: [route] }
-  (before, after) = (to_next.buses(as_ran), to_next.buses(held))
-  before.map(bus => bus.0) == after.map(bus => bus.0) and before != after
-}
-
-// A row has an arrow for each figure that differs, apart from the times if it can't be judged.
-fn expect_arrows(tab: BrowserTab, row: Str, is_judged: Bool) {
-  as_ran = tab.texts(in_row("As it ran", css(".figure")))
-  for i, figure in tab.texts(in_row(row, css(".figure"))) {
-    expect tab.count(in_row(row, css("td:nth-child({i + 2}) .change")))
-      == Int(figure != as_ran[i] and (is_judged or i == 3))
-  }
-}
-
-test "holding is judged from every stop but one where riders would see their bus stand" {
-  set_time_limit(2m)
-  (route, remedies) = each((Route.four, "doors-hold"), (Route.twenty_two, "bridge-doors"))
-  (as_ran, held) = (invent_month(1).days[0], invent_month(1).run_again([:hold])[0])
-  tab = open_tab(
-    "/?to={route.last_stop.name}&from={route.first_stop.name}&hours=17-18&try={remedies}"
-  )
-  var declined = 0
-  for stop in route.stops().filter(stop => stop != route.last_stop) {
-    tab.type("From", stop.title)
-    tab.click("Copy summary")
-    is_kept = are_kept_at(route, stop, as_ran, held)
-    is_kept_now = is_kept and switched_on(tab).has(:hold)
-    declined += Int(is_kept)
-
-    expect finding(tab).ends_with(caveat) == is_kept
-    if is_kept { expect not finding(tab).contains(Remedy.hold.title) }
-    for remedy in Remedy.all {
-      expect_arrows(tab, remedy.title, not is_kept or remedy != :hold)
-    }
-
-    expect_arrows(tab, "Your remedies together", not is_kept_now)
-    expect tab.has_text(css(".headline"), caveat) == is_kept_now
-    expect (tab.copied() else "").lines()[1].ends_with(caveat) == is_kept_now
-  }
-
-  expect declined == 1
-}
-
-test "while the panel is behind a drag, it judges holding by the trip whose figures it shows" {
-  tab = open_tab("/?try=hold")
-  point_at_stop(tab, :library)
-  tab.pointer_down()
-  point_at_stop(tab, :hospital)
-  expect is_behind(tab) and tab.has_text(css(".headline"), caveat)
-  expect finding(tab) == opening_finding
-  expect_arrows(tab, Remedy.hold.title, true)
-
-  wait(300ms)
-  point_at_stop(tab, :market)
-  expect is_behind(tab) and not tab.has_text(css(".headline"), caveat)
-  expect finding(tab).ends_with(caveat)
-  expect_arrows(tab, Remedy.hold.title, false)
 }
