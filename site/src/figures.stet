@@ -14,7 +14,7 @@ import ./rules/waits { average_wait }
 import ./selection
 
 // The rules give no figure if there are no riders or buses. But a route always has both, and the
-// page reads none of these figures unless some route makes the trip.
+// panels that ask for such a figure are drawn only while some route makes the trip.
 pub fn known<T>(take figure: T?) -> T {
   figure else panic("a route that's chosen has riders and buses in every hour")
 }

@@ -37,6 +37,7 @@ spec fn averages_at_most(gaps: [Gap], others: [Gap]) -> Bool {
   total_length(gaps) * others.size <= total_length(others) * gaps.size
 }
 
+// It's in seconds, and is none if there are no gaps.
 pub fn average_gap(gaps: [Gap]) -> F64? {
   claim is_quotient(result, total_length(gaps), gaps.size)
 

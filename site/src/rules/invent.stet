@@ -1,5 +1,7 @@
-// Invents what happened on the street. Nothing here tells buses to bunch. A bus that's delayed
-// finds more people at the next stop, and so loses more time, while the one behind it finds fewer.
+// Invents what happened on the street, and runs the same days again with remedies.
+//
+// Nothing here tells buses to bunch. A bus that's delayed finds more people at the next stop, and
+// so loses more time, while the one behind it finds fewer.
 import random { Rng }
 import ./remedies { Remedy, held_until, holding_stop, overlaps_a_rush }
 import ./timetable { driving_time_to, scheduled_dwell, timetable }

@@ -1,4 +1,5 @@
-// Reads the reader's choices from a link, which may have been cut short or edited by hand.
+// Writes the reader's choices for a link, and reads them from one, which may have been cut short or
+// edited by hand.
 import ./allowance { Certainty }
 import ./hours { Hours, first_hour, last_hour }
 import ./journey { Journey }

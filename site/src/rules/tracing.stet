@@ -41,7 +41,7 @@ pub fn spacings(one: Trip, other: Trip) -> List<Spacing> {
   })
 }
 
-// A pair that first closes up at the last stop that both serve has no chance to stay or to part.
+// A pair that first meets at the last stop that both serve has no chance to stay or to part.
 pub type Fate = stayed | parted | unknown
 
 // `met` is the first of the spacings at which the pair was bunched. `began` is the one at the end

@@ -1,4 +1,5 @@
-// A plot whose width is the chosen hours of the day that's shown close up.
+// A plot of the day that's shown close up. It's as wide as the chosen hours and the whole gaps at
+// their edges, and goes back further if the followed pair met before them.
 import ../one_day
 import ../selection
 import ./plot { Plot, Scale, Tick, hour_ticks }

@@ -1,4 +1,4 @@
-// Where pairs of buses began closing up, where they met, and how often they stayed together.
+// Where pairs of buses began closing up, lost the most and met, and how often they stayed together.
 import fields
 import extra/data_table
 import ../bunches
