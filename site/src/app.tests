@@ -1,5 +1,7 @@
 import test_tabs { BrowserTab, css, open_tab, wait }
-import ./helpers { between, expect_allowance, expect_long_gaps, opening_address, switched_on }
+import ./helpers {
+  between, expect_allowance, expect_long_gaps, opening_address, switch, switched_on,
+}
 import ./model { Question, as_minutes, as_percent, enough_for }
 import ./rules/town { Stop }
 
@@ -25,6 +27,24 @@ test "the page opens on two routes that are due every eight minutes between them
   expect tab.has_text(css(".headline h2"), "A bus every 8.4 minutes")
   expect tab.texts(css(".headline em")) == ["6.2 minutes"]
   expect_headline(tab, Question {}, 8)
+}
+
+test "the README's example runs as shown" {
+  tab = open_tab("/?from=south_bank&to=hospital&hours=16-19")
+  opening = "A bus every 8.4 minutes sounds like a wait of 4.2."
+  expect tab.texts(css(".headline h2")) == ["{opening} Riders wait 6.2 minutes."]
+  switch(tab, :bridge)
+  expect tab.texts(css(".headline h2"))
+    == ["{opening} Riders would wait 5.5 minutes, against 6.2 as it ran."]
+  tab.click("Copy summary")
+  expect tab.copied()
+    == [
+      "South Bank to Hospital, routes 4 and 9, weekdays from 4 pm to 7 pm, in an invented town. What if: Bridge down at the rush.",
+      "A bus would come every 8.4 minutes on average, and riders would wait 5.5 minutes, against 6.2 as it ran.",
+      "Riders would allow 28 minutes to be on time on 9 in 10 trips.",
+      "125 pairs of buses would bunch, and 64% would begin closing up between Market and North Bank.",
+      "https://page.test{opening_address}&try=bridge",
+    ].join("\n")
 }
 
 test "a route joins in only once it serves both stops" {
