@@ -135,6 +135,16 @@ pub fn day_gaps(day: Day, service: Service, stop: Stop, source: Source) -> List<
     }
   }
 
+  // The promise covers this too, but the proof of `counts_every_rider` leans on it: the gaps run
+  // from the day's first bus to its last.
+  claim every trip in day.trips {
+    if result.size > 0
+        and calls(trip, service, stop, source)
+        and trip.time_at(stop, source) is some(at) {
+      result[0].missed.at <= at <= result[result.size - 1].next.at
+    }
+  }
+
   buses = arrivals(day, service, stop, source)
   gaps = List.filled_by(max(buses.size - 1, 0), i => Gap { missed: buses[i], next: buses[i + 1] })
 
