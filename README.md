@@ -37,10 +37,10 @@ Press "Copy summary" under the headline, and you have this to paste into a lette
 
 - To choose the stops, drag from one to another on the map, click one to move the nearer end, or use From and To.
 - To choose the hours, drag across their bars or use the slider. A drag across the grid of bunching chooses stops and hours together, when it ends.
-- Escape or an interrupted touch gives up a drag on the map, the bars or the grid. A right click or a second finger does nothing there.
+- Escape or an interrupted touch gives up a drag on the map, the bars or the grid. A right click does nothing there, and nor does a second finger on a chart that's being dragged.
 - Routes are combined only if they serve both stops, and one that misses a stop says which. Click a route to leave it out.
 - The address keeps the stops, hours, routes, month, remedies and certainty, so a link shows the same figures. It doesn't keep the day, the stretch or the pair.
-- In a link, `&sure=80` means 4 in 5 and `&sure=95` means 19 in 20. The address leaves out 9 in 10, which is also what an unknown value means. Remedies are written as in `&try=bridge-lane`, and unknown or repeated names are ignored.
+- In a link, `&sure=80` means 4 in 5 and `&sure=95` means 19 in 20. The address leaves out 9 in 10, which is also what a missing or unknown value means. Remedies are written as in `&try=bridge-lane`, and unknown or repeated names are ignored.
 
 ### Gaps
 
@@ -130,7 +130,7 @@ Some things are checked as the page runs, wherever the compiler hasn't proved th
 - All that the page hands to those functions, and all that it prints and draws from their answers, is only tested. That includes counting each day's gaps once in the month, halving the average gap, choosing what counts as a long gap, the worst stretches' shares, ties between stretches, the order of rows, and rounding.
 - So are the explanations, the stories, the findings' words, the day's charts, the links, the gestures, the buses on the map, and fitting a phone that's 360 pixels wide.
 - The timetable and the rest of the invented data are only tested, including that each bus calls at just its route's stops.
-- The remedies' savings are only tested, and so is which bus is in front of a held one. On generated days, nothing changes upstream, the same trips are canceled unless all are run, and a day with no remedy is the same to the second. The effects further down are compared with figures that the owner gave. Tests also check that the table agrees with the page, where holding isn't judged, and that a what-if says so.
+- The remedies' savings are only tested, and so is which bus is in front of a held one. On generated days, nothing changes upstream, the same trips are canceled unless all are run, and a day with no remedy is the same to the second. The effects further down are compared with figures that the owner gave, and three months' arrivals with what they've always been. Tests also check that the table agrees with the page, where holding isn't judged, and that a what-if says so.
 - Every rule of the summary is only tested, with a faked refusal. A real refusal, a slow browser and a press in the very instant of a change were tried by hand.
 
 The page tests read the figures and charts back for several choices, and compare them with site/src/model.tests, a slow model that sends riders to the stop one at a time. It takes its days from the page's own code, so it checks the measuring and not the inventing.
